@@ -1,0 +1,134 @@
+// Reads check-ins, completion notices, inspections and damage reports, and sorts them by lot.
+import csv
+import unicode
+import ./lots { Labor, Lot, Problem, SignOff, Visit }
+import ./plan { Plan }
+import ./sheet { Name, Row, SiteTime }
+
+// The text of each file.
+pub data Sheets { check_ins: Text, completions: Text, inspections: Text, damage: Text }
+
+type Workers = Int where it >= 1, "must be at least 1"
+
+data CheckInCells {
+  lot: Name,
+  work: Name,
+  crew: Name,
+  arrived: SiteTime,
+  left: SiteTime,
+  workers: Workers,
+  worked: Text,
+}
+
+data CompletionCells { lot: Name, work: Name, finished: SiteTime }
+data InspectionCells { lot: Name, work: Name, inspected: SiteTime, result: Text, note: Text = "" }
+data DamageCells { lot: Name, work: Name, found: SiteTime, caused_by: Text?, note: Text = "" }
+
+CheckInCells is csv.Csv
+CompletionCells is csv.Csv
+InspectionCells is csv.Csv
+DamageCells is csv.Csv
+
+// The lots so far, by the key of their name.
+type Site { lots: Map<Text, Lot> = Map() }
+
+// The order of the rows makes no difference, except to how a lot's or a crew's name is spelled.
+pub fn read_lots(plan: Plan, sheets: Sheets) -> List<Lot> {
+  var site = Site {}
+  site.read_check_ins(plan, sheets.check_ins)
+  site.read_completions(plan, sheets.completions)
+  site.read_inspections(plan, sheets.inspections)
+  site.read_damage(plan, sheets.damage)
+
+  var lots = List<Lot>()
+  for _, lot in take site.lots { lots.push(in_order(lot)) }
+
+  // Shorter names come first, so that lot 9 is before lot 10.
+  lots.sort_by(lot => (lot.name.size, lot.name[..]))
+  lots
+}
+
+fn Site.lot(edit self, name: Str) -> edit Lot {
+  @lots.get_or_insert_by(unicode.name_key(name), () => Lot { name })
+}
+
+fn Site.read_check_ins(edit self, plan: Plan, text: Str) {
+  var crews = Map<Text, Text>(), lines = Map<(Text, Visit), Int>(), total = 0
+  for row in sheet.read_rows<CheckInCells>(:check_ins, text) {
+    crew = crews.get_or_insert(unicode.name_key(row.cells.crew), row.cells.crew)
+    visit = read_visit(plan, row, crew)
+
+    // Exports that overlap would double a crew's hours.
+    first_line = lines.get_or_insert((unicode.name_key(row.cells.lot), visit), row.line)
+    if first_line != row.line { fail row.mistake("this check-in repeats line {first_line}") }
+
+    // Every later sum of hours is a part of this one, so none can overflow.
+    total = total.checked_add(visit.labor) else fail row.mistake(too_many_hours)
+    @lot(row.cells.lot).visits.push(visit)
+  }
+}
+
+const too_many_hours = "there are too many crew hours to add up"
+
+fn read_visit(plan: Plan, row: Row<CheckInCells>, crew: Str) -> Visit {
+  (arrived, left) = (row.cells.arrived.moment, row.cells.left.moment)
+  if left < arrived { fail row.mistake("the crew left before it arrived") }
+  labor =
+    (left - arrived).seconds().checked_mul(row.cells.workers) else fail row.mistake(too_many_hours)
+  worked = match row.cells.worked.lower_ascii() {
+    "yes" => true
+    "no" => false
+    else => fail row.mistake("worked: must be yes or no")
+  }
+
+  Visit { work: plan.find(row.cells.work, row), crew, arrived, left, labor, worked }
+}
+
+fn Site.read_completions(edit self, plan: Plan, text: Str) {
+  for row in sheet.read_rows<CompletionCells>(:completions, text) {
+    (work, at) = (plan.find(row.cells.work, row), row.cells.finished.moment)
+    @lot(row.cells.lot).sign_offs.push(SignOff { work, at, kind: :notice })
+  }
+}
+
+fn Site.read_inspections(edit self, plan: Plan, text: Str) {
+  for row in sheet.read_rows<InspectionCells>(:inspections, text) {
+    (work, at) = (plan.find(row.cells.work, row), row.cells.inspected.moment)
+    edit lot = @lot(row.cells.lot)
+    match row.cells.result.lower_ascii() {
+      "pass" => lot.sign_offs.push(SignOff { work, at, kind: :passed_inspection })
+      "fail" =>
+        lot.problems.push(Problem { work, at, kind: :failed_inspection, note: row.cells.note })
+      else => fail row.mistake("result: must be pass or fail")
+    }
+  }
+}
+
+fn Site.read_damage(edit self, plan: Plan, text: Str) {
+  for row in sheet.read_rows<DamageCells>(:damage, text) {
+    (work, at) = (plan.find(row.cells.work, row), row.cells.found.moment)
+    caused_by = if row.cells.caused_by is some(name) { some(plan.find(name, row)) } else { none }
+    problem = Problem { work, at, kind: :damage(caused_by), note: row.cells.note }
+    @lot(row.cells.lot).problems.push(problem)
+  }
+}
+
+// Sorts by time, and then by every other field, so that ties don't depend on the order of the rows.
+fn in_order(take lot: Lot) -> Lot {
+  lot.visits.sort_by(
+    visit => (visit.arrived, visit.left, visit.work, visit.crew[..], visit.labor, visit.worked)
+  )
+  lot.sign_offs.sort_by(sign_off => (sign_off.at, sign_off.work, Int(sign_off.kind)))
+  lot.problems.sort_by(problem => (problem.at, problem.work, kind_order(problem), problem.note[..]))
+  lot.sign_offs.dedup()
+  lot.problems.dedup()
+  lot
+}
+
+fn kind_order(problem: Problem) -> Int {
+  match problem.kind {
+    :failed_inspection => 0
+    :damage(none) => 1
+    :damage(some(work)) => 2 + work
+  }
+}

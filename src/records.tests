@@ -1,0 +1,74 @@
+const blank = Sheets {
+  check_ins: "lot,work,crew,arrived,left,workers,worked\n",
+  completions: "lot,work,finished\n",
+  inspections: "lot,work,inspected,result\n",
+  damage: "lot,work,found,caused_by,note\n",
+}
+
+fn read(
+  check_ins: Str = "",
+  completions: Str = "",
+  inspections: Str = "",
+  damage: Str = "",
+) -> List<Lot> {
+  read_lots(Plan.read("work,visits,after,covers\npipes,1,,\nwall,1,,pipes"), Sheets {
+    check_ins: blank.check_ins + check_ins,
+    completions: blank.completions + completions,
+    inspections: blank.inspections + inspections,
+    damage: blank.damage + damage,
+  })
+}
+
+fn refusal(
+  check_ins: Str = "",
+  completions: Str = "",
+  inspections: Str = "",
+  damage: Str = "",
+) -> Text {
+  _ = read(check_ins, completions, inspections, damage) catch mistake { return "{mistake}" }
+  "accepted"
+}
+
+test "check-ins are sorted by lot and time, however the names are typed" {
+  lots = read("""
+    A10,wall,Dee,2026-03-03 08:00,2026-03-03 09:30,2,No
+    A9,pipes,Pat,2026-03-02T22:00:00,2026-03-03T01:00:30,1,yes
+    a10 ,PIPES,pat,2026-03-02 08:00,2026-03-02 09:00,1,YES
+    """)
+  expect lots.map(lot => lot.name) == ["A9", "A10"]
+  expect lots[0].visits[0].labor == 3 * 3600 + 30
+  expect lots[1].visits.map(visit => "{visit.work} {visit.crew} {visit.labor} {visit.worked}")
+    == ["0 Pat 3600 true", "1 Dee 10800 false"]
+}
+
+test "notices and passes are sign-offs, failures and damage are problems, and repeats count once" {
+  lots = read(
+    completions: "1,pipes,2026-03-02 16:00\n1,pipes,2026-03-02 16:00",
+    inspections: "1,pipes,2026-03-05 10:00,Pass\n1,pipes,2026-03-04 10:00,FAIL",
+    damage: "1,pipes,2026-03-09 10:00,wall,nail\n1,wall,2026-03-03 10:00,,\n".repeat(2),
+  )
+  expect lots[0].sign_offs.map(sign_off => sign_off.kind) == [:notice, :passed_inspection]
+  expect lots[0].problems.map(problem => problem.kind)
+    == [:damage(none), :failed_inspection, :damage(1)]
+  expect lots[0].problems[2].note == "nail"
+}
+
+test "a record that makes no sense is refused, with its file and line" {
+  stay = "1,pipes,Pat,2026-03-02 08:00,2026-03-02 09:00"
+  expect refusal("{stay},0,yes") == "checkins.csv, line 2: workers: must be at least 1"
+  expect refusal("{stay},1,") == "checkins.csv, line 2: worked: must be yes or no"
+  expect refusal("{stay},1,yes\n{stay},1,yes")
+    == "checkins.csv, line 3: this check-in repeats line 2"
+  expect refusal("{stay},{Int.max_value()},yes") == "checkins.csv, line 2: {too_many_hours}"
+  expect refusal("{stay},2000000000000000,yes\n{stay},2000000000000000,no")
+    == "checkins.csv, line 3: {too_many_hours}"
+  expect refusal("1,pipes,Pat,2026-03-02 08:00,2026-03-02 07:00,1,yes")
+    == "checkins.csv, line 2: the crew left before it arrived"
+  expect refusal(
+    completions: "1,pipes,{each("2026-03-02", "2026-02-30 08:00", "2026-03-02 08:00Z")}"
+  ) == "completions.csv, line 2: finished: must be a date and time, such as 2026-03-02 07:30"
+  expect refusal(inspections: "1,pipes,2026-03-02 08:00,partial")
+    == "inspections.csv, line 2: result: must be pass or fail"
+  expect refusal(damage: "1,pipes,2026-03-02 08:00,roof,")
+    == `damage.csv, line 2: "roof" isn't in the plan`
+}
