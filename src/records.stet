@@ -42,6 +42,7 @@ pub fn read_lots(plan: Plan, sheets: Sheets) -> List<Lot> {
 
   var lots = List<Lot>()
   for _, lot in take site.lots { lots.push(in_order(lot)) }
+  for edit lot in lots { lot.join_same_day_check_ins(plan) }
 
   // Shorter names come first, so that lot 9 is before lot 10.
   lots.sort_by(lot => (lot.name.size, lot.name[..]))

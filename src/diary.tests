@@ -1,0 +1,53 @@
+// A short way to write down what happened on a lot, for other tests.
+import ./lots { Lot }
+import ./plan { Plan }
+import ./records { Sheets }
+
+pub const plan_text = """
+  work,visits,after,covers
+  pipes,1,,
+  wires,1,,
+  wall,1,,pipes;wires
+  paint,2,,wall
+  taps,1,paint,
+  """
+
+pub fn small_plan() -> Plan { Plan.read(plan_text) }
+
+// Entries are separated by semicolons or lines. Each has a day of March 2026, whose 2nd is a
+// Monday, an hour, an event and a piece of work, as in "2 8 work pipes; 2 12 done pipes". The
+// events are:
+// - `work`, a visit of two crew hours, and `trip`, one of an hour in which no work was done
+// - `done`, a completion notice, and `pass` and `fail`, inspections
+// - `damage`, where a second piece of work is the one that caused it
+pub fn sheets(diary: Str) -> Sheets {
+  var files = Sheets {
+    check_ins: "lot,work,arrived,left,crew,workers,worked\n",
+    completions: "lot,work,finished\n",
+    inspections: "lot,work,inspected,result\n",
+    damage: "lot,work,found,caused_by\n",
+  }
+
+  for entry in diary.replace("\n", ";").split(';') {
+    if entry.is_blank() { continue }
+    words = entry.words().list()
+    (day, hour, work) = (number(words[0]), number(words[1]), words[3])
+    start = "1,{work},{stamp(day, hour)}"
+    match words[2] {
+      "work" => files.check_ins.add("{start},{stamp(day, hour + 2)},{work} crew,1,yes\n")
+      "trip" => files.check_ins.add("{start},{stamp(day, hour + 1)},{work} crew,1,no\n")
+      "done" => files.completions.add("{start}\n")
+      "damage" => files.damage.add("{start},{words.get(4) else ""}\n")
+      else => files.inspections.add("{start},{words[2]}\n")
+    }
+  }
+
+  files
+}
+
+pub fn lot(diary: Str) -> Lot {
+  records.read_lots(small_plan(), sheets(diary)).first() else Lot { name: "1" }
+}
+
+fn number(word: Str) -> Int { word.to_int() else panic("an entry begins with two numbers") }
+fn stamp(day: Int, hour: Int) -> Text { "2026-03-{day.zero_pad(2)} {hour.zero_pad(2)}:00" }
