@@ -1,0 +1,34 @@
+// What a visit turned out to be.
+import ./lots { Visit }
+import ./plan { Work }
+
+pub table Kind | title: Str {
+  first_work   | "first work"
+  continuation | "continuation"
+  wasted_trip  | "wasted trip"
+  rework       | "rework"
+}
+
+pub type Waste = premature(waiting_for: List<Work>) | already_finished | other
+
+pub type Verdict =
+  | first_work
+  | planned_return
+  | overrun  // The work took more visits than were planned, with nothing to mend.
+  | wasted_trip(Waste)
+  | rework
+
+pub fn Verdict.kind(self) -> Kind {
+  match self {
+    :first_work => :first_work
+    :planned_return | :overrun => :continuation
+    :wasted_trip(_) => :wasted_trip
+    :rework => :rework
+  }
+}
+
+pub data Finding { visit: Visit, verdict: Verdict }
+
+pub fn Finding.is_rework_of(self, work: Work) -> Bool {
+  @visit.work == work and @verdict.kind() == :rework
+}
