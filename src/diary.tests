@@ -12,6 +12,12 @@ pub const plan_text = """
   taps,1,paint,
   """
 
+// Five visits in the first week, which build all but the taps as planned.
+pub const built = """
+  2 8 work pipes; 2 12 done pipes; 2 8 work wires; 2 12 done wires; 3 8 work wall; 3 12 done wall;
+  4 8 work paint; 5 8 work paint; 5 12 done paint;
+  """
+
 pub fn small_plan() -> Plan { Plan.read(plan_text) }
 
 // Entries are separated by semicolons or lines. Each has a day of March 2026, whose 2nd is a

@@ -1,5 +1,5 @@
 // What a visit turned out to be.
-import ./lots { Visit }
+import ./lots { ProblemId, Visit }
 import ./plan { Work }
 
 pub table Kind | title: Str {
@@ -11,19 +11,27 @@ pub table Kind | title: Str {
 
 pub type Waste = premature(waiting_for: List<Work>) | already_finished | other
 
+// Only a wasted trip or rework can be charged to a problem, and only to one.
 pub type Verdict =
   | first_work
   | planned_return
   | overrun  // The work took more visits than were planned, with nothing to mend.
-  | wasted_trip(Waste)
-  | rework
+  | wasted_trip(waste: Waste, cause: ProblemId?)
+  | rework(cause: ProblemId?)
 
 pub fn Verdict.kind(self) -> Kind {
   match self {
     :first_work => :first_work
     :planned_return | :overrun => :continuation
-    :wasted_trip(_) => :wasted_trip
-    :rework => :rework
+    :wasted_trip(_, _) => :wasted_trip
+    :rework(_) => :rework
+  }
+}
+
+pub fn Verdict.cause(self) -> ProblemId? {
+  match self {
+    :wasted_trip(_, cause) | :rework(cause) => cause
+    :first_work | :planned_return | :overrun => none
   }
 }
 

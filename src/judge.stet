@@ -1,4 +1,5 @@
 // Sorts a lot's visits into first work, continuation, wasted trips and rework.
+import ./causes { Evidence, was_reported }
 import ./findings { Finding, Verdict }
 import ./lots { Lot, Visit }
 import ./plan { Plan }
@@ -16,7 +17,7 @@ spec fn respects_the_plan(plan: Plan, earlier: [Finding], visit: Visit, verdict:
   (verdict is :first_work) == (visit.worked and made == 0)
     and (verdict is :planned_return)
       == (visit.worked and 0 < made < plan.stages[visit.work].planned_visits)
-    and (verdict is :wasted_trip(_)) == (not visit.worked)
+    and (verdict is :wasted_trip(_, _)) == (not visit.worked)
 }
 
 // A trip is premature exactly when no work was done, and required work was unfinished on arrival.
@@ -31,53 +32,78 @@ spec fn is_fair_on_timing(
     not was_finished(lot, earlier, needed, visit.arrived)
   }
 
-  (verdict is :wasted_trip(:premature(_))) == (was_early and not visit.worked)
+  (verdict is :wasted_trip(:premature(_), _)) == (was_early and not visit.worked)
 }
 
-pub fn judge_visits(plan: Plan, lot: Lot) -> List<Finding> {
+// A problem is only charged for a visit that began after it was reported, and only for rework on
+// the faulty work itself or on work that covers it.
+spec fn is_fair_on_blame(plan: Plan, lot: Lot, visit: Visit, verdict: Verdict) -> Bool {
+  match verdict {
+    :rework(some(id)) => was_reported(lot, id, visit.arrived)
+      and (lot.problems[id].work == visit.work
+        or plan.stages[visit.work].buried.has(lot.problems[id].work))
+    :wasted_trip(_, some(id)) => was_reported(lot, id, visit.arrived)
+    else => true
+  }
+}
+
+pub fn judge_visits(evidence: Evidence) -> List<Finding> {
   // Every visit gets one verdict.
-  claim result.map(finding => finding.visit) == lot.visits
+  claim result.map(finding => finding.visit) == evidence.lot.visits
   claim every at, finding in result {
-    respects_the_plan(plan, result[..at], finding.visit, finding.verdict)
+    respects_the_plan(evidence.plan, result[..at], finding.visit, finding.verdict)
   }
 
   claim every at, finding in result {
-    is_fair_on_timing(plan, lot, result[..at], finding.visit, finding.verdict)
+    is_fair_on_timing(evidence.plan, evidence.lot, result[..at], finding.visit, finding.verdict)
+  }
+
+  claim every finding in result {
+    is_fair_on_blame(evidence.plan, evidence.lot, finding.visit, finding.verdict)
   }
 
   var judged = List<Finding>()
-  for visit in lot.visits {
-    verdict = judge_visit(plan, lot, judged, visit)
+  for visit in evidence.lot.visits {
+    verdict = judge_visit(evidence, judged, visit)
     judged.push(Finding { visit, verdict })
   }
 
   judged
 }
 
-fn judge_visit(plan: Plan, lot: Lot, earlier: [Finding], visit: Visit) -> Verdict {
-  claim respects_the_plan(plan, earlier, visit, result)
-  claim is_fair_on_timing(plan, lot, earlier, visit, result)
+fn judge_visit(evidence: Evidence, earlier: [Finding], visit: Visit) -> Verdict {
+  claim respects_the_plan(evidence.plan, earlier, visit, result)
+  claim is_fair_on_timing(evidence.plan, evidence.lot, earlier, visit, result)
+  claim is_fair_on_blame(evidence.plan, evidence.lot, visit, result)
 
-  made = earlier.count(finding => finding.visit.worked and finding.visit.work == visit.work)
-  is_planned = made < plan.stages[visit.work].planned_visits
+  (work, now) = (visit.work, visit.arrived)
+  made = earlier.count(finding => finding.visit.worked and finding.visit.work == work)
+  is_planned = made < evidence.plan.stages[work].planned_visits
   if not visit.worked {
-    return judge_wasted_trip(plan, lot, earlier, visit, is_planned)
+    return judge_wasted_trip(evidence, earlier, visit, is_planned)
   }
 
   if made == 0 { return :first_work }
   if is_planned { return :planned_return }
-  if progress.is_finished(lot, earlier, visit.work, visit.arrived) { :rework } else { :overrun }
+  if evidence.cause_of_return(earlier, work, now) is some(cause) { return :rework(cause) }
+  if progress.is_finished(evidence.lot, earlier, work, now) { :rework(none) } else { :overrun }
 }
 
 fn judge_wasted_trip(
-  plan: Plan,
-  lot: Lot,
+  evidence: Evidence,
   earlier: [Finding],
   visit: Visit,
   is_planned: Bool,
 ) -> Verdict {
-  waiting_for = progress.waiting_for(plan, lot, earlier, visit.work, visit.arrived)
-  if not waiting_for.is_empty() { return :wasted_trip(:premature(waiting_for)) }
-  was_needed = is_planned or not progress.is_finished(lot, earlier, visit.work, visit.arrived)
-  :wasted_trip(if was_needed { :other } else { :already_finished })
+  (work, now) = (visit.work, visit.arrived)
+  callback = if is_planned { none } else { evidence.cause_of_return(earlier, work, now) }
+  waiting_for = progress.waiting_for(evidence.plan, evidence.lot, earlier, work, now)
+  if not waiting_for.is_empty() {
+    cause = evidence.cause_of_wait(earlier, waiting_for, now) else callback
+    return :wasted_trip(:premature(waiting_for), cause)
+  }
+
+  was_needed =
+    is_planned or callback is not none or not progress.is_finished(evidence.lot, earlier, work, now)
+  :wasted_trip(if was_needed { :other } else { :already_finished }, callback)
 }

@@ -2,10 +2,12 @@ import ./diary
 
 const pipes = 0
 const wires = 1
+const paint = 3
 const roughed_in = "2 12 done pipes; 2 12 pass wires;"
 
 fn verdicts(entries: Str) -> List<Verdict> {
-  judge_visits(diary.small_plan(), diary.lot(entries)).map(finding => finding.verdict)
+  (plan, lot) = (diary.small_plan(), diary.lot(entries))
+  judge_visits(Evidence(plan, lot, 5 * 24h)).map(finding => finding.verdict)
 }
 
 test "a planned second visit isn't rework, whatever came before it" {
@@ -21,21 +23,25 @@ test "a wasted trip doesn't use up a planned visit" {
 
 test "a visit beyond the plan continues unfinished work, and redoes finished work" {
   expect verdicts("2 8 work pipes; 3 8 work pipes; 3 9 done pipes; 4 8 work pipes")
-    == [:first_work, :overrun, :rework]
+    == [:first_work, :overrun, :rework(none)]
 }
 
 test "a trip is premature by what was finished when the crew arrived" {
-  expect verdicts("2 8 trip wall") == [:wasted_trip(:premature([pipes, wires]))]
+  expect verdicts("2 8 trip wall") == [:wasted_trip(:premature([pipes, wires]), none)]
   expect verdicts("2 8 done pipes; 2 9 done wires; 2 8 trip wall")
-    == [:wasted_trip(:premature([wires]))]
-  expect verdicts(roughed_in + "3 8 trip wall; 3 9 fail pipes") == [:wasted_trip(:other)]
+    == [:wasted_trip(:premature([wires]), none)]
+  expect verdicts(roughed_in + "3 8 trip wall; 3 9 fail pipes") == [:wasted_trip(:other, none)]
 }
 
 test "a problem or rework makes work unfinished again, until it's signed off" {
-  setback = each("2 12 fail pipes;", "3 8 damage pipes;", "2 8 work pipes; 3 8 work pipes;")
+  (setback, cause) = each(
+    ("2 12 fail pipes;", some(0)),
+    ("3 8 damage pipes;", some(0)),
+    ("2 8 work pipes; 3 8 work pipes;", none),
+  )
   expect verdicts(roughed_in + setback + "4 8 trip wall; 4 12 done pipes; 5 8 trip wall")
       .last_items(2)
-    == [:wasted_trip(:premature([pipes])), :wasted_trip(:other)]
+    == [:wasted_trip(:premature([pipes]), cause), :wasted_trip(:other, none)]
 }
 
 test "a crew that came early and worked anyway didn't waste its trip" {
@@ -44,5 +50,67 @@ test "a crew that came early and worked anyway didn't waste its trip" {
 
 test "a trip for finished work had nothing to do" {
   expect verdicts("2 8 work pipes; 2 12 done pipes; 3 8 trip pipes")[1]
-    == :wasted_trip(:already_finished)
+    == :wasted_trip(:already_finished, none)
+}
+
+// The verdicts on the visits that follow the building of a house.
+fn after_building(entries: Str) -> List<Verdict> { verdicts(diary.built + entries)[5..] }
+
+test "a failed pipe test brings back the plumber, and whoever covered the pipes" {
+  expect after_building(
+    "9 8 fail pipes; 10 8 work wall; 10 10 done wall; 11 8 work pipes;"
+      + "11 12 pass pipes; 12 8 work wall; 13 8 work paint; 13 8 work wires"
+  ) == [:rework(0), :rework(0), :rework(0), :rework(none), :rework(0)]
+}
+
+test "a problem doesn't explain an earlier visit, or work that's beneath it" {
+  expect after_building("9 8 work pipes; 9 9 fail pipes") == [:rework(none)]
+  expect after_building("9 8 damage wall; 10 8 work pipes") == [:rework(none)]
+}
+
+test "a pipe that was mended before the wall went up doesn't explain the wall" {
+  expect verdicts(
+    "2 8 work pipes; 2 12 fail pipes; 3 8 work pipes; 3 12 pass pipes;"
+      + "4 8 work wall; 5 8 work wall"
+  ) == [:first_work, :rework(0), :first_work, :overrun]
+}
+
+test "a failure that passed with no repair opened no wall" {
+  expect after_building("9 8 fail pipes; 10 8 pass pipes; 11 8 work wall") == [:rework(none)]
+}
+
+test "a problem stops explaining work that's restored, and any work after the window" {
+  repair = "9 8 damage pipes; 10 6 work pipes; 10 8 done pipes;"
+  expect after_building(repair + "11 8 work wall; 11 12 done wall; 12 8 work wall")
+    == [:rework(0), :rework(0), :rework(none)]
+  expect after_building(repair + "15 8 work wall; 15 9 work paint")
+    == [:rework(0), :rework(0), :rework(none)]
+}
+
+test "a notice settles damage, but a failed inspection has to pass" {
+  repair = "10 8 work pipes; 10 12 done pipes; 11 8 work pipes"
+  expect after_building("9 8 damage pipes;" + repair) == [:rework(0), :rework(none)]
+  expect after_building("9 8 fail pipes;" + repair) == [:rework(0), :rework(0)]
+}
+
+test "of two problems behind one wall, the one that opened it pays" {
+  expect after_building(
+    "9 8 fail pipes; 10 8 work wall; 11 8 fail wires;"
+      + "12 8 work wires; 13 8 work wall; 14 8 work paint"
+  ) == [:rework(0), :rework(1), :rework(0), :rework(0)]
+  expect after_building("9 8 fail pipes; 9 8 fail wires; 10 8 work wall") == [:rework(1)]
+  expect after_building("9 8 damage wall; 9 9 fail pipes; 10 8 work wall") == [:rework(0)]
+}
+
+test "a wasted trip is charged to the problem that held it up or called for it" {
+  expect verdicts(roughed_in + "3 8 fail pipes; 4 8 trip wall")
+    == [:wasted_trip(:premature([pipes]), 0)]
+  expect after_building("9 8 damage pipes; 10 8 work paint; 11 8 trip taps")[1]
+    == :wasted_trip(:premature([paint]), 0)
+  expect after_building("9 8 fail pipes; 10 8 trip pipes") == [:wasted_trip(:other, 0)]
+}
+
+test "a wait for work that's merely under way isn't charged to a problem beneath it" {
+  expect verdicts("2 8 work paint; 3 8 fail pipes; 4 8 trip taps")[1]
+    == :wasted_trip(:premature([paint]), none)
 }

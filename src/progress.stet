@@ -14,7 +14,7 @@ pub spec fn was_finished(lot: Lot, earlier: [Finding], work: Work, now: Moment) 
       })
       and not (any finding in earlier {
         finding.visit.work == work
-          and finding.verdict is :rework
+          and finding.verdict is :rework(_)
           and sign_off.at < finding.visit.arrived < now
       })
   }

@@ -1,0 +1,109 @@
+// Which problem brought a crew back.
+import ./findings { Finding }
+import ./lots { Lot, Problem, ProblemId }
+import ./plan { Plan, Work }
+
+// All that's needed to judge one lot.
+pub type Evidence {
+  pub readonly plan: read Plan,
+  pub readonly lot: read Lot,
+  pub readonly window: Duration,       // How long after it's mended a problem can explain a visit.
+  pub readonly mended: List<Moment?>,  // For each problem, when its work was next signed off.
+}
+
+pub fn Evidence.new(plan: Plan, lot: Lot, window: Duration) -> Evidence {
+  mended = lot.problems.map(problem => {
+    lot.sign_offs.first_where(
+      sign_off => sign_off.work == problem.work and sign_off.at > problem.at
+    )?.at
+  })
+
+  Evidence { plan, lot, window, mended }
+}
+
+pub spec fn was_reported(lot: Lot, id: ProblemId, now: Moment) -> Bool {
+  id < lot.problems.size and lot.problems[id].at <= now
+}
+
+// The one problem that best explains an unplanned return to `work`. A problem with that work itself
+// comes first, then one for which the covering has already been opened, and then the latest.
+pub fn Evidence.cause_of_return(self, earlier: [Finding], work: Work, now: Moment) -> ProblemId? {
+  claim if result is some(id) {
+    was_reported(@lot, id, now) and @plan.is_disturbed_by(work, @lot.problems[id].work)
+  }
+
+  suspects =
+    List.filled_by(@lot.problems.size, id => ProblemId(id)).filter(id => @calls_back(id, work, now))
+  suspects.last_where(id => @lot.problems[id].work == work)
+    else suspects.last_where(id => @has_opened_up(earlier, id, work))
+    else suspects.last()
+}
+
+// The problem that has left one of these pieces of work unfinished. If several have, it's the
+// first.
+pub fn Evidence.cause_of_wait(
+  self,
+  earlier: [Finding],
+  unfinished: [Work],
+  now: Moment,
+) -> ProblemId? {
+  claim if result is some(id) { was_reported(@lot, id, now) }
+
+  unfinished.filter_map(work => @cause_of_setback(earlier, work, now)).min()
+}
+
+fn Evidence.cause_of_setback(self, earlier: [Finding], work: Work, now: Moment) -> ProblemId? {
+  id = try @cause_of_return(earlier, work, now)
+  has_set_back = @lot.problems[id].work == work
+    or earlier.any(finding => finding.visit.work == work and finding.verdict == :rework(id))
+  if has_set_back { id } else { none }
+}
+
+// Whether a problem may still need a crew to come back to `work`.
+fn Evidence.calls_back(self, id: ProblemId, work: Work, now: Moment) -> Bool {
+  problem = @lot.problems[id]
+  if problem.at > now or not @plan.is_disturbed_by(work, problem.work) { return false }
+  mended = @mended[id] else return true
+  if now < mended { return true }
+  if now - mended > @window { return false }
+  if work == problem.work {
+    @awaits_pass(problem, now)
+  } else {
+    @awaits_patch(problem, mended, work, now)
+  }
+}
+
+// A crew's own notice doesn't settle a failed inspection.
+fn Evidence.awaits_pass(self, problem: Problem, now: Moment) -> Bool {
+  problem.kind is :failed_inspection and not @lot.sign_offs.any(sign_off => {
+    sign_off.work == problem.work
+      and sign_off.kind == :passed_inspection
+      and problem.at < sign_off.at <= now
+  })
+}
+
+// Whether `cover` was in the way of a repair, and hasn't been signed off since.
+fn Evidence.awaits_patch(self, problem: Problem, mended: Moment, cover: Work, now: Moment) -> Bool {
+  was_repaired = @lot.visits.any(visit => {
+    visit.worked
+      and visit.work == problem.work
+      and visit.left > problem.at
+      and visit.arrived <= mended
+  })
+
+  was_in_the_way =
+    @lot.visits.any(visit => visit.worked and visit.work == cover and visit.arrived < mended)
+  is_restored =
+    @lot.sign_offs.any(sign_off => sign_off.work == cover and mended <= sign_off.at <= now)
+  was_repaired and was_in_the_way and not is_restored
+}
+
+// Whether a problem has already caused rework on `cover`, or on a layer between the two.
+fn Evidence.has_opened_up(self, earlier: [Finding], id: ProblemId, cover: Work) -> Bool {
+  earlier.any(finding => {
+    layer = finding.visit.work
+    finding.verdict == :rework(id)
+      and layer != @lot.problems[id].work
+      and @plan.is_disturbed_by(cover, layer)
+  })
+}
