@@ -74,11 +74,9 @@ fn Evidence.calls_back(self, id: ProblemId, work: Work, now: Moment) -> Bool {
 }
 
 // A crew's own notice doesn't settle a failed inspection.
-fn Evidence.awaits_pass(self, problem: Problem, now: Moment) -> Bool {
+pub fn Evidence.awaits_pass(self, problem: Problem, now: Moment) -> Bool {
   problem.kind is :failed_inspection and not @lot.sign_offs.any(sign_off => {
-    sign_off.work == problem.work
-      and sign_off.kind == :passed_inspection
-      and problem.at < sign_off.at <= now
+    sign_off.is_pass_of(problem.work) and problem.at < sign_off.at <= now
   })
 }
 

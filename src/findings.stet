@@ -40,3 +40,9 @@ pub data Finding { visit: Visit, verdict: Verdict }
 pub fn Finding.is_rework_of(self, work: Work) -> Bool {
   @visit.work == work and @verdict.kind() == :rework
 }
+
+pub fn Finding.is_traced(self) -> Bool {
+  claim result == (@verdict is :rework(some(_)) | :wasted_trip(_, some(_)))
+
+  @verdict.cause() is not none
+}

@@ -19,6 +19,10 @@ pub type SignOffKind = notice | passed_inspection
 // A record that says that a piece of work is finished.
 pub data SignOff { work: Work, at: Moment, kind: SignOffKind }
 
+pub fn SignOff.is_pass_of(self, work: Work) -> Bool {
+  @work == work and @kind == :passed_inspection
+}
+
 pub type ProblemKind = failed_inspection | damage(caused_by: Work?)
 pub data Problem { work: Work, at: Moment, kind: ProblemKind, note: Text }
 

@@ -1,0 +1,44 @@
+import time
+import ./diary
+import ./judge
+
+// Each chain's problems, and the days of its visits, for what followed the building of a house.
+fn chains_after(entries: Str) -> List<Text> {
+  (plan, lot) = (diary.small_plan(), diary.lot(diary.built + entries))
+  evidence = Evidence(plan, lot, 5 * 24h)
+  trace_chains(evidence, judge.judge_visits(evidence)).map(chain => {
+    "{chain.problems()} {chain.visits.map(finding => time.date(finding.visit.arrived).day)}"
+  })
+}
+
+test "a visit that two problems needed is charged to one" {
+  expect chains_after(
+    "9 8 fail pipes; 9 9 fail wires; 10 8 work wall; 11 8 work pipes; 12 8 work wires"
+  ) == ["[0] [11]", "[1] [10, 12]"]
+}
+
+test "a second failure is the same problem, unless the work passed in between" {
+  first = "9 8 fail pipes; 10 8 work pipes; 10 12 done pipes;"
+  second = "12 8 fail pipes; 13 8 work pipes"
+  expect chains_after(first + second) == ["[0, 1] [10, 13]"]
+  expect chains_after(first + "11 8 pass pipes;" + second) == ["[0] [10]", "[1] [13]"]
+}
+
+test "damage that's done during a repair is charged to what started the repair" {
+  expect chains_after(
+    "9 8 fail pipes; 10 8 work wall; 10 9 damage wires wall; 11 8 work wires;"
+      + "11 9 damage paint wires; 12 8 work paint"
+  ) == ["[0, 1, 2] [10, 11, 12]"]
+}
+
+test "damage starts a chain if it came from planned work, from nobody, or long after a repair" {
+  damage = each("11 8 damage wires paint", "11 8 damage wires", "16 8 damage wires wall")
+  expect chains_after("9 8 fail pipes; 10 8 work wall; {damage}; 17 8 work wires")
+    == ["[0] [10]", "[1] [17]"]
+}
+
+test "work that had passed, and fails after rework, belongs to that rework's chain" {
+  story = "9 8 damage pipes; 10 8 work wall; 11 8 fail wall; 12 8 work wall"
+  expect chains_after("6 8 pass wall;" + story) == ["[0, 1] [10, 12]"]
+  expect chains_after(story) == ["[0] [10]", "[1] [12]"]
+}
