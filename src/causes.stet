@@ -67,17 +67,24 @@ fn Evidence.calls_back(self, id: ProblemId, work: Work, now: Moment) -> Bool {
   if now < mended { return true }
   if now - mended > @window { return false }
   if work == problem.work {
-    @awaits_pass(problem, now)
+    not @is_settled(id, now)
   } else {
     @awaits_patch(problem, mended, work, now)
   }
 }
 
-// A crew's own notice doesn't settle a failed inspection.
-pub fn Evidence.awaits_pass(self, problem: Problem, now: Moment) -> Bool {
-  problem.kind is :failed_inspection and not @lot.sign_offs.any(sign_off => {
-    sign_off.is_pass_of(problem.work) and problem.at < sign_off.at <= now
-  })
+// Damage is settled once it's mended, but a failed inspection has to pass.
+pub fn Evidence.settled_at(self, id: ProblemId) -> Moment? {
+  problem = @lot.problems[id]
+  match problem.kind {
+    :damage(_) => @mended[id]
+    :failed_inspection =>
+      @lot.sign_offs.first_where(pass => pass.is_pass_of(problem.work) and pass.at > problem.at)?.at
+  }
+}
+
+pub fn Evidence.is_settled(self, id: ProblemId, now: Moment) -> Bool {
+  @settled_at(id) is some(settled) and settled <= now
 }
 
 // Whether `cover` was in the way of a repair, and hasn't been signed off since.

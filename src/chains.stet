@@ -64,10 +64,7 @@ fn parent_of_failure(evidence: Evidence, judged: [Finding], id: ProblemId) -> Pr
   previous = evidence.lot.problems[..id].find_last_where(
     other => other.work == problem.work and other.kind is :failed_inspection
   )
-  if previous is some(failure)
-      and evidence.awaits_pass(evidence.lot.problems[failure], problem.at) {
-    return failure
-  }
+  if previous is some(failure) and not evidence.is_settled(failure, problem.at) { return failure }
 
   pass = try evidence.lot.sign_offs.last_where(
     sign_off => sign_off.is_pass_of(problem.work) and sign_off.at <= problem.at

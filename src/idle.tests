@@ -1,0 +1,34 @@
+type Day = Int where -15 <= it <= 15
+type Length = Int where 0 <= it <= 12
+
+fn noon(day: Int) -> Moment { Moment.epoch() + day * 24h + 12h }
+
+test "idle days match a walk through the calendar" (
+  stays: List<(Day, Bool, Bool)>,
+  periods: List<(Day, Length)>,
+) {
+  var visits = List<Visit>(), busy = Set<Int>()
+  for (day, is_overnight, worked) in stays {
+    last = if is_overnight { day + 1 } else { day }
+    visits.push(Visit {
+      work: 0,
+      crew: "a",
+      arrived: noon(day),
+      left: noon(last),
+      labor: 0,
+      worked,
+    })
+
+    if worked { busy.extend([day, last]) }
+  }
+
+  spans = periods.sorted().map(((first, length)) => Span { first, last: first + length })
+  var expected = List<IdleDay>()
+  for day in -20..40 {
+    if busy.has(day) or time.date(noon(day)).weekday() > 5 { continue }
+    charged_to = spans.find_where(span => span.first < day < span.last) else continue
+    expected.push(IdleDay { day, charged_to })
+  }
+
+  expect idle_days(visits, spans) == expected
+}
