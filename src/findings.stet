@@ -46,3 +46,5 @@ pub fn Finding.is_traced(self) -> Bool {
 
   @verdict.cause() is not none
 }
+
+pub fn labor_of(visits: [Finding]) -> Int { visits.sum(finding => finding.visit.labor) }

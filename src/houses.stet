@@ -12,6 +12,11 @@ pub data Setback { chain: Chain, idle_days: Int, is_open: Bool }
 
 pub data House { lot: Lot, visits: List<Finding>, setbacks: List<Setback> }
 
+// The wasted trips and rework that no recorded problem explains.
+pub fn House.untraced(self) -> List<Finding> {
+  @visits.filter(finding => finding.verdict is :rework(none) | :wasted_trip(_, none))
+}
+
 pub fn rebuild(plan: Plan, lot: Lot, window: Duration) -> House {
   evidence = Evidence(plan, lot, window)
   visits = judge.judge_visits(evidence)
