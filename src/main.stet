@@ -4,10 +4,12 @@
 import cli
 import io
 import system
+import unicode
 import ./houses
 import ./plan { Plan }
 import ./records { Sheets }
 import ./sheet { Mistake, Sheet }
+import ./story
 import ./summary
 
 type Days = Int where it >= 0, "can't be negative"
@@ -16,25 +18,35 @@ type Days = Int where it >= 0, "can't be negative"
 // completions.csv, inspections.csv and damage.csv.
 data Options {
   folder: cli.File,
+  lot: Text?,         // report on this lot alone
   window: Days = 30,  // how many days after it's mended a problem can still explain a visit
 }
 
-Options is cli.Cli { folder as "FOLDER", window as "--window DAYS" }
+Options is cli.Cli {
+  folder as "FOLDER", lot as "--lot LOT", window as "--window DAYS"
+}
+
+type NoSuchLot { name: Text }
 
 fn read_sheet(folder: Path, file: Sheet) -> Text { io.read_text("{folder}/{file.file_name}") }
 
 fn run(options: Options) -> Text {
   folder = options.folder.path()
   plan = Plan.read(read_sheet(folder, :plan))
-  lots = records.read_lots(plan, Sheets {
+  var lots = records.read_lots(plan, Sheets {
     check_ins: read_sheet(folder, :check_ins),
     completions: read_sheet(folder, :completions),
     inspections: read_sheet(folder, :inspections),
     damage: read_sheet(folder, :damage),
   })
 
+  if options.lot is some(name) {
+    lots.retain(lot => unicode.name_key(lot.name) == unicode.name_key(name))
+    if lots.is_empty() { fail NoSuchLot { name } }
+  }
+
   built = lots.map(lot => houses.rebuild(plan, lot, options.window * 24h))
-  summary.summary(plan, built)
+  summary.summary(plan, built) + built.map(house => story.lot_story(plan, house)).join("")
 }
 
 // Prints the message on standard error, with any control characters escaped, and returns the code.
@@ -47,6 +59,7 @@ fn main() -> u8 {
   output = run(options) catch failure {
     return match failure {
       Mistake(mistake) => report_error(1, "{mistake}")
+      NoSuchLot(lot) => report_error(2, "there are no records for lot {lot.name}")
       io.Error(unreadable) => report_error(2, "{unreadable}")
     }
   }

@@ -52,3 +52,28 @@ test "a reader that goes away ends the tool with 141" with scenarios {
     expect process.wait_for_exit(1m) == 141
   })
 }
+
+test "--lot narrows the whole report to one lot" with scenarios {
+  with_site(diary.built, () => {
+    write_file("site/damage.csv", "lot,work,found,caused_by\nB2,wall,2026-03-09 08:00,\n")
+    expect run_command("site").stdout.starts_with("5 visits to 2 lots\n")
+    report = run_command("site --lot b2").stdout
+    expect report.starts_with("0 visits to 1 lot\n") and report.contains("Lot B2:")
+    expect not report.contains("Lot 1:")
+    expect run_command("site --lot 7")
+      == CommandResult { exit_code: 2, stderr: "comeback: there are no records for lot 7\n" }
+  })
+}
+
+test "--window sets how long a mended problem explains visits" with scenarios {
+  with_site(
+    diary.built + "9 8 fail pipes; 10 8 work pipes; 11 8 pass pipes; 20 8 work wall",
+    () => {
+      for option in ["", "--window 9", "--window 9223372036854775807"] {
+        expect run_command("site {option}").stdout.contains("rework (covers pipes)")
+      }
+
+      expect run_command("site --window 8").stdout.contains("rework (no recorded cause)")
+    },
+  )
+}
