@@ -19,6 +19,7 @@ type Days = Int where it >= 0, "can't be negative"
 data Options {
   folder: cli.File,
   lot: Text?,         // report on this lot alone
+  timeline: Bool,     // also list all that happened on each lot
   window: Days = 30,  // how many days after it's mended a problem can still explain a visit
 }
 
@@ -46,7 +47,17 @@ fn run(options: Options) -> Text {
   }
 
   built = lots.map(lot => houses.rebuild(plan, lot, options.window * 24h))
-  summary.summary(plan, built) + built.map(house => story.lot_story(plan, house)).join("")
+  report(plan, built, options.timeline)
+}
+
+fn report(plan: Plan, built: [houses.House], has_timeline: Bool) -> Text {
+  var text = summary.summary(plan, built)
+  for house in built {
+    text += story.lot_story(plan, house)
+    if has_timeline { text += story.timeline(plan, house) }
+  }
+
+  text
 }
 
 // Prints the message on standard error, with any control characters escaped, and returns the code.

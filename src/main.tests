@@ -77,3 +77,22 @@ test "--window sets how long a mended problem explains visits" with scenarios {
     },
   )
 }
+
+test "--timeline adds every record, in order" with scenarios {
+  with_site(
+    "4 8 pass pipes; 3 8 work pipes; 2 8 work pipes; 2 12 fail pipes; 2 12 done pipes",
+    () => {
+      timeline = """
+
+          Timeline
+            2026-03-02 08:00  2.00 h  pipes, pipes crew: first work (planned)
+            2026-03-02 12:00          pipes reported complete
+            2026-03-02 12:00          pipes failed inspection
+            2026-03-03 08:00  2.00 h  pipes, pipes crew: rework (repair)
+            2026-03-04 08:00          pipes passed inspection
+
+        """
+      expect run_command("site --timeline").stdout == run_command("site").stdout + timeline
+    },
+  )
+}

@@ -2,7 +2,7 @@
 import printf
 import ./findings { Finding, Kind, labor_of }
 import ./houses { House, Setback }
-import ./lots { Problem }
+import ./lots { Problem, SignOff }
 import ./plan { Plan }
 import ./sheet { SiteTime }
 import ./wording { hours }
@@ -27,6 +27,14 @@ pub fn lot_story(plan: Plan, house: House) -> Text {
   text
 }
 
+// The whole construction: every visit, sign-off and problem.
+pub fn timeline(plan: Plan, house: House) -> Text {
+  entries = house.lot.sign_offs.map(sign_off => sign_off_entry(plan, sign_off))
+    + house.lot.problems.map(problem => problem_entry(plan, problem))
+    + house.visits.map(finding => visit_entry(plan, house, finding))
+  "\n  Timeline\n" + in_time_order(entries)
+}
+
 fn chain_story(plan: Plan, house: House, number: Int, setback: Setback) -> Text {
   chain = setback.chain
   var steps: List<Text> = [wording.problem_title(plan, house.lot.problems[chain.origin])]
@@ -45,6 +53,15 @@ fn chain_story(plan: Plan, house: House, number: Int, setback: Setback) -> Text 
 
 fn cost(visits: [Finding]) -> Text {
   "{visits.size.with_noun("visit", "visits")}, {hours(labor_of(visits))} crew hours"
+}
+
+fn sign_off_entry(plan: Plan, sign_off: SignOff) -> Entry {
+  what = match sign_off.kind {
+    :notice => "reported complete"
+    :passed_inspection => "passed inspection"
+  }
+
+  Entry { at: sign_off.at, what: "{plan.name(sign_off.work)} {what}" }
 }
 
 fn problem_entry(plan: Plan, problem: Problem) -> Entry {
