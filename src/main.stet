@@ -5,6 +5,7 @@ import cli
 import io
 import system
 import unicode
+import ./export
 import ./houses
 import ./plan { Plan }
 import ./records { Sheets }
@@ -20,8 +21,9 @@ data Options {
   folder: cli.File,
   lot: Text?,         // report on this lot alone
   timeline: Bool,     // also list all that happened on each lot
+  csv: Bool,          // print a row for each visit in place of the report
   window: Days = 30,  // how many days after it's mended a problem can still explain a visit
-}
+} where not (csv and timeline), "choose --csv or --timeline, not both"
 
 Options is cli.Cli {
   folder as "FOLDER", lot as "--lot LOT", window as "--window DAYS"
@@ -47,7 +49,7 @@ fn run(options: Options) -> Text {
   }
 
   built = lots.map(lot => houses.rebuild(plan, lot, options.window * 24h))
-  report(plan, built, options.timeline)
+  if options.csv { export.visits_csv(plan, built) } else { report(plan, built, options.timeline) }
 }
 
 fn report(plan: Plan, built: [houses.House], has_timeline: Bool) -> Text {

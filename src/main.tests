@@ -96,3 +96,29 @@ test "--timeline adds every record, in order" with scenarios {
     },
   )
 }
+
+test "--csv gives each visit with its original problem" with scenarios {
+  entries = "2 8 work pipes; 2 9 work wires; 3 7 damage taps; 3 8 fail pipes; 4 8 work pipes;"
+    + "4 9 damage wires pipes; 5 8 work wires"
+  with_site(entries, () => {
+    expect run_command("site --csv").stdout == """
+      lot,arrived,work,crew,crew_hours,kind,reason,problem_number,problem
+      1,2026-03-02 08:00,pipes,pipes crew,2.00,first work,planned,,
+      1,2026-03-02 09:00,wires,wires crew,2.00,first work,planned,,
+      1,2026-03-04 08:00,pipes,pipes crew,2.00,rework,repair,2,pipes failed inspection
+      1,2026-03-05 08:00,wires,wires crew,2.00,rework,repair,2,pipes failed inspection
+
+      """
+    expect run_command("site --csv --timeline").exit_code == 2
+  })
+}
+
+test "a crew's name can't run as a formula" with scenarios {
+  with_site("", () => {
+    write_file(
+      "site/checkins.csv",
+      diary.sheets("2 8 work pipes").check_ins.replace("pipes crew", "=1+1"),
+    )
+    expect run_command("site --csv").stdout.contains("'=1+1")
+  })
+}

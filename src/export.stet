@@ -1,0 +1,43 @@
+// One row for each visit, for a spreadsheet.
+import csv
+import printf
+import ./findings { Finding }
+import ./houses { House }
+import ./plan { Plan }
+import ./sheet { SiteTime }
+import ./wording
+
+pub fn visits_csv(plan: Plan, built: [House]) -> Text {
+  var out = csv.Writer.for_people(',', [:words], line_ending: :lf)
+  out.write_row([
+    "lot", "arrived", "work", "crew", "crew_hours", "kind", "reason", "problem_number", "problem",
+  ])
+  for house in built {
+    for finding in house.visits {
+      visit = finding.visit
+      (number, title) = charged_to(plan, house, finding) else ("", "")
+      cells: List<Text> = [
+        house.lot.name,
+        "{SiteTime { moment: visit.arrived }}",
+        plan.name(visit.work),
+        visit.crew,
+        wording.hours(visit.labor),
+        finding.verdict.kind().title,
+        wording.reason(plan, house.lot, finding),
+        number,
+        title,
+      ]
+      out.write_row(cells.map(cell => printf.replace_control_chars(cell)))
+    }
+  }
+
+  out.take_text()
+}
+
+// The original problem's number in the report, and its title.
+fn charged_to(plan: Plan, house: House, finding: Finding) -> (Text, Text)? {
+  cause = try finding.verdict.cause()
+  at = house.setbacks.find_where(setback => setback.chain.problems().has(cause))
+    else panic("every problem is in a chain")
+  ("{at + 1}", wording.problem_title(plan, house.lot.problems[house.setbacks[at].chain.origin]))
+}
