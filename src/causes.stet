@@ -34,9 +34,10 @@ pub fn Evidence.cause_of_return(self, earlier: [Finding], work: Work, now: Momen
 
   suspects =
     List.filled_by(@lot.problems.size, id => ProblemId(id)).filter(id => @calls_back(id, work, now))
-  suspects.last_where(id => @lot.problems[id].work == work)
-    else suspects.last_where(id => @has_opened_up(earlier, id, work))
-    else suspects.last()
+  if suspects.size <= 1 { return suspects.first() }
+  if suspects.last_where(id => @lot.problems[id].work == work) is some(own) { return own }
+  openers = @problems_that_opened(earlier, work)
+  suspects.last_where(id => openers.has(id)) else suspects.last()
 }
 
 // The problem that has left one of these pieces of work unfinished. If several have, it's the
@@ -103,12 +104,14 @@ fn Evidence.awaits_patch(self, problem: Problem, mended: Moment, cover: Work, no
   was_repaired and was_in_the_way and not is_restored
 }
 
-// Whether a problem has already caused rework on `cover`, or on a layer between the two.
-fn Evidence.has_opened_up(self, earlier: [Finding], id: ProblemId, cover: Work) -> Bool {
-  earlier.any(finding => {
+// The problems that have already caused rework on `cover`, or on a layer between it and them.
+fn Evidence.problems_that_opened(self, earlier: [Finding], cover: Work) -> Set<ProblemId> {
+  var found = Set<ProblemId>()
+  for finding in earlier {
+    :rework(some(id)) = finding.verdict else continue
     layer = finding.visit.work
-    finding.verdict == :rework(id)
-      and layer != @lot.problems[id].work
-      and @plan.is_disturbed_by(cover, layer)
-  })
+    if layer != @lot.problems[id].work and @plan.is_disturbed_by(cover, layer) { found.add(id) }
+  }
+
+  found
 }

@@ -1,0 +1,48 @@
+#!/bin/sh
+# Runs the built program on a large builder's records, and on one lot with a very long history.
+set -eu
+
+# Writes records for $1 lots. Each is built, and then has its pipes fail and be mended $2 times.
+make_records() {
+  printf 'work,visits,after,covers\npipes,1,,\nwall,1,,pipes\npaint,1,,wall\n' > plan.csv
+  echo 'lot,work,found,caused_by' > damage.csv
+  awk -v lots="$1" -v failures="$2" 'BEGIN {
+    print "lot,work,crew,arrived,left,workers,worked" > "checkins.csv"
+    print "lot,work,finished" > "completions.csv"
+    print "lot,work,inspected,result" > "inspections.csv"
+    split("pipes wall paint", works, " ")
+    for (round = 0; round <= failures; round++) {
+      month = sprintf("%d-%02d", 2000 + int(round / 12), 1 + round % 12)
+      for (lot = 1; lot <= lots; lot++) {
+        if (round > 0) print lot ",pipes," month "-10 09:00,fail" > "inspections.csv"
+        print lot ",pipes," month "-11 12:00,pass" > "inspections.csv"
+        for (w = 1; w <= 3; w++) {
+          day = month "-1" w
+          print lot "," works[w] ",crew," day " 08:00," day " 10:00,2,yes" > "checkins.csv"
+          print lot "," works[w] "," day " 10:00" > "completions.csv"
+        }
+      }
+    }
+  }'
+}
+
+# Each failure costs three visits of four crew hours.
+check() {
+  make_records "$1" "$2"
+  "$PROGRAM" . --timeline > out
+  times=$(($1 * $2))
+  grep -Eq "^  pipes failed inspection +$((times * 3)) +$((times * 12))\.00 +[0-9]+ +$times\$" out \
+    || { head -20 out; exit 1; }
+  "$PROGRAM" . --csv > out
+  [ "$(grep -c ',rework,' out)" = $((times * 3)) ]
+}
+
+check 5000 19
+check 1 3000
+
+# With no sign-offs, every failure stays open, and is a suspect for each later visit.
+echo 'lot,work,finished' > completions.csv
+grep -v ',pass$' inspections.csv > failures.csv
+mv failures.csv inspections.csv
+"$PROGRAM" . > out
+grep -Eq '^  pipes failed inspection +9000 +36000\.00 +[0-9]+ +1$' out
