@@ -1,3 +1,4 @@
+import time
 import ./diary
 
 fn setbacks_after(entries: Str) -> List<Setback> {
@@ -29,4 +30,83 @@ test "a failed inspection is open until it passes" {
   expect setbacks_after("9 8 fail pipes; 10 8 done pipes")[0].is_open
   expect not setbacks_after("9 8 fail pipes; 10 8 pass pipes")[0].is_open
   expect not setbacks_after("9 8 damage pipes; 10 8 done pipes")[0].is_open
+}
+
+type Trade = pipes | wires | wall | paint | taps
+type Event = work | trip | done | pass | fail | damage
+type Day = Int where 2 <= it <= 20
+
+// With few days and two hours, many records have the same time.
+data Record { day: Day, is_afternoon: Bool, event: Event, trade: Trade, culprit: Trade? }
+
+fn Record.hour(self) -> Int {
+  if @is_afternoon { 13 } else { 8 }
+}
+
+fn Record.entry(self) -> Text {
+  culprit = if @event == :damage { @culprit?.name else "" } else { "" }
+  "{@day} {@hour()} {@event.name} {@trade.name} {culprit}"
+}
+
+fn Record.at(self) -> Moment {
+  (time.Date.of(2026, 3, @day) else panic("March has 31 days")).start_of_day() + @hour() * 1h
+}
+
+fn house_from(records: [Record]) -> House {
+  entries = Set.of(records.map(record => record.entry())).keys()
+  rebuild(diary.small_plan(), diary.lot(entries.join(";")), 5 * 24h)
+}
+
+// What the diary's plan says, written out again.
+fn needs(trade: Trade) -> List<Trade> {
+  match trade {
+    :pipes | :wires => []
+    :wall => [:pipes, :wires]
+    :paint => [:pipes, :wires, :wall]
+    :taps => [:paint]
+  }
+}
+
+// Whether the latest that anyone had heard of this work is that it was finished.
+fn was_plainly_ready(records: [Record], trade: Trade, now: Moment) -> Bool {
+  news =
+    records.filter(record => record.trade == trade and record.event != :trip and record.at() <= now)
+  latest = news.map(record => record.at()).max() else return false
+  news.all(record => record.at() < latest or record.event is :done | :pass)
+}
+
+test "any history keeps the spec's three rules" (records: List<Record>) {
+  house = house_from(records)
+
+  painting =
+    house.visits.filter(finding => finding.visit.worked and finding.visit.work == Int(Trade.paint))
+  expect painting.first_items(2).all(finding => finding.verdict.kind() != :rework)
+
+  extra = house.visits.filter(finding => finding.verdict.kind() is :rework | :wasted_trip)
+  listed = house.setbacks.flat_map(setback => setback.chain.visits) + house.untraced()
+  expect listed.size == extra.size and extra.all(finding => listed.has(finding))
+
+  for finding in house.visits {
+    :wasted_trip(:premature(waiting_for), _) = finding.verdict else continue
+    expect not waiting_for.is_empty()
+    for work in waiting_for {
+      expect needs(Trade.all[finding.visit.work]).has(Trade.all[work])
+      expect not was_plainly_ready(records, Trade.all[work], finding.visit.arrived)
+    }
+  }
+}
+
+test "every problem is in one chain" (records: List<Record>) {
+  house = house_from(records)
+  expect house.setbacks.flat_map(setback => setback.chain.problems()).sorted()
+    == List.filled_by(house.lot.problems.size, id => Size(id))
+}
+
+test "the order of the rows makes no difference" (records: List<Record>) {
+  expect house_from(records) == house_from(records.reversed())
+}
+
+test "later days' records don't change an earlier verdict" (records: List<Record>, today: Day) {
+  so_far = house_from(records.filter(record => record.day <= today)).visits
+  expect house_from(records).visits[..so_far.size] == so_far
 }

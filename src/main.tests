@@ -122,3 +122,36 @@ test "a crew's name can't run as a formula" with scenarios {
     expect run_command("site --csv").stdout.contains("'=1+1")
   })
 }
+
+test "a damaged file gives a report or a mistake, and never a crash" (
+  position: u16,
+  new_byte: Ascii?,
+) {
+  good = diary.sheets(
+    diary.built + "9 8 fail pipes; 10 8 work wall; 10 9 damage wires wall; 11 8 trip paint"
+  )
+  var texts: List<Text> = [
+    diary.plan_text,
+    good.check_ins,
+    good.completions,
+    good.inspections,
+    good.damage,
+  ]
+  edit damaged = texts[each(0..5)]
+  var bytes = copy damaged.bytes
+  at = Int(position) % bytes.size
+  if new_byte is some(byte) { bytes[at] = byte } else { bytes.truncate(at) }
+  damaged = bytes.into_text() else panic("it's all ASCII")
+
+  plan = Plan.read(texts[0]) catch _ { return }
+  sheets = Sheets {
+    check_ins: texts[1],
+    completions: texts[2],
+    inspections: texts[3],
+    damage: texts[4],
+  }
+
+  lots = records.read_lots(plan, sheets) catch _ { return }
+  expect report(plan, lots.map(lot => houses.rebuild(plan, lot, 30 * 24h)), true)
+    .contains("Timeline")
+}
