@@ -29,6 +29,5 @@ test "a plan that makes no sense is refused, with its line" {
   expect refusal(headings + "a,0,,") == "plan.csv, line 2: visits: must be at least 1"
   expect refusal(headings + " ,1,,") == "plan.csv, line 2: work: can't be blank"
   expect refusal(headings + "\"a,1,,") == "plan.csv, line 2: a quote isn't closed"
-  expect refusal("work,visits,after\na,1,")
-    == "plan.csv, line 2: covers: there's no column with this name"
+  expect refusal("work,visits,after\na,1,") == "plan.csv, line 1: there's no column headed covers"
 }

@@ -72,3 +72,14 @@ test "a record that makes no sense is refused, with its file and line" {
   expect refusal(damage: "1,pipes,2026-03-02 08:00,roof,")
     == `damage.csv, line 2: "roof" isn't in the plan`
 }
+
+test "a file's only record isn't mistaken for its headings" {
+  sheets = Sheets { ..blank, completions: "1,pipes,2026-03-02 16:00" }
+  expect read_lots(Plan.read("work,visits,after,covers\npipes,1,,"), sheets) fails sheet.Mistake {
+    sheet: :completions,
+    line: 1,
+    ..,
+  }
+}
+
+test "a row of empty cells is skipped" { expect read(damage: ",,,,\n").is_empty() }

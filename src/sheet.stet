@@ -24,9 +24,11 @@ pub fn Row.mistake(self, message: Str) -> Mistake {
   Mistake { sheet: @sheet, line: @line, message }
 }
 
+const optional_column = "note"
+
 // Columns are found by their headings, in any order and any case. Others are ignored.
 pub fn read_rows<T: csv.Csv + Owned>(sheet: Sheet, text: Str) -> List<Row<T>> {
-  options = csv.RecordOptions { trim_cells: true, allow_missing: ["note"] }
+  options = csv.RecordOptions { trim_cells: true, allow_missing: [optional_column] }
   var rows = List<Row<T>>()
   {
     var reader = csv.named_reader(text, ',')
@@ -35,7 +37,14 @@ pub fn read_rows<T: csv.Csv + Owned>(sheet: Sheet, text: Str) -> List<Row<T>> {
     }
 
     reader.rename_columns(name => name.trim().lower_ascii())
+    for column in csv.column_names<T>() {
+      if column != optional_column and not reader.names.has(column) {
+        fail Mistake { sheet, line: 1, message: "there's no column headed {column}" }
+      }
+    }
+
     while reader.next() {
+      if reader.row.all(cell => cell.is_blank()) { continue }  // Spreadsheets leave such rows.
       rows.push(Row { sheet, line: reader.line, cells: reader.decode<T>(options) })
     }
   } catch e {
