@@ -155,3 +155,14 @@ test "a damaged file gives a report or a mistake, and never a crash" (
   expect report(plan, lots.map(lot => houses.rebuild(plan, lot, 30 * 24h)), true)
     .contains("Timeline")
 }
+
+const example = embed "../example/"
+const readme: [u8] = embed "../README.md"
+
+test "the example's report ends as the README shows" with scenarios {
+  with_site("", () => {
+    for (name, contents) in example { write_file("site/{name}", contents) }
+    ending = run_command("site").stdout.lines().last_items(8).map(line => "  {line}\n").join("")
+    expect ending.contains("5 visits, 24.00 crew hours, 6 idle days") and readme.contains(ending)
+  })
+}
