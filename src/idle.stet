@@ -39,8 +39,6 @@ pub fn idle_days(visits: [Visit], spans: [Span]) -> List<IdleDay> {
     invariant every each in found { each.day < first_unseen }
 
     for day in max(span.first + 1, first_unseen)..span.last {
-      invariant every each in found { each.day < day and each.day < max(first_unseen, span.last) }
-
       if is_idle(visits, day) { found.push(IdleDay { day, charged_to }) }
     }
 

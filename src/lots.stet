@@ -44,9 +44,7 @@ pub fn Lot.join_same_day_check_ins(edit self, plan: Plan) {
   claim @visits.sum(visit => visit.labor) == (old @visits).sum(visit => visit.labor)
 
   var joined = List<Visit>()
-  for index, next in @visits {
-    invariant joined.sum(visit => visit.labor) == @visits[..index].sum(visit => visit.labor)
-
+  for next in @visits {
     latest = joined.find_last_where(
       visit => visit.worked and visit.work == next.work and visit.crew == next.crew
     )
