@@ -36,8 +36,8 @@ pub fn Evidence.cause_of_return(self, earlier: [Finding], work: Work, now: Momen
     List.filled_by(@lot.problems.size, id => ProblemId(id)).filter(id => @calls_back(id, work, now))
   if suspects.size <= 1 { return suspects.first() }
   if suspects.last_where(id => @lot.problems[id].work == work) is some(own) { return own }
-  openers = @problems_that_opened(earlier, work)
-  suspects.last_where(id => openers.has(id)) else suspects.last()
+  has_opened = @problems_that_opened(earlier, work)
+  suspects.last_where(id => has_opened[id]) else suspects.last()
 }
 
 // The problem that has left one of these pieces of work unfinished. If several have, it's the
@@ -104,14 +104,16 @@ fn Evidence.awaits_patch(self, problem: Problem, mended: Moment, cover: Work, no
   was_repaired and was_in_the_way and not is_restored
 }
 
-// The problems that have already caused rework on `cover`, or on a layer between it and them.
-fn Evidence.problems_that_opened(self, earlier: [Finding], cover: Work) -> Set<ProblemId> {
-  var found = Set<ProblemId>()
+// For each problem, whether it has already caused rework on `cover`, or on a layer between the two.
+fn Evidence.problems_that_opened(self, earlier: [Finding], cover: Work) -> List<Bool> {
+  var has_opened = List.filled(@lot.problems.size, false)
   for finding in earlier {
     :rework(some(id)) = finding.verdict else continue
     layer = finding.visit.work
-    if layer != @lot.problems[id].work and @plan.is_disturbed_by(cover, layer) { found.add(id) }
+    if layer != @lot.problems[id].work and @plan.is_disturbed_by(cover, layer) {
+      has_opened[id] = true
+    }
   }
 
-  found
+  has_opened
 }
