@@ -43,7 +43,7 @@ A visit is one crew's day at one piece of work. Its crew hours are its time on s
 - **Rework** is a visit beyond the plan that a problem explains, or that's on finished work.
 
 ## Chains
-A problem is a failed inspection or a damage report. It explains returns to the faulty work, and to each layer that covered it until that layer is signed off after the repair. It explains nothing more than 30 days after it's mended, which `--window` changes. It's also charged for premature trips that it held up.
+A problem is a failed inspection or a damage report. It explains returns to the faulty work, and to each layer that covered it until that layer is signed off after the repair. It stops explaining visits 30 days after it's mended, and `--window` changes that number. It's also charged for premature trips that it held up.
 
 A repeated failure, damage done during a repair, and work that had passed but fails after a repair all join the original problem's chain. Extra visits that no problem explains are listed separately.
 
