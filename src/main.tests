@@ -3,13 +3,12 @@ import server/scenarios { CommandResult, run_command, start_command, write_file 
 import ./diary
 
 // Runs a test's commands on a machine whose folder `site` has these records.
-fn with_site(entries: Str, scene: fn()) {
-  sheets = diary.sheets(entries)
+fn with_files(plan: Str, sheets: Sheets, scene: fn()) {
   scenarios.run(
     main,
     autostart: false,
     files: [
-      ("site/plan.csv", diary.plan_text),
+      ("site/plan.csv", plan),
       ("site/checkins.csv", sheets.check_ins),
       ("site/completions.csv", sheets.completions),
       ("site/inspections.csv", sheets.inspections),
@@ -17,6 +16,10 @@ fn with_site(entries: Str, scene: fn()) {
     ],
     scene,
   )
+}
+
+fn with_site(entries: Str, scene: fn()) {
+  with_files(diary.plan_text, diary.sheets(entries), scene)
 }
 
 test "files with only their headings give an empty report" with scenarios {
@@ -154,6 +157,213 @@ test "a damaged file gives a report or a mistake, and never a crash" (
   lots = records.read_lots(plan, sheets) catch _ { return }
   expect report(plan, lots.map(lot => houses.rebuild(plan, lot, 30 * 24h)), true)
     .contains("Timeline")
+}
+
+// Puts each file's headings above its rows.
+fn sheets_of(
+  check_ins: [Str],
+  completions: [Str] = [],
+  inspections: [Str] = [],
+  damage: [Str] = [],
+) -> Sheets {
+  Sheets {
+    check_ins: "lot,work,crew,arrived,left,workers,worked\n" + check_ins.join("\n"),
+    completions: "lot,work,finished\n" + completions.join("\n"),
+    inspections: "lot,work,inspected,result,note\n" + inspections.join("\n"),
+    damage: "lot,work,found,caused_by,note\n" + damage.join("\n"),
+  }
+}
+
+fn expect_output(command: Str, plan_rows: Str, sheets: Sheets, stdout: Str) {
+  with_files("work,visits,after,covers\n" + plan_rows, sheets, () => {
+    expect run_command(command) == CommandResult { exit_code: 0, stdout }
+  })
+}
+
+test "a repair between two planned visits is the rework, and its problem pays" with scenarios {
+  sheets = sheets_of(
+    check_ins: [
+      "7,plumbing,Reyes Plumbing,2026-03-02 08:00,2026-03-02 16:00,2,yes",
+      "7,plumbing,Reyes Plumbing,2026-03-05 08:00,2026-03-05 09:00,1,yes",
+      "7,plumbing,Reyes Plumbing,2026-03-16 08:00,2026-03-16 16:00,2,yes",
+    ],
+    completions: ["7,plumbing,2026-03-05 09:00", "7,plumbing,2026-03-16 16:00"],
+    inspections: ["7,plumbing,2026-03-03 10:00,fail,", "7,plumbing,2026-03-06 10:00,pass,"],
+  )
+  output = """
+    3 visits to 1 lot
+
+      Kind          Visits  Crew hours
+      first work         1       16.00
+      continuation       1       16.00
+      wasted trip        0        0.00
+      rework             1        1.00
+
+    What started the wasted trips and rework
+
+      Cause                       Visits  Crew hours  Idle days  Times
+      plumbing failed inspection       1        1.00          1      1
+
+    Lot 7: first work 1, continuation 1, wasted trip 0, rework 1
+
+      Problem 1: plumbing failed inspection -> plumbing
+      1 visit, 1.00 crew hours, 1 idle day
+        2026-03-03 10:00          plumbing failed inspection
+        2026-03-05 08:00  1.00 h  plumbing, Reyes Plumbing: rework (repair)
+
+    """
+  expect_output("site", "plumbing,2,,", sheets, output)
+}
+
+test "a repair shows as planned until there are more visits than the plan has" with scenarios {
+  sheets = sheets_of(
+    check_ins: [
+      "7,plumbing,Reyes Plumbing,2026-03-02 08:00,2026-03-02 16:00,2,yes",
+      "7,plumbing,Reyes Plumbing,2026-03-05 08:00,2026-03-05 09:00,1,yes",
+    ],
+    completions: ["7,plumbing,2026-03-05 09:00"],
+    inspections: ["7,plumbing,2026-03-03 10:00,fail,", "7,plumbing,2026-03-06 10:00,pass,"],
+  )
+  output = """
+    lot,arrived,work,crew,crew_hours,kind,reason,problem_number,problem
+    7,2026-03-02 08:00,plumbing,Reyes Plumbing,16.00,first work,planned,,
+    7,2026-03-05 08:00,plumbing,Reyes Plumbing,1.00,continuation,planned,,
+
+    """
+  expect_output("site --csv", "plumbing,2,,", sheets, output)
+}
+
+test "opening and patching a wall don't use up its planned second visit" with scenarios {
+  sheets = sheets_of(
+    check_ins: [
+      "7,plumbing,Reyes Plumbing,2026-03-02 08:00,2026-03-02 16:00,2,yes",
+      "7,drywall,Flat Walls,2026-03-03 08:00,2026-03-03 16:00,3,yes",
+      "7,drywall,Flat Walls,2026-03-05 08:00,2026-03-05 09:00,2,yes",
+      "7,plumbing,Reyes Plumbing,2026-03-06 08:00,2026-03-06 11:00,1,yes",
+      "7,drywall,Flat Walls,2026-03-11 08:00,2026-03-11 10:00,2,yes",
+      "7,drywall,Flat Walls,2026-03-17 08:00,2026-03-17 16:00,3,yes",
+    ],
+    completions: [
+      "7,plumbing,2026-03-02 16:00",
+      "7,drywall,2026-03-11 10:00",
+      "7,drywall,2026-03-17 16:00",
+    ],
+    inspections: ["7,plumbing,2026-03-04 10:00,fail,", "7,plumbing,2026-03-09 10:00,pass,"],
+  )
+  output = """
+    6 visits to 1 lot
+
+      Kind          Visits  Crew hours
+      first work         2       40.00
+      continuation       1       24.00
+      wasted trip        0        0.00
+      rework             3        9.00
+
+    What started the wasted trips and rework
+
+      Cause                       Visits  Crew hours  Idle days  Times
+      plumbing failed inspection       3        9.00          2      1
+
+    Lot 7: first work 2, continuation 1, wasted trip 0, rework 3
+
+      Problem 1: plumbing failed inspection -> drywall -> plumbing -> drywall
+      3 visits, 9.00 crew hours, 2 idle days
+        2026-03-04 10:00          plumbing failed inspection
+        2026-03-05 08:00  2.00 h  drywall, Flat Walls: rework (covers plumbing)
+        2026-03-06 08:00  3.00 h  plumbing, Reyes Plumbing: rework (repair)
+        2026-03-11 08:00  4.00 h  drywall, Flat Walls: rework (covers plumbing)
+
+      Timeline
+        2026-03-02 08:00  16.00 h  plumbing, Reyes Plumbing: first work (planned)
+        2026-03-02 16:00           plumbing reported complete
+        2026-03-03 08:00  24.00 h  drywall, Flat Walls: first work (planned)
+        2026-03-04 10:00           plumbing failed inspection
+        2026-03-05 08:00   2.00 h  drywall, Flat Walls: rework (covers plumbing)
+        2026-03-06 08:00   3.00 h  plumbing, Reyes Plumbing: rework (repair)
+        2026-03-09 10:00           plumbing passed inspection
+        2026-03-11 08:00   4.00 h  drywall, Flat Walls: rework (covers plumbing)
+        2026-03-11 10:00           drywall reported complete
+        2026-03-17 08:00  24.00 h  drywall, Flat Walls: continuation (planned)
+        2026-03-17 16:00           drywall reported complete
+
+    """
+  expect_output("site --timeline", "plumbing,1,,\ndrywall,2,,plumbing", sheets, output)
+}
+
+test "the earliest repair fills a planned visit that nothing else does" with scenarios {
+  sheets = sheets_of(
+    check_ins: [
+      "7,plumbing,Reyes Plumbing,2026-03-02 08:00,2026-03-02 16:00,2,yes",
+      "7,plumbing,Reyes Plumbing,2026-03-04 08:00,2026-03-04 12:00,1,yes",
+      "7,plumbing,Reyes Plumbing,2026-03-05 08:00,2026-03-05 10:00,1,yes",
+      "7,plumbing,Reyes Plumbing,2026-03-16 08:00,2026-03-16 16:00,2,yes",
+    ],
+    inspections: ["7,plumbing,2026-03-03 10:00,fail,", "7,plumbing,2026-03-06 10:00,pass,"],
+  )
+  output = """
+    lot,arrived,work,crew,crew_hours,kind,reason,problem_number,problem
+    7,2026-03-02 08:00,plumbing,Reyes Plumbing,16.00,first work,planned,,
+    7,2026-03-04 08:00,plumbing,Reyes Plumbing,4.00,continuation,planned,,
+    7,2026-03-05 08:00,plumbing,Reyes Plumbing,2.00,rework,repair,1,plumbing failed inspection
+    7,2026-03-16 08:00,plumbing,Reyes Plumbing,16.00,continuation,planned,,
+
+    """
+  expect_output("site --csv", "plumbing,3,,", sheets, output)
+}
+
+test "a trip isn't for finished work while a planned visit is still to come" with scenarios {
+  sheets = sheets_of(
+    check_ins: [
+      "7,paint,True Coat,2026-03-02 08:00,2026-03-02 16:00,2,yes",
+      "7,paint,True Coat,2026-03-04 08:00,2026-03-04 10:00,1,yes",
+      "7,paint,True Coat,2026-03-09 08:00,2026-03-09 09:00,1,no",
+      "7,paint,True Coat,2026-03-10 08:00,2026-03-10 14:00,2,yes",
+      "7,paint,True Coat,2026-03-12 08:00,2026-03-12 09:00,1,no",
+      "7,paint,True Coat,2026-03-16 08:00,2026-03-16 11:00,1,yes",
+    ],
+    completions: ["7,paint,2026-03-04 10:00", "7,paint,2026-03-10 14:00"],
+    damage: ["7,paint,2026-03-03 10:00,,"],
+  )
+  output = """
+    lot,arrived,work,crew,crew_hours,kind,reason,problem_number,problem
+    7,2026-03-02 08:00,paint,True Coat,16.00,first work,planned,,
+    7,2026-03-04 08:00,paint,True Coat,2.00,rework,repair,1,paint damaged
+    7,2026-03-09 08:00,paint,True Coat,1.00,wasted trip,no work done,,
+    7,2026-03-10 08:00,paint,True Coat,12.00,continuation,planned,,
+    7,2026-03-12 08:00,paint,True Coat,1.00,wasted trip,already finished,,
+    7,2026-03-16 08:00,paint,True Coat,3.00,rework,no recorded cause,,
+
+    """
+  expect_output("site --csv", "paint,2,,", sheets, output)
+}
+
+test "damage from a repair between planned visits joins the repair's chain" with scenarios {
+  sheets = sheets_of(
+    check_ins: [
+      "7,wiring,Bright Electric,2026-03-02 09:00,2026-03-02 16:00,2,yes",
+      "7,plumbing,Reyes Plumbing,2026-03-02 08:00,2026-03-02 16:00,2,yes",
+      "7,plumbing,Reyes Plumbing,2026-03-05 08:00,2026-03-05 09:00,1,yes",
+      "7,wiring,Bright Electric,2026-03-09 08:00,2026-03-09 10:00,1,yes",
+      "7,plumbing,Reyes Plumbing,2026-03-16 08:00,2026-03-16 16:00,2,yes",
+    ],
+    completions: [
+      "7,wiring,2026-03-02 16:00",
+      "7,plumbing,2026-03-05 09:00",
+      "7,wiring,2026-03-09 10:00",
+    ],
+    inspections: ["7,plumbing,2026-03-03 10:00,fail,", "7,plumbing,2026-03-06 10:00,pass,"],
+    damage: ["7,wiring,2026-03-05 12:00,plumbing,"],
+  )
+  output = """
+    lot,arrived,work,crew,crew_hours,kind,reason,problem_number,problem
+    7,2026-03-02 08:00,plumbing,Reyes Plumbing,16.00,first work,planned,,
+    7,2026-03-02 09:00,wiring,Bright Electric,14.00,first work,planned,,
+    7,2026-03-05 08:00,plumbing,Reyes Plumbing,1.00,rework,repair,1,plumbing failed inspection
+    7,2026-03-09 08:00,wiring,Bright Electric,2.00,rework,repair,1,plumbing failed inspection
+    7,2026-03-16 08:00,plumbing,Reyes Plumbing,16.00,continuation,planned,,
+
+    """
+  expect_output("site --csv", "plumbing,2,,\nwiring,1,,", sheets, output)
 }
 
 const example = embed "../example/"
