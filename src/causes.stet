@@ -1,6 +1,6 @@
 // Which problem brought a crew back.
 import ./findings { Finding }
-import ./lots { Lot, Problem, ProblemId }
+import ./lots { Lot, Problem, ProblemId, Visit }
 import ./plan { Plan, Work }
 
 // All that's needed to judge one lot.
@@ -23,6 +23,15 @@ pub fn Evidence.new(plan: Plan, lot: Lot, window: Duration) -> Evidence {
 
 pub spec fn was_reported(lot: Lot, id: ProblemId, now: Moment) -> Bool {
   id < lot.problems.size and lot.problems[id].at <= now
+}
+
+// Whether any problem could have brought the crew back for this visit.
+pub fn Evidence.explains(self, visit: Visit) -> Bool {
+  for id in 0..@lot.problems.size {
+    if @calls_back(id, visit.work, visit.arrived) { return true }
+  }
+
+  false
 }
 
 // The one problem that best explains an unplanned return to `work`. A problem with that work itself

@@ -52,10 +52,12 @@ fn Record.at(self) -> Moment {
   (time.Date.of(2026, 3, @day) else panic("March has 31 days")).start_of_day() + @hour() * 1h
 }
 
-fn house_from(records: [Record]) -> House {
+fn house_under(plan: Plan, records: [Record]) -> House {
   entries = Set.of(records.map(record => record.entry())).keys()
-  rebuild(diary.small_plan(), diary.lot(entries.join(";")), 5 * 24h)
+  rebuild(plan, diary.lot(entries.join(";")), 5 * 24h)
 }
+
+fn house_from(records: [Record]) -> House { house_under(diary.small_plan(), records) }
 
 // What the diary's plan says, written out again.
 fn needs(trade: Trade) -> List<Trade> {
@@ -92,6 +94,45 @@ test "any history keeps the spec's three rules" (records: List<Record>) {
     for work in waiting_for {
       expect needs(Trade.all[finding.visit.work]).has(Trade.all[work])
       expect not was_plainly_ready(records, Trade.all[work], finding.visit.arrived)
+    }
+  }
+}
+
+type FewVisits = Int where 1 <= it <= 4
+
+// The diary's plan, with the same number of visits for all its work.
+fn plan_of(visits: FewVisits) -> Plan {
+  Plan.read(diary.plan_text.replace("2", "1").replace("1", "{visits}"))
+}
+
+test "planned visits are the first, then the unexplained, and then the explained" (
+  records: List<Record>,
+  visits: FewVisits,
+) {
+  // One trade comes every third day as well, so that there's always a choice to make.
+  trade = each(Trade.all)
+  history = records + List.filled_by(6, n => Record {
+    day: 3 + 3 * n,
+    is_afternoon: false,
+    event: :work,
+    trade,
+    culprit: none,
+  })
+
+  judged = house_under(plan_of(visits), history).visits
+
+  // With only first work planned, each return that a problem explains has a cause.
+  unplanned = house_under(plan_of(1), history).visits
+  for work in 0..Trade.all.size {
+    working = List
+      .filled_by(judged.size, at => at)
+      .filter(at => judged[at].visit.worked and judged[at].visit.work == work)
+    if working.is_empty() { continue }
+    unexplained = working[1..].filter(at => not unplanned[at].is_traced())
+    explained = working[1..].filter(at => unplanned[at].is_traced())
+    for place, at in [working[0]] + unexplained + explained {
+      expect (judged[at].verdict is :first_work | :planned_return) == (place < visits)
+      expect judged[at].is_traced() == (place >= visits and explained.has(at))
     }
   }
 }

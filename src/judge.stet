@@ -5,19 +5,29 @@ import ./lots { Lot, Visit }
 import ./plan { Plan }
 import ./progress { was_finished }
 
-// The number of working visits that this visit's work has had before it.
-spec fn visits_before(earlier: [Finding], visit: Visit) -> Int {
-  earlier.count(finding => finding.visit.worked and finding.visit.work == visit.work)
+// Only the first working visit is first work, and only a visit with no work is a wasted trip.
+spec fn fits_the_check_ins(earlier: [Finding], visit: Visit, verdict: Verdict) -> Bool {
+  made = earlier.count(finding => finding.visit.worked and finding.visit.work == visit.work)
+  (verdict is :first_work) == (visit.worked and made == 0)
+    and (verdict is :wasted_trip(_, _)) == (not visit.worked)
 }
 
-// A working visit that the plan allows for is first work or a planned return, and so never rework.
-// No other visit is called either of those.
-spec fn respects_the_plan(plan: Plan, earlier: [Finding], visit: Visit, verdict: Verdict) -> Bool {
-  made = visits_before(earlier, visit)
-  (verdict is :first_work) == (visit.worked and made == 0)
-    and (verdict is :planned_return)
-      == (visit.worked and 0 < made < plan.stages[visit.work].planned_visits)
-    and (verdict is :wasted_trip(_, _)) == (not visit.worked)
+// How many visits for `work` are called planned. These verdicts aren't rework, and have no cause.
+spec fn planned_count(findings: [Finding], work: Int) -> Int {
+  findings.count(
+    finding => finding.visit.work == work and finding.verdict is :first_work | :planned_return
+  )
+}
+
+// Whether the return at `at` is taken as planned before the one at `other`: one that no problem
+// explains comes first, and among equals the earlier.
+spec fn has_priority(evidence: Evidence, at: Size, other: Size) -> Bool {
+  is_explained = evidence.explains(evidence.lot.visits[at])
+  if is_explained == evidence.explains(evidence.lot.visits[other]) {
+    at < other
+  } else {
+    not is_explained
+  }
 }
 
 // A trip is premature exactly when no work was done, and required work was unfinished on arrival.
@@ -51,7 +61,34 @@ pub fn judge_visits(evidence: Evidence) -> List<Finding> {
   // Every visit gets one verdict.
   claim result.map(finding => finding.visit) == evidence.lot.visits
   claim every at, finding in result {
-    respects_the_plan(evidence.plan, result[..at], finding.visit, finding.verdict)
+    fits_the_check_ins(result[..at], finding.visit, finding.verdict)
+  }
+
+  // Work has as many planned visits as its plan gives, or all its working visits if it had fewer.
+  claim every work, stage in evidence.plan.stages {
+    planned_count(result, work) == min(
+      stage.planned_visits,
+      evidence.lot.visits.count(visit => visit.worked and visit.work == work),
+    )
+  }
+
+  // No visit is left beyond the plan while one with less right to it is called planned.
+  claim every at, planned in result {
+    every other, extra in result {
+      if planned.verdict is :planned_return
+          and extra.verdict is :overrun | :rework(_)
+          and planned.visit.work == extra.visit.work {
+        has_priority(evidence, at, other)
+      }
+    }
+  }
+
+  // A trip is only for finished work once all of that work's planned visits have been made.
+  claim every at, finding in result {
+    if finding.verdict is :wasted_trip(:already_finished, _) {
+      planned_count(result[..at], finding.visit.work)
+        >= evidence.plan.stages[finding.visit.work].planned_visits
+    }
   }
 
   claim every at, finding in result {
@@ -72,7 +109,7 @@ pub fn judge_visits(evidence: Evidence) -> List<Finding> {
 }
 
 fn judge_visit(evidence: Evidence, earlier: [Finding], visit: Visit) -> Verdict {
-  claim respects_the_plan(evidence.plan, earlier, visit, result)
+  claim fits_the_check_ins(earlier, visit, result)
   claim is_fair_on_timing(evidence.plan, evidence.lot, earlier, visit, result)
   claim is_fair_on_blame(evidence.plan, evidence.lot, visit, result)
 

@@ -16,6 +16,32 @@ test "a planned second visit isn't rework, whatever came before it" {
     == [:first_work, :planned_return]
 }
 
+// A problem that brings the painter back once, and is settled on the same day.
+fn repainting(day: Int) -> Text {
+  each(
+    "{day} 6 damage paint; {day} 8 work paint; {day} 12 done paint;",
+    "{day} 8 fail paint; {day} 8 work paint; {day} 12 pass paint;",
+    "{day} 6 fail pipes; {day} 8 work paint; {day} 12 pass pipes;",
+  )
+}
+
+test "repairs are charged to their problems, wherever the planned return falls among them" {
+  planned_day = each(3..=6)
+  var entries = "2 8 work paint;", expected: List<Verdict> = [:first_work], problem = 0
+  for day in 3..=6 {
+    if day == planned_day {
+      entries += "{day} 8 work paint;"
+      expected.push(:planned_return)
+    } else {
+      entries += repainting(day)
+      expected.push(:rework(problem))
+      problem += 1
+    }
+  }
+
+  expect verdicts(entries) == expected
+}
+
 test "a wasted trip doesn't use up a planned visit" {
   expect verdicts("2 8 work paint; 2 12 done paint; 3 8 trip paint; 4 8 work paint")[2]
     == :planned_return
