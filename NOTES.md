@@ -1,19 +1,19 @@
 # Notes
 
 ## Open questions
-- **Which visit is the planned one?** The plan gives each piece of work a number of visits, and its earliest working visits, up to that number, are the planned ones. If a repair falls between two of them, the records can't tell it apart: the number of rework visits is right, but the last visit is the one that's called rework. A planned return that has a row of its own in the plan, such as "plumbing trim", is never mixed up.
 - **How is a wasted trip known?** The check-in has to say whether the crew worked. A guess from a short stay would call a quick repair a wasted trip.
 - **What if a record is missing?** The records are taken as complete. Work with no sign-off is unfinished, a problem with none can explain visits for good, and the first check-in on record is first work.
 - **Who pays when two problems need the same visit?** One of them takes all of its hours. They aren't split.
 - **What's an idle day?** Here it's Monday to Friday. Holidays and weather aren't known.
 
 ## Rules that must always hold
-1. A planned visit never counts as rework.
+1. A planned visit, as README.md says they're chosen, never counts as rework and is never charged to a problem.
 2. A visit's hours are charged to at most one original problem.
 3. A trip is called premature only if required earlier work was unfinished when the crew arrived.
 4. Every visit is counted once, as first work, continuation, a wasted trip or rework.
 5. A problem is never charged for planned work, or for a visit that began before it was reported.
 6. An idle day is charged to at most one problem, and a day when a crew worked on the lot isn't idle.
+7. Work has exactly as many planned visits as its plan gives, or all its working visits if it had fewer.
 
 ## Other rules
 - One plan serves every lot.
@@ -26,6 +26,8 @@
 - A problem is mended at its work's next sign-off. A failed inspection is still shown as not signed off, and explains returns to that work within the window, until it passes.
 - A mended problem explains a covering layer only if a crew worked on the repair, and the layer was begun before it was mended.
 - If several problems could explain a return, one with that work itself pays, or else one for which the covering was already opened, or else any. Among equals it's the latest.
+- A planned visit is still to come, so that a trip isn't "already finished", even if the records end before it.
+- A problem is charged for a trip that it called for only once the work has had as many working visits as its plan gives, repairs included. One that held a trip up is charged either way.
 - If several pieces of work held up a trip, the earliest of their problems pays.
 - An idle day in several chains goes to the one that began first. A day with only an inspection or a wasted trip is idle.
 - Hours are added in seconds and shown to the nearest hundredth, so rounded rows may not add up exactly.

@@ -39,8 +39,18 @@ A visit is one crew's day at one piece of work. Its crew hours are its time on s
 
 - **First work** is the first working visit for a piece of work.
 - **Continuation** is a later visit that was planned, or an extra one on unfinished work that no problem explains.
-- **A wasted trip** is one with no work done. It's *premature* if work that it comes after, or covers, wasn't finished when the crew arrived.
+- **A wasted trip** is one with no work done. It's *premature* if work that it comes after, or covers, wasn't finished when the crew arrived. It's never *already finished* while a planned visit for its work is still to come.
 - **Rework** is a visit beyond the plan that a problem explains, or that's on finished work.
+
+The records can't always say which visits were the planned ones. So for each piece of work on a lot, working visits are taken as planned in this order, until the plan's number is reached:
+
+1. The first working visit.
+2. Those that no problem explains, earliest first.
+3. Those that a problem explains, earliest first.
+
+The rest are beyond the plan. A repair therefore shows as planned until the records hold more visits than the plan has, and that choice is the only way in which later records change an earlier verdict.
+
+The rule has a limit: a planned visit made while a problem was open can be taken for a repair, unless it has its own row in the plan.
 
 ## Chains
 A problem is a failed inspection or a damage report. It explains returns to the faulty work, and to each layer that covered it until that layer is signed off after the repair. It stops explaining visits 30 days after it's mended, and `--window` changes that number. It's also charged for premature trips that it held up.
@@ -51,7 +61,9 @@ A chain's idle days are the weekdays between the days of its first and last reco
 
 ## What's proved and what's tested
 These are proved of the analysis, given a lot's visits in order and the plan as they were read:
-- A working visit within the planned number is first work or continuation, never rework.
+- Work has exactly as many planned visits as its plan gives, or all its working visits if it had fewer, and they're chosen in the order above. None is rework, or is charged to a problem.
+- A working visit beyond the plan is charged to a problem exactly when one explains it.
+- No trip is called already finished until all of its work's planned visits have begun.
 - Every visit gets one verdict, and it's a wasted trip exactly when no work was done.
 - A wasted trip is called premature exactly when the records show required work unfinished on arrival.
 - No visit is charged to two original problems, or twice to one, and the problems' hours add up to the hours of the visits that have a cause.
@@ -59,4 +71,4 @@ These are proved of the analysis, given a lot's visits in order and the plan as 
 - No idle day is charged twice, and no crew worked on the lot on any of them.
 - Joining a day's check-ins into visits keeps the total of their hours.
 
-These are only tested: reading and sorting the files, working out the plan's layers, which check-ins are joined, which problem gets the blame, how problems are linked, that no idle day is missed, and the printed report with its totals. The tests include generated histories, damaged files, and 300,000 visits to 5,000 lots, which take about two seconds.
+These are only tested: reading and sorting the files, working out the plan's layers, which check-ins are joined, whether a problem explains a visit, which problem gets the blame, how problems are linked, that no idle day is missed, and the printed report with its totals. The tests include generated histories, damaged files, and 300,000 visits to 5,000 lots, which take about two seconds.

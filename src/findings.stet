@@ -37,6 +37,10 @@ pub fn Verdict.cause(self) -> ProblemId? {
 
 pub data Finding { visit: Visit, verdict: Verdict }
 
+pub fn Finding.is_planned_for(self, work: Work) -> Bool {
+  @visit.work == work and @verdict is :first_work | :planned_return
+}
+
 pub fn Finding.is_rework_of(self, work: Work) -> Bool {
   @visit.work == work and @verdict.kind() == :rework
 }

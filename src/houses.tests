@@ -82,7 +82,8 @@ test "any history keeps the spec's three rules" (records: List<Record>) {
 
   painting =
     house.visits.filter(finding => finding.visit.worked and finding.visit.work == Int(Trade.paint))
-  expect painting.first_items(2).all(finding => finding.verdict.kind() != :rework)
+  expect painting.count(finding => finding.verdict is :first_work | :planned_return)
+    == min(painting.size, 2)
 
   extra = house.visits.filter(finding => finding.verdict.kind() is :rework | :wasted_trip)
   listed = house.setbacks.flat_map(setback => setback.chain.visits) + house.untraced()
@@ -147,7 +148,15 @@ test "the order of the rows makes no difference" (records: List<Record>) {
   expect house_from(records) == house_from(records.reversed())
 }
 
-test "later days' records don't change an earlier verdict" (records: List<Record>, today: Day) {
-  so_far = house_from(records.filter(record => record.day <= today)).visits
-  expect house_from(records).visits[..so_far.size] == so_far
+test "later days' records change an earlier verdict only through the choice of planned visits" (
+  records: List<Record>,
+  today: Day,
+) {
+  plan = each(diary.small_plan(), plan_of(1), plan_of(2))
+  in_the_end = house_under(plan, records).visits
+  for at, so_far in house_under(plan, records.filter(record => record.day <= today)).visits {
+    // A repair has given up its place in the plan, which may bear on the verdicts after it.
+    if so_far.verdict is :planned_return and in_the_end[at].verdict is :rework(some(_)) { break }
+    expect in_the_end[at] == so_far
+  }
 }

@@ -3,6 +3,7 @@ import ./causes { Evidence, was_reported }
 import ./findings { Finding, Verdict }
 import ./lots { Lot, Visit }
 import ./plan { Plan }
+import ./planned { choose_planned, marked }
 import ./progress { was_finished }
 
 // Only the first working visit is first work, and only a visit with no work is a wasted trip.
@@ -83,6 +84,13 @@ pub fn judge_visits(evidence: Evidence) -> List<Finding> {
     }
   }
 
+  // A visit beyond the plan is charged to a problem exactly when one explains it.
+  claim every finding in result {
+    if finding.verdict is :overrun | :rework(_) {
+      (finding.verdict is :rework(some(_))) == evidence.explains(finding.visit)
+    }
+  }
+
   // A trip is only for finished work once all of that work's planned visits have been made.
   claim every at, finding in result {
     if finding.verdict is :wasted_trip(:already_finished, _) {
@@ -99,26 +107,40 @@ pub fn judge_visits(evidence: Evidence) -> List<Finding> {
     is_fair_on_blame(evidence.plan, evidence.lot, finding.visit, finding.verdict)
   }
 
+  is_planned = choose_planned(evidence)
   var judged = List<Finding>()
-  for visit in evidence.lot.visits {
-    verdict = judge_visit(evidence, judged, visit)
+  for at, visit in evidence.lot.visits {
+    invariant judged.map(finding => finding.visit) == evidence.lot.visits[..at]
+    invariant every before, finding in judged {
+      (finding.verdict is :first_work | :planned_return) == is_planned[before]
+    }
+
+    invariant every work: Int {
+      planned_count(judged, work) == marked(evidence.lot.visits, is_planned, work, at)
+    }
+
+    verdict = judge_visit(evidence, judged, visit, is_planned[at])
     judged.push(Finding { visit, verdict })
   }
 
   judged
 }
 
-fn judge_visit(evidence: Evidence, earlier: [Finding], visit: Visit) -> Verdict {
+fn judge_visit(evidence: Evidence, earlier: [Finding], visit: Visit, is_planned: Bool) -> Verdict {
+  proved require visit.work < evidence.plan.stages.size
   claim fits_the_check_ins(earlier, visit, result)
+  claim if is_planned and visit.worked {
+    result is :first_work | :planned_return
+  } else {
+    result is not :planned_return
+  }
+
   claim is_fair_on_timing(evidence.plan, evidence.lot, earlier, visit, result)
   claim is_fair_on_blame(evidence.plan, evidence.lot, visit, result)
 
   (work, now) = (visit.work, visit.arrived)
   made = earlier.count(finding => finding.visit.worked and finding.visit.work == work)
-  is_planned = made < evidence.plan.stages[work].planned_visits
-  if not visit.worked {
-    return judge_wasted_trip(evidence, earlier, visit, is_planned)
-  }
+  if not visit.worked { return judge_wasted_trip(evidence, earlier, visit, made) }
 
   if made == 0 { return :first_work }
   if is_planned { return :planned_return }
@@ -126,21 +148,20 @@ fn judge_visit(evidence: Evidence, earlier: [Finding], visit: Visit) -> Verdict 
   if progress.is_finished(evidence.lot, earlier, work, now) { :rework(none) } else { :overrun }
 }
 
-fn judge_wasted_trip(
-  evidence: Evidence,
-  earlier: [Finding],
-  visit: Visit,
-  is_planned: Bool,
-) -> Verdict {
+// `made` counts the work's earlier working visits, whether they were planned or not.
+fn judge_wasted_trip(evidence: Evidence, earlier: [Finding], visit: Visit, made: Int) -> Verdict {
   (work, now) = (visit.work, visit.arrived)
-  callback = if is_planned { none } else { evidence.cause_of_return(earlier, work, now) }
+  planned_visits = evidence.plan.stages[work].planned_visits
+  callback = if made < planned_visits { none } else { evidence.cause_of_return(earlier, work, now) }
   waiting_for = progress.waiting_for(evidence.plan, evidence.lot, earlier, work, now)
   if not waiting_for.is_empty() {
     cause = evidence.cause_of_wait(earlier, waiting_for, now) else callback
     return :wasted_trip(:premature(waiting_for), cause)
   }
 
-  was_needed =
-    is_planned or callback is not none or not progress.is_finished(evidence.lot, earlier, work, now)
+  has_planned_left = earlier.count(finding => finding.is_planned_for(work)) < planned_visits
+  was_needed = has_planned_left
+    or callback is not none
+    or not progress.is_finished(evidence.lot, earlier, work, now)
   :wasted_trip(if was_needed { :other } else { :already_finished }, callback)
 }

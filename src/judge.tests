@@ -10,7 +10,7 @@ fn verdicts(entries: Str) -> List<Verdict> {
   judge_visits(Evidence(plan, lot, 5 * 24h)).map(finding => finding.verdict)
 }
 
-test "a planned second visit isn't rework, whatever came before it" {
+test "the second of only two visits is the planned one, whatever came before it" {
   event = each("done", "pass", "fail", "damage")
   expect verdicts("2 8 work paint; 2 12 {event} paint; 3 8 work paint")
     == [:first_work, :planned_return]
@@ -77,6 +77,25 @@ test "a crew that came early and worked anyway didn't waste its trip" {
 test "a trip for finished work had nothing to do" {
   expect verdicts("2 8 work pipes; 2 12 done pipes; 3 8 trip pipes")[1]
     == :wasted_trip(:already_finished, none)
+}
+
+test "a repair counts toward charging a trip, though a planned visit is still to come" {
+  damaged = roughed_in + "2 12 done wall; 3 8 work paint; 4 8 damage paint;"
+  expect verdicts(
+    damaged + "5 8 trip paint; 6 8 work paint; 9 8 trip paint; 9 12 done paint; 10 8 work paint"
+  )
+    == [
+      :first_work,
+      :wasted_trip(:other, none),
+      :rework(0),
+      :wasted_trip(:other, 0),
+      :planned_return,
+    ]
+}
+
+test "a planned visit is still to come even if the records end before it" {
+  expect verdicts(roughed_in + "2 12 done wall; 3 8 work paint; 3 12 done paint; 4 8 trip paint")[1]
+    == :wasted_trip(:other, none)
 }
 
 // The verdicts on the visits that follow the building of a house.

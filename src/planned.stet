@@ -1,0 +1,151 @@
+// Which of a lot's visits are the planned ones.
+import ./causes { Evidence }
+import ./lots { Visit }
+
+// The order in which working visits are taken as planned. Each round takes the earliest first.
+type Round = first | unexplained | explained
+
+pub spec fn is_return(visits: [Visit], at: Size) -> Bool {
+  any before in 0..at {
+    visits[before].worked and visits[before].work == visits[at].work
+  }
+}
+
+// The position of a working visit's round.
+spec fn rank(evidence: Evidence, at: Size) -> Int {
+  if not is_return(evidence.lot.visits, at) { return 0 }
+  if evidence.explains(evidence.lot.visits[at]) { 2 } else { 1 }
+}
+
+// Whether the visit at `at` has had its turn by the time that `round` reaches `next`.
+spec fn comes_before(evidence: Evidence, at: Size, round: Int, next: Int) -> Bool {
+  rank(evidence, at) < round or (rank(evidence, at) == round and at < next)
+}
+
+// Each planned visit comes before all of its work's working visits that are left over.
+spec fn is_in_order(evidence: Evidence, is_planned: [Bool]) -> Bool {
+  every at, visit in evidence.lot.visits {
+    every other, extra in evidence.lot.visits {
+      if is_planned[at] and not is_planned[other] and extra.worked and extra.work == visit.work {
+        comes_before(evidence, at, rank(evidence, other), other)
+      }
+    }
+  }
+}
+
+// How many of the visits before `end` are marked as planned ones for `work`.
+pub spec fn marked(visits: [Visit], is_planned: [Bool], work: Int, end: Int) -> Int {
+  if not (0 < end <= min(visits.size, is_planned.size)) { return 0 }
+  marked(visits, is_planned, work, end - 1)
+    + Int(is_planned[end - 1] and visits[end - 1].work == work)
+}
+
+// For each visit, whether it's one of those that the plan gives its work.
+pub fn choose_planned(evidence: Evidence) -> List<Bool> {
+  spec all = evidence.lot.visits
+  claim result.size == all.size and is_in_order(evidence, result)
+  claim every visit in all { visit.work < evidence.plan.stages.size }
+  claim every at, visit in all {
+    if visit.worked { result[at] or is_return(all, at) } else { not result[at] }
+  }
+
+  claim every work, stage in evidence.plan.stages {
+    marked(all, result, work, all.size)
+      == min(stage.planned_visits, all.count(visit => visit.worked and visit.work == work))
+  }
+
+  (visits, stages) = (evidence.lot.visits[..], evidence.plan.stages[..])
+  var is_planned = List.filled(visits.size, false), taken = List.filled(stages.size, 0)
+  prove every work in 0..stages.size { marked(visits, is_planned, work, visits.size) == 0 } by {
+    marks_in_range(visits, is_planned, work, visits.size)
+  }
+
+  for done, round in Round.all {
+    invariant has_reached(evidence, is_planned, taken, done, 0)
+    invariant is_in_order(evidence, is_planned)
+    invariant every work, count in taken { count == marked(visits, is_planned, work, visits.size) }
+
+    for at, visit in visits {
+      invariant has_reached(evidence, is_planned, taken, done, at)
+      invariant is_in_order(evidence, is_planned)
+      invariant every work, count in taken {
+        count == marked(visits, is_planned, work, visits.size)
+      }
+
+      proof marks_in_range(visits, is_planned, visit.work, visits.size)
+      has_room = taken[visit.work] < stages[visit.work].planned_visits
+      if not visit.worked or is_planned[at] or not has_room { continue }
+      is_due = match round {
+        :first => taken[visit.work] == 0
+        :unexplained => not evidence.explains(visit)
+        :explained => true  // With room still left, every other visit has been taken.
+      }
+
+      if is_due {
+        proof one_more_mark(visits, is_planned, at, visits.size)
+        is_planned[at] = true
+        taken[visit.work] += 1
+      }
+    }
+  }
+
+  prove every work, stage in stages {
+    taken[work]
+      == min(stage.planned_visits, visits.count(visit => visit.worked and visit.work == work))
+  } by {
+    marks_in_range(visits, is_planned, work, visits.size)
+  }
+
+  is_planned
+}
+
+// Only visits that have had their turn are planned, and one was only passed over for lack of room.
+spec fn has_reached(
+  evidence: Evidence,
+  is_planned: [Bool],
+  taken: [Int],
+  round: Int,
+  next: Int,
+) -> Bool {
+  (visits, stages) = (evidence.lot.visits, evidence.plan.stages)
+  is_planned.size == visits.size
+    and taken.size == stages.size
+    and (every work, count in taken { 0 <= count <= stages[work].planned_visits })
+    and (every at, visit in visits {
+      if round > 0 or at < next {
+        visit.work < stages.size and (not visit.worked or taken[visit.work] > 0)
+      }
+    })
+    and every at, visit in visits {
+      if visit.worked and comes_before(evidence, at, round, next) {
+        is_planned[at]
+          or (is_return(visits, at) and taken[visit.work] == stages[visit.work].planned_visits)
+      } else {
+        not is_planned[at]
+      }
+    }
+}
+
+proof fn one_more_mark(visits: [Visit], is_planned: [Bool], at: Size, end: Size) {
+  require at < visits.size, end <= visits.size, is_planned.size == visits.size, not is_planned[at]
+  claim every work: Int {
+    marked(visits, is_planned.with_item_at(at, true), work, end)
+      == marked(visits, is_planned, work, end) + Int(at < end and visits[at].work == work)
+  }
+
+  if end > 0 { one_more_mark(visits, is_planned, at, end - 1) }
+}
+
+// If only working visits are marked, the count runs from none of them to all of them.
+proof fn marks_in_range(visits: [Visit], is_planned: [Bool], work: Int, end: Size) {
+  require end <= visits.size, is_planned.size == visits.size
+  require every at, visit in visits { visit.worked or not is_planned[at] }
+
+  spec count = marked(visits, is_planned, work, end)
+  spec working = visits[..end].count(visit => visit.worked and visit.work == work)
+  claim count <= working
+  claim count == 0 or any at, visit in visits { visit.work == work and is_planned[at] }
+  claim count == working
+    or any at, visit in visits { visit.worked and visit.work == work and not is_planned[at] }
+  if end > 0 { marks_in_range(visits, is_planned, work, end - 1) }
+}
