@@ -1,10 +1,7 @@
 # Notes
 
 ## Open questions
-- **How is a wasted trip known?** The check-in has to say whether the crew worked. A guess from a short stay would call a quick repair a wasted trip.
-- **What if a record is missing?** The records are taken as complete. Work with no sign-off is unfinished, a problem with none can explain visits for good, and the first check-in on record is first work.
-- **Who pays when two problems need the same visit?** One of them takes all of its hours. They aren't split.
-- **What's an idle day?** Here it's Monday to Friday. Holidays and weather aren't known.
+None.
 
 ## Rules that must always hold
 1. A planned visit, as README.md says they're chosen, never counts as rework and is never charged to a problem.
@@ -17,6 +14,8 @@
 
 ## Other rules
 - One plan serves every lot.
+- The records are taken as complete. Work with no sign-off is unfinished, a problem with none can explain visits for good, and the first working check-in on record is first work.
+- A check-in has to say whether the crew worked. A wasted trip is never guessed from a short stay.
 - Names of lots, crews and work match whatever their case. Lots are listed with shorter names first, so that 9 is before 10.
 - Times have no zone, and clock changes are ignored. A date with no time is refused, since the order within a day matters.
 - A repeated check-in is refused. A repeated notice, inspection or damage report counts once. A row of empty cells is skipped.
@@ -25,9 +24,11 @@
 - A crew that came early and worked anyway made no wasted trip.
 - A problem is mended at its work's next sign-off. A failed inspection is still shown as not signed off, and explains returns to that work within the window, until it passes.
 - A mended problem explains a covering layer only if a crew worked on the repair, and the layer was begun before it was mended.
+- When two problems need the same visit, one of them takes all of its hours. They aren't split.
 - If several problems could explain a return, one with that work itself pays, or else one for which the covering was already opened, or else any. Among equals it's the latest.
 - A planned visit is still to come, so that a trip isn't "already finished", even if the records end before it.
 - A problem is charged for a trip that it called for only once the work has had as many working visits as its plan gives, repairs included. One that held a trip up is charged either way.
 - If several pieces of work held up a trip, the earliest of their problems pays.
+- Only Monday to Friday can be idle. Holidays and weather make no difference.
 - An idle day in several chains goes to the one that began first. A day with only an inspection or a wasted trip is idle.
 - Hours are added in seconds and shown to the nearest hundredth, so rounded rows may not add up exactly.
