@@ -1,5 +1,5 @@
 // A short way to write down what happened on a lot, for other tests.
-import ./lots { Lot }
+import ./lots { Lot, Rows }
 import ./plan { Plan }
 import ./records { Sheets }
 
@@ -52,7 +52,7 @@ pub fn sheets(diary: Str) -> Sheets {
 }
 
 pub fn lot(diary: Str) -> Lot {
-  records.read_lots(small_plan(), sheets(diary)).first() else Lot { name: "1" }
+  records.read_lots(small_plan(), sheets(diary)).first() else Lot(small_plan(), Rows { name: "1" })
 }
 
 fn number(word: Str) -> Int { word.to_int() else panic("an entry begins with two numbers") }

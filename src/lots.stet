@@ -29,26 +29,85 @@ pub data Problem { work: Work, at: Moment, kind: ProblemKind, note: Text }
 // A problem, by its position in its lot's list.
 pub type ProblemId = Size
 
-// Each list is in order of time.
-pub data Lot {
+// A lot's rows as they were read, in any order.
+pub data Rows {
   name: Text,
-  visits: List<Visit> = [],
+  check_ins: List<Visit> = [],
   sign_offs: List<SignOff> = [],
   problems: List<Problem> = [],
 }
 
+pub type Lot {
+  pub readonly name: Text,
+  pub readonly visits: List<Visit>,
+  pub readonly sign_offs: List<SignOff>,
+  pub readonly problems: List<Problem>,
+}
+  // Each list is in order of time.
+  claim is_in_order_of_arrival(@visits)
+  claim every later, sign_off in @sign_offs {
+    every before in 0..later { @sign_offs[before].at <= sign_off.at }
+  }
+  claim every later, problem in @problems {
+    every before in 0..later { @problems[before].at <= problem.at }
+  }
+
+spec fn is_in_order_of_arrival(visits: [Visit]) -> Bool {
+  every later, visit in visits {
+    every before in 0..later { visits[before].arrived <= visit.arrived }
+  }
+}
+
+pub fn Lot.new(plan: Plan, take rows: Rows) -> Lot {
+  // No hours, sign-offs or problems are lost or added.
+  claim result.visits.sum(visit => visit.labor) == (old rows).check_ins.sum(visit => visit.labor)
+  claim every sign_off: SignOff {
+    result.sign_offs.has(sign_off) == (old rows).sign_offs.has(sign_off)
+  }
+
+  claim every problem: Problem {
+    result.problems.has(problem) == (old rows).problems.has(problem)
+  }
+
+  // Sorts by time, and then by every other field, so that ties don't depend on the rows' order.
+  rows.check_ins.sort_by(
+    visit => (visit.arrived, visit.left, visit.work, visit.crew[..], visit.labor, visit.worked)
+  )
+  rows.sign_offs.sort_by(sign_off => (sign_off.at, sign_off.work, Int(sign_off.kind)))
+  rows.problems.sort_by(
+    problem => (problem.at, problem.work, kind_order(problem), problem.note[..])
+  )
+  rows.sign_offs.dedup()
+  rows.problems.dedup()
+
+  Rows { name, check_ins, sign_offs, problems } = take rows
+  visits = join_same_day(plan, check_ins, problems)
+  Lot { name, visits, sign_offs, problems }
+}
+
+fn kind_order(problem: Problem) -> Int {
+  match problem.kind {
+    :failed_inspection => 0
+    :damage(none) => 1
+    :damage(some(work)) => 2 + work
+  }
+}
+
 // A crew that checks in again after lunch is still on the same visit. Counting it as another would
 // use up the planned visits, and a planned one could then pass for rework.
-pub fn Lot.join_same_day_check_ins(edit self, plan: Plan) {
-  // No hours are lost or added.
-  claim @visits.sum(visit => visit.labor) == (old @visits).sum(visit => visit.labor)
+fn join_same_day(plan: Plan, check_ins: [Visit], problems: [Problem]) -> List<Visit> {
+  proved require is_in_order_of_arrival(check_ins)
+  claim is_in_order_of_arrival(result)
+  claim result.sum(visit => visit.labor) == check_ins.sum(visit => visit.labor)
 
   var joined = List<Visit>()
-  for next in @visits {
+  for done, next in check_ins {
+    invariant every visit in joined { done > 0 and visit.arrived <= check_ins[done - 1].arrived }
+
     latest = joined.find_last_where(
       visit => visit.worked and visit.work == next.work and visit.crew == next.crew
     )
-    if latest is some(at) and @is_resumed(plan, joined[at], next) {
+    if latest is some(at) and is_resumed(plan, problems, joined[at], next) {
       joined[at].left = max(joined[at].left, next.left)
       joined[at].labor += next.labor
     } else {
@@ -56,14 +115,14 @@ pub fn Lot.join_same_day_check_ins(edit self, plan: Plan) {
     }
   }
 
-  @visits = joined
+  joined
 }
 
 // If a problem came up in between, the crew was called back, and that's a new visit.
-fn Lot.is_resumed(self, plan: Plan, visit: Visit, next: Visit) -> Bool {
+fn is_resumed(plan: Plan, problems: [Problem], visit: Visit, next: Visit) -> Bool {
   next.worked
     and time.date(visit.arrived) == time.date(next.arrived)
-    and not @problems.any(problem => {
+    and not problems.any(problem => {
       visit.arrived < problem.at <= next.arrived and plan.is_disturbed_by(visit.work, problem.work)
     })
 }

@@ -1,7 +1,7 @@
 // Reads check-ins, completion notices, inspections and damage reports, and sorts them by lot.
 import csv
 import unicode
-import ./lots { Labor, Lot, Problem, SignOff, Visit }
+import ./lots { Labor, Lot, Problem, Rows, SignOff, Visit }
 import ./plan { Plan }
 import ./sheet { Name, Row, SiteTime }
 
@@ -30,7 +30,7 @@ InspectionCells is csv.Csv
 DamageCells is csv.Csv
 
 // The lots so far, by the key of their name.
-type Site { lots: Map<Text, Lot> = Map() }
+type Site { lots: Map<Text, Rows> = Map() }
 
 // The order of the rows makes no difference, except to how a lot's or a crew's name is spelled.
 pub fn read_lots(plan: Plan, sheets: Sheets) -> List<Lot> {
@@ -41,16 +41,15 @@ pub fn read_lots(plan: Plan, sheets: Sheets) -> List<Lot> {
   site.read_damage(plan, sheets.damage)
 
   var lots = List<Lot>()
-  for _, lot in take site.lots { lots.push(in_order(lot)) }
-  for edit lot in lots { lot.join_same_day_check_ins(plan) }
+  for _, rows in take site.lots { lots.push(Lot(plan, rows)) }
 
   // Shorter names come first, so that lot 9 is before lot 10.
   lots.sort_by(lot => (lot.name.size, lot.name[..]))
   lots
 }
 
-fn Site.lot(edit self, name: Str) -> edit Lot {
-  @lots.get_or_insert_by(unicode.name_key(name), () => Lot { name })
+fn Site.lot(edit self, name: Str) -> edit Rows {
+  @lots.get_or_insert_by(unicode.name_key(name), () => Rows { name })
 }
 
 fn Site.read_check_ins(edit self, plan: Plan, text: Str) {
@@ -65,7 +64,7 @@ fn Site.read_check_ins(edit self, plan: Plan, text: Str) {
 
     // Every later sum of hours is a part of this one, so none can overflow.
     total = total.checked_add(visit.labor) else fail row.mistake(too_many_hours)
-    @lot(row.cells.lot).visits.push(visit)
+    @lot(row.cells.lot).check_ins.push(visit)
   }
 }
 
@@ -111,25 +110,5 @@ fn Site.read_damage(edit self, plan: Plan, text: Str) {
     caused_by = if row.cells.caused_by is some(name) { some(plan.find(name, row)) } else { none }
     problem = Problem { work, at, kind: :damage(caused_by), note: row.cells.note }
     @lot(row.cells.lot).problems.push(problem)
-  }
-}
-
-// Sorts by time, and then by every other field, so that ties don't depend on the order of the rows.
-fn in_order(take lot: Lot) -> Lot {
-  lot.visits.sort_by(
-    visit => (visit.arrived, visit.left, visit.work, visit.crew[..], visit.labor, visit.worked)
-  )
-  lot.sign_offs.sort_by(sign_off => (sign_off.at, sign_off.work, Int(sign_off.kind)))
-  lot.problems.sort_by(problem => (problem.at, problem.work, kind_order(problem), problem.note[..]))
-  lot.sign_offs.dedup()
-  lot.problems.dedup()
-  lot
-}
-
-fn kind_order(problem: Problem) -> Int {
-  match problem.kind {
-    :failed_inspection => 0
-    :damage(none) => 1
-    :damage(some(work)) => 2 + work
   }
 }

@@ -1,4 +1,5 @@
 import ./diary
+import ./records
 
 fn house_after(entries: Str) -> House {
   houses.rebuild(diary.small_plan(), diary.lot(diary.built + entries), 30 * 24h)
@@ -27,9 +28,10 @@ test "a story has each chain with its cost, and then what's unexplained" {
 }
 
 test "text from the records can't control the terminal" {
-  var house = house_after("9 8 damage wall")
-  house.lot.name = "\u{1b}[2J"
-  house.lot.problems[0].note = "two\nlines\u{1b}[2J"
-  text = lot_story(diary.small_plan(), house)
+  var sheets = diary.sheets("")
+  sheets.damage =
+    "lot,work,found,caused_by,note\n\u{1b}[2J,wall,2026-03-09 08:00,,\"two\nlines\u{1b}[2J\""
+  plan = diary.small_plan()
+  text = lot_story(plan, houses.rebuild(plan, records.read_lots(plan, sheets)[0], 30 * 24h))
   expect not text.contains("\u{1b}") and text.contains("wall damaged: two lines")
 }
