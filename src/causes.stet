@@ -1,6 +1,6 @@
 // Which problem brought a crew back.
 import ./findings { Finding }
-import ./lots { Lot, Problem, ProblemId, Visit }
+import ./lots { Lot, Problem, ProblemId, SignOff, Visit }
 import ./plan { Plan, Work }
 
 // All that's needed to judge one lot.
@@ -10,6 +10,8 @@ pub type Evidence {
   pub readonly window: Duration,       // How long after it's mended a problem can explain a visit.
   pub readonly mended: List<Moment?>,  // For each problem, when its work was next signed off.
 }
+  claim @mended.size == @lot.problems.size
+  claim every id, problem in @lot.problems { @mended[id] == mended_at(@lot, problem) }
 
 pub fn Evidence.new(plan: Plan, lot: Lot, window: Duration) -> Evidence {
   mended = lot.problems.map(problem => {
@@ -25,8 +27,65 @@ pub spec fn was_reported(lot: Lot, id: ProblemId, now: Moment) -> Bool {
   id < lot.problems.size and lot.problems[id].at <= now
 }
 
+// The earliest sign-off of a problem's work that came after it.
+spec fn mended_at(lot: Lot, problem: Problem) -> Moment? {
+  later =
+    lot.sign_offs.filter(sign_off => sign_off.work == problem.work and sign_off.at > problem.at)
+  later.min_by(sign_off => sign_off.at)?.at
+}
+
+// Any later sign-off of its work settles damage, but only a pass settles a failed inspection.
+pub spec fn settles(sign_off: SignOff, problem: Problem) -> Bool {
+  sign_off.work == problem.work
+    and sign_off.at > problem.at
+    and (problem.kind is :damage(_) or sign_off.kind is :passed_inspection)
+}
+
+// When a problem explains a return to `work`. From its report until it's mended, it explains the
+// faulty work and all that covers it. For the window after that, it explains the faulty work until
+// that's settled, and each layer that was in the way of a repair until that's signed off.
+pub spec fn needs_return(
+  plan: Plan,
+  lot: Lot,
+  window: Duration,
+  problem: Problem,
+  work: Work,
+  now: Moment,
+) -> Bool {
+  opaque
+  is_cover = plan.stages.get(work) is some(stage) and stage.buried.has(problem.work)
+  if now < problem.at or not (work == problem.work or is_cover) { return false }
+  mended = mended_at(lot, problem) else return true
+  if now < mended { return true }
+  now - mended <= window
+    and if work == problem.work {
+      not any sign_off in lot.sign_offs { settles(sign_off, problem) and sign_off.at <= now }
+    } else {
+      (any repair in lot.visits {
+        repair.worked
+          and repair.work == problem.work
+          and repair.arrived <= mended
+          and problem.at < repair.left
+      })
+        and (any visit in lot.visits {
+          visit.worked and visit.work == work and visit.arrived < mended
+        })
+        and not (any sign_off in lot.sign_offs {
+          sign_off.work == work and mended <= sign_off.at <= now
+        })
+    }
+}
+
+pub spec fn is_explained(plan: Plan, lot: Lot, window: Duration, visit: Visit) -> Bool {
+  any problem in lot.problems {
+    needs_return(plan, lot, window, problem, visit.work, visit.arrived)
+  }
+}
+
 // Whether any problem could have brought the crew back for this visit.
 pub fn Evidence.explains(self, visit: Visit) -> Bool {
+  claim result == is_explained(@plan, @lot, @window, visit)
+
   for id in 0..@lot.problems.size {
     if @calls_back(id, visit.work, visit.arrived) { return true }
   }
@@ -38,7 +97,9 @@ pub fn Evidence.explains(self, visit: Visit) -> Bool {
 // comes first, then one for which the covering has already been opened, and then the latest.
 pub fn Evidence.cause_of_return(self, earlier: [Finding], work: Work, now: Moment) -> ProblemId? {
   claim if result is some(id) {
-    was_reported(@lot, id, now) and @plan.is_disturbed_by(work, @lot.problems[id].work)
+    was_reported(@lot, id, now) and needs_return(@plan, @lot, @window, @lot.problems[id], work, now)
+  } else {
+    not any problem in @lot.problems { needs_return(@plan, @lot, @window, problem, work, now) }
   }
 
   suspects =
@@ -71,6 +132,9 @@ fn Evidence.cause_of_setback(self, earlier: [Finding], work: Work, now: Moment) 
 
 // Whether a problem may still need a crew to come back to `work`.
 fn Evidence.calls_back(self, id: ProblemId, work: Work, now: Moment) -> Bool {
+  claim id < @lot.problems.size
+    and result == needs_return(@plan, @lot, @window, @lot.problems[id], work, now)
+
   problem = @lot.problems[id]
   if problem.at > now or not @plan.is_disturbed_by(work, problem.work) { return false }
   mended = @mended[id] else return true

@@ -1,5 +1,5 @@
 // Sorts a lot's visits into first work, continuation, wasted trips and rework.
-import ./causes { Evidence, was_reported }
+import ./causes { Evidence, is_explained, needs_return, was_reported }
 import ./findings { Finding, Verdict }
 import ./lots { Lot, Visit }
 import ./plan { Plan }
@@ -22,12 +22,12 @@ spec fn planned_count(findings: [Finding], work: Int) -> Int {
 
 // Whether the return at `at` is taken as planned before the one at `other`: one that no problem
 // explains comes first, and among equals the earlier.
-spec fn has_priority(evidence: Evidence, at: Size, other: Size) -> Bool {
-  is_explained = evidence.explains(evidence.lot.visits[at])
-  if is_explained == evidence.explains(evidence.lot.visits[other]) {
+spec fn has_priority(plan: Plan, lot: Lot, window: Duration, at: Size, other: Size) -> Bool {
+  is_repair = is_explained(plan, lot, window, lot.visits[at])
+  if is_repair == is_explained(plan, lot, window, lot.visits[other]) {
     at < other
   } else {
-    not is_explained
+    not is_repair
   }
 }
 
@@ -46,13 +46,20 @@ spec fn is_fair_on_timing(
   (verdict is :wasted_trip(:premature(_), _)) == (was_early and not visit.worked)
 }
 
-// A problem is only charged for a visit that began after it was reported, and only for rework on
-// the faulty work itself or on work that covers it.
-spec fn is_fair_on_blame(plan: Plan, lot: Lot, visit: Visit, verdict: Verdict) -> Bool {
+// A problem is only charged for a visit that began after it was reported, and only for rework that
+// it explains, on the faulty work itself or on work that covers it.
+spec fn is_fair_on_blame(
+  plan: Plan,
+  lot: Lot,
+  window: Duration,
+  visit: Visit,
+  verdict: Verdict,
+) -> Bool {
   match verdict {
     :rework(some(id)) => was_reported(lot, id, visit.arrived)
       and (lot.problems[id].work == visit.work
         or plan.stages[visit.work].buried.has(lot.problems[id].work))
+      and needs_return(plan, lot, window, lot.problems[id], visit.work, visit.arrived)
     :wasted_trip(_, some(id)) => was_reported(lot, id, visit.arrived)
     else => true
   }
@@ -79,7 +86,7 @@ pub fn judge_visits(evidence: Evidence) -> List<Finding> {
       if planned.verdict is :planned_return
           and extra.verdict is :overrun | :rework(_)
           and planned.visit.work == extra.visit.work {
-        has_priority(evidence, at, other)
+        has_priority(evidence.plan, evidence.lot, evidence.window, at, other)
       }
     }
   }
@@ -87,7 +94,8 @@ pub fn judge_visits(evidence: Evidence) -> List<Finding> {
   // A visit beyond the plan is charged to a problem exactly when one explains it.
   claim every finding in result {
     if finding.verdict is :overrun | :rework(_) {
-      (finding.verdict is :rework(some(_))) == evidence.explains(finding.visit)
+      (finding.verdict is :rework(some(_)))
+        == is_explained(evidence.plan, evidence.lot, evidence.window, finding.visit)
     }
   }
 
@@ -104,7 +112,7 @@ pub fn judge_visits(evidence: Evidence) -> List<Finding> {
   }
 
   claim every finding in result {
-    is_fair_on_blame(evidence.plan, evidence.lot, finding.visit, finding.verdict)
+    is_fair_on_blame(evidence.plan, evidence.lot, evidence.window, finding.visit, finding.verdict)
   }
 
   is_planned = choose_planned(evidence)
@@ -136,7 +144,7 @@ fn judge_visit(evidence: Evidence, earlier: [Finding], visit: Visit, is_planned:
   }
 
   claim is_fair_on_timing(evidence.plan, evidence.lot, earlier, visit, result)
-  claim is_fair_on_blame(evidence.plan, evidence.lot, visit, result)
+  claim is_fair_on_blame(evidence.plan, evidence.lot, evidence.window, visit, result)
 
   (work, now) = (visit.work, visit.arrived)
   made = earlier.count(finding => finding.visit.worked and finding.visit.work == work)

@@ -1,5 +1,5 @@
 // Which of a lot's visits are the planned ones.
-import ./causes { Evidence }
+import ./causes { Evidence, is_explained }
 import ./lots { Visit }
 
 // The order in which working visits are taken as planned. Each round takes the earliest first.
@@ -14,7 +14,11 @@ pub spec fn is_return(visits: [Visit], at: Size) -> Bool {
 // The position of a working visit's round.
 spec fn rank(evidence: Evidence, at: Size) -> Int {
   if not is_return(evidence.lot.visits, at) { return 0 }
-  if evidence.explains(evidence.lot.visits[at]) { 2 } else { 1 }
+  if is_explained(evidence.plan, evidence.lot, evidence.window, evidence.lot.visits[at]) {
+    2
+  } else {
+    1
+  }
 }
 
 // Whether the visit at `at` has had its turn by the time that `round` reaches `next`.
