@@ -118,7 +118,11 @@ pub fn Evidence.cause_of_wait(
   unfinished: [Work],
   now: Moment,
 ) -> ProblemId? {
-  claim if result is some(id) { was_reported(@lot, id, now) }
+  claim if result is some(id) {
+    was_reported(@lot, id, now) and any work in unfinished {
+      needs_return(@plan, @lot, @window, @lot.problems[id], work, now)
+    }
+  }
 
   unfinished.filter_map(work => @cause_of_setback(earlier, work, now)).min()
 }

@@ -32,6 +32,7 @@ spec fn has_priority(plan: Plan, lot: Lot, window: Duration, at: Size, other: Si
 }
 
 // A trip is premature exactly when no work was done, and required work was unfinished on arrival.
+// It's waiting for all of that work, and for no other.
 spec fn is_fair_on_timing(
   plan: Plan,
   lot: Lot,
@@ -39,15 +40,18 @@ spec fn is_fair_on_timing(
   visit: Visit,
   verdict: Verdict,
 ) -> Bool {
-  was_early = any needed in plan.stages[visit.work].required {
-    not was_finished(lot, earlier, needed, visit.arrived)
-  }
-
+  required = plan.stages[visit.work].required
+  was_early = any needed in required { not was_finished(lot, earlier, needed, visit.arrived) }
   (verdict is :wasted_trip(:premature(_), _)) == (was_early and not visit.worked)
+    and if verdict is :wasted_trip(:premature(waiting_for), _) {
+      waiting_for
+        == required.filter(needed => not was_finished(lot, earlier, needed, visit.arrived))
+    }
 }
 
 // A problem is only charged for a visit that began after it was reported, and only for rework that
-// it explains, on the faulty work itself or on work that covers it.
+// it explains, on the faulty work itself or on work that covers it. For a wasted trip, it has to
+// explain a return to that trip's work, or to work that the trip was waiting for.
 spec fn is_fair_on_blame(
   plan: Plan,
   lot: Lot,
@@ -60,7 +64,11 @@ spec fn is_fair_on_blame(
       and (lot.problems[id].work == visit.work
         or plan.stages[visit.work].buried.has(lot.problems[id].work))
       and needs_return(plan, lot, window, lot.problems[id], visit.work, visit.arrived)
-    :wasted_trip(_, some(id)) => was_reported(lot, id, visit.arrived)
+    :wasted_trip(waste, some(id)) => was_reported(lot, id, visit.arrived)
+      and (needs_return(plan, lot, window, lot.problems[id], visit.work, visit.arrived)
+        or (waste is :premature(waiting_for) and any needed in waiting_for {
+          needs_return(plan, lot, window, lot.problems[id], needed, visit.arrived)
+        }))
     else => true
   }
 }

@@ -39,13 +39,8 @@ pub fn waiting_for(
   work: Work,
   now: Moment,
 ) -> List<Work> {
-  claim every needed in result {
-    plan.stages[work].required.has(needed) and not was_finished(lot, earlier, needed, now)
-  }
-
-  claim every needed in plan.stages[work].required {
-    result.has(needed) or was_finished(lot, earlier, needed, now)
-  }
+  claim result
+    == plan.stages[work].required.filter(needed => not was_finished(lot, earlier, needed, now))
 
   plan.stages[work].required.filter(needed => not is_finished(lot, earlier, needed, now))
 }
