@@ -1,7 +1,7 @@
 // Follows problems back to the one that started them, and charges each visit to that.
-import ./causes { Evidence }
+import ./causes { Evidence, settles }
 import ./findings { Finding }
-import ./lots { ProblemId }
+import ./lots { Lot, ProblemId }
 import ./plan { Work }
 
 // An original problem, with the problems and the visits that it led to.
@@ -9,8 +9,39 @@ pub data Chain { origin: ProblemId, follow_ons: List<ProblemId> = [], visits: Li
 
 pub fn Chain.problems(self) -> List<ProblemId> { [@origin] + @follow_ons }
 
-// The chains are in the order that they began.
+pub spec fn is_in(chain: Chain, id: Int) -> Bool {
+  chain.origin == id or any other in chain.follow_ons { other == id }
+}
+
+// Each of the first `count` problems is in just one chain, and there are no others. A chain's
+// original problem is its earliest, and the chains are in the order that they began.
+pub spec fn share_out_problems(traced: [Chain], count: Int) -> Bool {
+  (every id in 0..count {
+    any chain in traced { is_in(chain, id) }
+  })
+    and (every chain in traced {
+      chain.origin < count and every id in chain.follow_ons { chain.origin < id < count }
+    })
+    and every later, chain in traced {
+      every before in 0..later {
+        traced[before].origin < chain.origin
+          and every id in 0..count { not (is_in(traced[before], id) and is_in(chain, id)) }
+      }
+    }
+}
+
+pub spec fn has_cause_in(chain: Chain, finding: Finding) -> Bool {
+  finding.verdict is :rework(some(cause)) | :wasted_trip(_, some(cause)) and is_in(chain, cause)
+}
+
 pub fn trace_chains(evidence: Evidence, judged: [Finding]) -> List<Chain> {
+  claim share_out_problems(result, evidence.lot.problems.size)
+
+  // A chain has the visits that its own problems caused, in order, and no others.
+  claim every chain in result {
+    chain.visits == judged.filter(finding => has_cause_in(chain, finding))
+  }
+
   // A visit with a cause is charged once, over all the chains, and any other visit isn't charged.
   claim every visit: Finding {
     result.sum(chain => chain.visits.count(other => other == visit))
@@ -22,19 +53,53 @@ pub fn trace_chains(evidence: Evidence, judged: [Finding]) -> List<Chain> {
     == judged.filter(finding => finding.is_traced()).sum(finding => finding.visit.labor)
 
   var (traced, chain_of) = link_problems(evidence, judged)
-  for finding in judged {
-    if finding.verdict.cause() is some(cause) { traced[chain_of[cause]].visits.push(finding) }
+  spec linked = traced
+  for done, finding in judged {
+    invariant traced.size == linked.size
+    invariant every at, chain in traced {
+      chain.origin == linked[at].origin
+        and chain.follow_ons == linked[at].follow_ons
+        and chain.visits == judged[..done].filter(other => has_cause_in(linked[at], other))
+    }
+
+    // The proof is found without these two, and without the claims on `charge`, but far more
+    // slowly.
+    invariant every visit: Finding {
+      traced.sum(chain => chain.visits.count(other => other == visit))
+        == judged[..done].count(other => other == visit and other.is_traced())
+    }
+
+    invariant traced.sum(chain => chain.visits.sum(other => other.visit.labor))
+      == judged[..done].filter(other => other.is_traced()).sum(other => other.visit.labor)
+
+    if finding.verdict.cause() is some(cause) { charge(edit traced, chain_of[cause], finding) }
   }
 
   traced
 }
 
+fn charge(edit traced: List<Chain>, at: Size, finding: Finding) {
+  claim every visit: Finding {
+    traced.sum(chain => chain.visits.count(other => other == visit))
+      == (old traced).sum(chain => chain.visits.count(other => other == visit))
+        + Int(finding == visit)
+  }
+
+  claim traced.sum(chain => chain.visits.sum(other => other.visit.labor))
+    == (old traced).sum(chain => chain.visits.sum(other => other.visit.labor)) + finding.visit.labor
+
+  traced[at].visits.push(finding)
+}
+
 // Returns the chains, with no visits yet, and the position of each problem's chain.
 fn link_problems(evidence: Evidence, judged: [Finding]) -> (List<Chain>, List<Size>) {
   claim every chain in result.0 { chain.visits.is_empty() }
+  claim result.1.size == evidence.lot.problems.size and is_index_of(result.0, result.1)
 
   var linked = List<Chain>(), chain_of = List<Size>()
   for id in 0..evidence.lot.problems.size {
+    invariant chain_of.size == id and is_index_of(linked, chain_of)
+
     if parent_of(evidence, judged, id) is some(parent) {
       linked[chain_of[parent]].follow_ons.push(id)
       chain_of.push(chain_of[parent])
@@ -45,6 +110,16 @@ fn link_problems(evidence: Evidence, judged: [Finding]) -> (List<Chain>, List<Si
   }
 
   (linked, chain_of)
+}
+
+// `chain_of` gives the one chain that each problem is in, and all is in order of time.
+spec fn is_index_of(linked: [Chain], chain_of: [Size]) -> Bool {
+  (every id, at in chain_of { at < linked.size and is_in(linked[at], id) })
+    and every at, chain in linked {
+      chain_of.get(chain.origin) == at
+        and (every id in chain.follow_ons { chain.origin < id and chain_of.get(id) == at })
+        and every before in 0..at { linked[before].origin < chain.origin }
+    }
 }
 
 // The earlier problem that led to this one.
