@@ -1,7 +1,7 @@
 // Follows problems back to the one that started them, and charges each visit to that.
-import ./causes { Evidence, settles }
+import ./causes { Evidence, settles, was_reported }
 import ./findings { Finding }
-import ./lots { Lot, ProblemId }
+import ./lots { Lot, Problem, ProblemId }
 import ./plan { Work }
 
 // An original problem, with the problems and the visits that it led to.
@@ -34,8 +34,47 @@ pub spec fn has_cause_in(chain: Chain, finding: Finding) -> Bool {
   finding.verdict is :rework(some(cause)) | :wasted_trip(_, some(cause)) and is_in(chain, cause)
 }
 
+// Whether the records give a reason to blame `problem` on the one at `parent`. It may repeat a
+// failed inspection that hadn't passed. Or the parent brought a crew back beforehand, for the work
+// that then failed or did the damage.
+spec fn could_lead_to(lot: Lot, judged: [Finding], parent: Int, problem: Problem) -> Bool {
+  opaque
+  earlier = lot.problems.get(parent) else return false
+  is_repeat = earlier.work == problem.work
+    and earlier.kind is :failed_inspection
+    and problem.kind is :failed_inspection
+    and not any pass in lot.sign_offs { settles(pass, earlier) and pass.at <= problem.at }
+  is_repeat or any finding in judged {
+    finding.visit.worked
+      and finding.visit.arrived < problem.at
+      and finding.verdict.cause() is some(cause)
+      and cause == parent
+      and match problem.kind {
+        :failed_inspection => finding.visit.work == problem.work
+        :damage(culprit) => culprit == finding.visit.work
+      }
+  }
+}
+
+// No problem joins a chain unless another of its problems could have led to it.
+pub spec fn is_well_linked(lot: Lot, judged: [Finding], chain: Chain) -> Bool {
+  every id in chain.follow_ons {
+    id < lot.problems.size and any parent in 0..id {
+      is_in(chain, parent) and could_lead_to(lot, judged, parent, lot.problems[id])
+    }
+  }
+}
+
+spec fn causes_came_first(lot: Lot, judged: [Finding]) -> Bool {
+  every finding in judged {
+    if finding.verdict.cause() is some(cause) { was_reported(lot, cause, finding.visit.arrived) }
+  }
+}
+
 pub fn trace_chains(evidence: Evidence, judged: [Finding]) -> List<Chain> {
+  proved require causes_came_first(evidence.lot, judged)
   claim share_out_problems(result, evidence.lot.problems.size)
+  claim every chain in result { is_well_linked(evidence.lot, judged, chain) }
 
   // A chain has the visits that its own problems caused, in order, and no others.
   claim every chain in result {
@@ -93,8 +132,10 @@ fn charge(edit traced: List<Chain>, at: Size, finding: Finding) {
 
 // Returns the chains, with no visits yet, and the position of each problem's chain.
 fn link_problems(evidence: Evidence, judged: [Finding]) -> (List<Chain>, List<Size>) {
+  proved require causes_came_first(evidence.lot, judged)
   claim every chain in result.0 { chain.visits.is_empty() }
   claim result.1.size == evidence.lot.problems.size and is_index_of(result.0, result.1)
+  claim every chain in result.0 { is_well_linked(evidence.lot, judged, chain) }
 
   var linked = List<Chain>(), chain_of = List<Size>()
   for id in 0..evidence.lot.problems.size {
@@ -124,6 +165,11 @@ spec fn is_index_of(linked: [Chain], chain_of: [Size]) -> Bool {
 
 // The earlier problem that led to this one.
 fn parent_of(evidence: Evidence, judged: [Finding], id: ProblemId) -> ProblemId? {
+  proved require causes_came_first(evidence.lot, judged)
+  claim if result is some(parent) {
+    parent < id and could_lead_to(evidence.lot, judged, parent, evidence.lot.problems[id])
+  }
+
   problem = evidence.lot.problems[id]
   match problem.kind {
     :failed_inspection => parent_of_failure(evidence, judged, id)
