@@ -41,6 +41,10 @@ pub spec fn settles(sign_off: SignOff, problem: Problem) -> Bool {
     and (problem.kind is :damage(_) or sign_off.kind is :passed_inspection)
 }
 
+pub spec fn first_settled(lot: Lot, problem: Problem) -> Moment? {
+  lot.sign_offs.filter(sign_off => settles(sign_off, problem)).min_by(sign_off => sign_off.at)?.at
+}
+
 // When a problem explains a return to `work`. From its report until it's mended, it explains the
 // faulty work and all that covers it. For the window after that, it explains the faulty work until
 // that's settled, and each layer that was in the way of a repair until that's signed off.
@@ -153,6 +157,8 @@ fn Evidence.calls_back(self, id: ProblemId, work: Work, now: Moment) -> Bool {
 
 // Damage is settled once it's mended, but a failed inspection has to pass.
 pub fn Evidence.settled_at(self, id: ProblemId) -> Moment? {
+  claim id < @lot.problems.size and result == first_settled(@lot, @lot.problems[id])
+
   problem = @lot.problems[id]
   match problem.kind {
     :damage(_) => @mended[id]

@@ -7,7 +7,14 @@ import ./plan { Work }
 // An original problem, with the problems and the visits that it led to.
 pub data Chain { origin: ProblemId, follow_ons: List<ProblemId> = [], visits: List<Finding> = [] }
 
-pub fn Chain.problems(self) -> List<ProblemId> { [@origin] + @follow_ons }
+pub fn Chain.problems(self) -> List<ProblemId> {
+  claim result.first() == @origin and every id in result { is_in(self, id) }
+  claim every id: ProblemId {
+    if is_in(self, id) { result.has(id) }
+  }
+
+  [@origin] + @follow_ons
+}
 
 pub spec fn is_in(chain: Chain, id: Int) -> Bool {
   chain.origin == id or any other in chain.follow_ons { other == id }

@@ -22,8 +22,10 @@ test "a day that two problems share goes to the first" {
 }
 
 test "a problem that nobody has touched is open, and has cost nothing yet" {
+  day = time.Date.parse("2026-03-09")?.day_number() else panic("it's a real date")
+  span = Span { first: day, last: day }
   expect setbacks_after("9 8 damage wall; 20 8 work taps")
-    == [Setback { chain: Chain { origin: 0 }, idle_days: 0, is_open: true }]
+    == [Setback { chain: Chain { origin: 0 }, span, idle_days: 0, is_open: true }]
 }
 
 test "a failed inspection is open until it passes" {

@@ -1,9 +1,8 @@
 // The working days on which a house stood empty while a problem played out.
-import time
 import ./lots { Visit }
 
 // Days are numbered from January 1, 1970.
-pub fn day_of(moment: Moment) -> Int { time.date(moment).day_number() }
+pub fn day_of(moment: Moment) -> Int { moment.micros().floor_div(24h.micros()) }
 
 // The days of a chain's first and last records. Only the days in between can be idle.
 pub data Span { first: Int, last: Int }
@@ -13,13 +12,45 @@ pub data IdleDay { day: Int, charged_to: Size }
 // Day 0 was a Thursday.
 fn is_weekday(day: Int) -> Bool { day.floor_mod(7) is not 2 | 3 }
 
+// A day from Monday to Friday on which no crew was at work. Day 4 was a Monday.
+pub spec fn stood_empty(visits: [Visit], day: Int) -> Bool {
+  (day - 4).floor_mod(7) < 5 and every visit in visits {
+    not visit.worked or day < day_of(visit.arrived) or day_of(visit.left) < day
+  }
+}
+
+// Whether `day` was idle, and the span at `at` is the first that has it.
+pub spec fn is_owed_by(visits: [Visit], spans: [Span], at: Int, day: Int) -> Bool {
+  0 <= at < spans.size
+    and spans[at].first < day < spans[at].last
+    and (every before in 0..at { not (spans[before].first < day < spans[before].last) })
+    and stood_empty(visits, day)
+}
+
+pub spec fn days_owed(visits: [Visit], spans: [Span], at: Int) -> Int {
+  span = spans.get(at) else return 0
+  range_list(span.first + 1, span.last).count(day => is_owed_by(visits, spans, at, day))
+}
+
 fn is_idle(visits: [Visit], day: Int) -> Bool {
+  claim result == stood_empty(visits, day)
+
   is_weekday(day)
     and not visits.any(visit => visit.worked and day_of(visit.arrived) <= day <= day_of(visit.left))
 }
 
-// `spans` are in the order that they began. A day that's in several is charged to the first.
+// A day that's in several spans is charged to the first.
 pub fn idle_days(visits: [Visit], spans: [Span]) -> List<IdleDay> {
+  proved require every later, span in spans {
+    every before in 0..later { spans[before].first <= span.first }
+  }
+
+  // Each span is charged for all the idle days that it's the first to have, and for no others.
+  claim every each in result { is_owed_by(visits, spans, each.charged_to, each.day) }
+  claim every at in 0..spans.size {
+    result.count(each => each.charged_to == at) == days_owed(visits, spans, at)
+  }
+
   // No day is charged twice.
   claim every at in 1..result.size { result[at - 1].day < result[at].day }
   claim every each in result {
@@ -37,8 +68,31 @@ pub fn idle_days(visits: [Visit], spans: [Span]) -> List<IdleDay> {
   var found = List<IdleDay>(), first_unseen = Int.min_value()
   for charged_to, span in spans {
     invariant every each in found { each.day < first_unseen }
+    invariant every before in 0..charged_to { spans[before].last <= first_unseen }
+    invariant first_unseen == Int.min_value()
+      or any before in 0..charged_to { spans[before].last == first_unseen }
+    invariant every at in 0..spans.size {
+      found.count(each => each.charged_to == at)
+        == if at < charged_to { days_owed(visits, spans, at) } else { 0 }
+    }
 
-    for day in max(span.first + 1, first_unseen)..span.last {
+    start = max(span.first + 1, first_unseen)
+    prove every day in span.first + 1..start { not is_owed_by(visits, spans, charged_to, day) }
+    prove range_list(span.first + 1, min(start, span.last))
+        .count(day => is_owed_by(visits, spans, charged_to, day))
+      == 0
+    for day in start..span.last {
+      invariant every at in 0..spans.size {
+        at == charged_to
+          or found.count(each => each.charged_to == at)
+            == if at < charged_to { days_owed(visits, spans, at) } else { 0 }
+      }
+
+      invariant found.count(each => each.charged_to == charged_to)
+        == range_list(span.first + 1, min(day, span.last))
+          .count(seen => is_owed_by(visits, spans, charged_to, seen))
+
+      prove is_owed_by(visits, spans, charged_to, day) == stood_empty(visits, day)
       if is_idle(visits, day) { found.push(IdleDay { day, charged_to }) }
     }
 

@@ -1,3 +1,5 @@
+import time
+
 type Day = Int where -15 <= it <= 15
 type Length = Int where 0 <= it <= 12
 
@@ -31,4 +33,10 @@ test "idle days match a walk through the calendar" (
   }
 
   expect idle_days(visits, spans) == expected
+}
+
+test "a day runs from midnight to midnight, in any year" {
+  (year, month, day) = each((0, 1, 1), (1969, 12, 31), (1970, 1, 1), (2028, 2, 29), (9999, 12, 31))
+  date = time.Date.of(year, month, day) else panic("it's a real date")
+  expect day_of(date.start_of_day() + each(0s, 24h - 1us)) == date.day_number()
 }
