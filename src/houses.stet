@@ -1,16 +1,23 @@
 // Rebuilds one house's construction from its records.
-import ./causes { Evidence, first_settled }
-import ./chains { Chain, is_in }
+import ./causes { Evidence, first_settled, settles, was_reported }
+import ./chains { Chain, has_cause_in, is_in }
 import ./findings { Finding }
 import ./idle { Span, day_of, days_owed }
 import ./judge
 import ./lots { Lot, Problem }
 import ./plan { Plan }
+import ./rules
 
 // A chain and what it cost. It's open while any of its problems has yet to be settled.
 pub data Setback { chain: Chain, span: Span, idle_days: Int, is_open: Bool }
 
-pub data House { lot: Lot, visits: List<Finding>, setbacks: List<Setback> }
+// Other modules can only get one from `rebuild`, so its claims cover all that the reports are
+// given.
+pub type House {
+  pub readonly lot: Lot,
+  pub readonly visits: List<Finding>,
+  pub readonly setbacks: List<Setback>,
+}
 
 // The wasted trips and rework that no recorded problem explains.
 pub fn House.untraced(self) -> List<Finding> {
@@ -37,6 +44,53 @@ spec fn is_span_of(lot: Lot, chain: Chain, span: Span) -> Bool {
 }
 
 pub fn rebuild(plan: Plan, lot: Lot, window: Duration) -> House {
+  claim result.lot == lot
+  claim rules.counts_each_visit(lot, result.visits)
+  claim rules.fills_the_plan(plan, lot, result.visits)
+  claim rules.plans_in_order(plan, lot, window, result.visits)
+  claim rules.sorts_extra_visits(plan, lot, window, result.visits)
+  claim rules.awaits_planned_visits(plan, lot, result.visits)
+  claim every at, finding in result.visits {
+    rules.is_fair_on_timing(plan, lot, result.visits[..at], finding.visit, finding.verdict)
+  }
+
+  claim every finding in result.visits {
+    rules.is_fair_on_blame(plan, lot, window, finding.visit, finding.verdict)
+  }
+
+  // Each problem is in one chain, along with just the visits that it caused.
+  claim chains.share_out_problems(result.setbacks.map(setback => setback.chain), lot.problems.size)
+  claim every setback in result.setbacks {
+    chains.is_well_linked(lot, result.visits, setback.chain)
+      and setback.chain.visits
+        == result.visits.filter(finding => has_cause_in(setback.chain, finding))
+  }
+
+  // No visit is charged to two original problems, and no hours are lost or made up.
+  claim every at, setback in result.setbacks {
+    every other in result.setbacks[..at] {
+      every finding in setback.chain.visits { not other.chain.visits.has(finding) }
+    }
+  }
+
+  claim result.setbacks.sum(setback => setback.chain.visits.sum(finding => finding.visit.labor))
+    == result.visits.filter(finding => finding.is_traced()).sum(finding => finding.visit.labor)
+
+  // The original problem pays for no planned work, and for no visit that began before its report.
+  claim every setback in result.setbacks {
+    every finding in setback.chain.visits {
+      finding.verdict is :rework(_) | :wasted_trip(_, _)
+        and was_reported(lot, setback.chain.origin, finding.visit.arrived)
+    }
+  }
+
+  // A chain is open exactly when one of its problems has no sign-off that settles it.
+  claim every setback in result.setbacks {
+    setback.is_open == any id, problem in lot.problems {
+      is_in(setback.chain, id) and not any sign_off in lot.sign_offs { settles(sign_off, problem) }
+    }
+  }
+
   // A chain's idle days are all the empty weekdays inside its own span that no earlier chain has.
   claim every setback in result.setbacks { is_span_of(lot, setback.chain, setback.span) }
   claim every at, setback in result.setbacks {
@@ -55,6 +109,7 @@ pub fn rebuild(plan: Plan, lot: Lot, window: Duration) -> House {
     is_open: traced[at].problems().any(id => evidence.settled_at(id) is none),
   })
 
+  prove setbacks.map(each => each.chain) == traced
   prove setbacks.map(each => each.span) == spans
   House { lot, visits, setbacks }
 }

@@ -1,0 +1,130 @@
+// The rules that a lot's verdicts have to keep. Only claims use these.
+import ./causes { is_explained, needs_return, was_reported }
+import ./findings { Finding, Verdict }
+import ./lots { Lot, Visit }
+import ./plan { Plan }
+import ./progress { was_finished }
+
+// Only the first working visit is first work, and only a visit with no work is a wasted trip.
+pub spec fn fits_the_check_ins(earlier: [Finding], visit: Visit, verdict: Verdict) -> Bool {
+  made = earlier.count(finding => finding.visit.worked and finding.visit.work == visit.work)
+  (verdict is :first_work) == (visit.worked and made == 0)
+    and (verdict is :wasted_trip(_, _)) == (not visit.worked)
+}
+
+// How many visits for `work` are called planned. These verdicts aren't rework, and have no cause.
+pub spec fn planned_count(findings: [Finding], work: Int) -> Int {
+  findings.count(
+    finding => finding.visit.work == work and finding.verdict is :first_work | :planned_return
+  )
+}
+
+// Whether the return at `at` is taken as planned before the one at `other`: one that no problem
+// explains comes first, and among equals the earlier.
+spec fn has_priority(plan: Plan, lot: Lot, window: Duration, at: Size, other: Size) -> Bool {
+  is_repair = is_explained(plan, lot, window, lot.visits[at])
+  if is_repair == is_explained(plan, lot, window, lot.visits[other]) {
+    at < other
+  } else {
+    not is_repair
+  }
+}
+
+// A trip is premature exactly when no work was done, and required work was unfinished on arrival.
+// It's waiting for all of that work, and for no other.
+pub spec fn is_fair_on_timing(
+  plan: Plan,
+  lot: Lot,
+  earlier: [Finding],
+  visit: Visit,
+  verdict: Verdict,
+) -> Bool {
+  stage = plan.stages.get(visit.work) else return false
+  required = stage.required
+  was_early = any needed in required { not was_finished(lot, earlier, needed, visit.arrived) }
+  (verdict is :wasted_trip(:premature(_), _)) == (was_early and not visit.worked)
+    and if verdict is :wasted_trip(:premature(waiting_for), _) {
+      waiting_for
+        == required.filter(needed => not was_finished(lot, earlier, needed, visit.arrived))
+    }
+}
+
+// A problem is only charged for a visit that began after it was reported, and only for rework that
+// it explains, on the faulty work itself or on work that covers it. For a wasted trip, it has to
+// explain a return to that trip's work, or to work that the trip was waiting for.
+pub spec fn is_fair_on_blame(
+  plan: Plan,
+  lot: Lot,
+  window: Duration,
+  visit: Visit,
+  verdict: Verdict,
+) -> Bool {
+  match verdict {
+    :rework(some(id)) => was_reported(lot, id, visit.arrived)
+      and (lot.problems[id].work == visit.work
+        or plan.stages[visit.work].buried.has(lot.problems[id].work))
+      and needs_return(plan, lot, window, lot.problems[id], visit.work, visit.arrived)
+    :wasted_trip(waste, some(id)) => was_reported(lot, id, visit.arrived)
+      and (needs_return(plan, lot, window, lot.problems[id], visit.work, visit.arrived)
+        or (waste is :premature(waiting_for) and any needed in waiting_for {
+          needs_return(plan, lot, window, lot.problems[id], needed, visit.arrived)
+        }))
+    else => true
+  }
+}
+
+// Every visit gets one verdict, which fits its check-in.
+pub spec fn counts_each_visit(lot: Lot, judged: [Finding]) -> Bool {
+  judged.map(finding => finding.visit) == lot.visits and every at, finding in judged {
+    fits_the_check_ins(judged[..at], finding.visit, finding.verdict)
+  }
+}
+
+// Work has as many planned visits as its plan gives, or all its working visits if it had fewer.
+pub spec fn fills_the_plan(plan: Plan, lot: Lot, judged: [Finding]) -> Bool {
+  every work, stage in plan.stages {
+    planned_count(judged, work)
+      == min(stage.planned_visits, lot.visits.count(visit => visit.worked and visit.work == work))
+  }
+}
+
+// No visit is left beyond the plan while one with less right to it is called planned.
+pub spec fn plans_in_order(plan: Plan, lot: Lot, window: Duration, judged: [Finding]) -> Bool {
+  judged.size == lot.visits.size and every at, planned in judged {
+    every other, extra in judged {
+      if planned.verdict is :planned_return
+          and extra.verdict is :overrun | :rework(_)
+          and planned.visit.work == extra.visit.work {
+        has_priority(plan, lot, window, at, other)
+      }
+    }
+  }
+}
+
+// A visit beyond the plan is charged to a problem exactly when one explains it. If none does, it's
+// rework exactly when its work was finished.
+pub spec fn sorts_extra_visits(plan: Plan, lot: Lot, window: Duration, judged: [Finding]) -> Bool {
+  every at, finding in judged {
+    visit = finding.visit
+    has_cause = is_explained(plan, lot, window, visit)
+    is_redone = was_finished(lot, judged[..at], visit.work, visit.arrived)
+    match finding.verdict {
+      :rework(some(_)) => has_cause
+      :rework(none) => not has_cause and is_redone
+      :overrun => not has_cause and not is_redone
+      else => true
+    }
+  }
+}
+
+// A trip is only for finished work if it was, and all of its planned visits had been made.
+pub spec fn awaits_planned_visits(plan: Plan, lot: Lot, judged: [Finding]) -> Bool {
+  every at, finding in judged {
+    work = finding.visit.work
+    if finding.verdict is :wasted_trip(:already_finished, _) {
+      plan.stages.get(work) is some(stage)
+        and planned_count(judged[..at], work) >= stage.planned_visits
+        and was_finished(lot, judged[..at], work, finding.visit.arrived)
+    }
+  }
+}
