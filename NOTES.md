@@ -28,6 +28,7 @@ None.
 - If several problems could explain a return, one with that work itself pays, or else one for which the covering was already opened, or else any. Among equals it's the latest.
 - A planned visit is still to come, so that a trip isn't "already finished", even if the records end before it.
 - A problem is charged for a trip that it called for only once the work has had as many working visits as its plan gives, repairs included. One that held a trip up is charged either way.
+- A problem holds work up while it explains a return to that work, if it's with the work itself or has had it redone. One with the work itself comes first, and among equals the latest.
 - If several pieces of work held up a trip, the earliest of their problems pays.
 - Only Monday to Friday can be idle. Holidays and weather make no difference.
 - An idle day in several chains goes to the one that began first. A day with only an inspection or a wasted trip is idle.

@@ -106,12 +106,32 @@ pub fn Evidence.cause_of_return(self, earlier: [Finding], work: Work, now: Momen
     not any problem in @lot.problems { needs_return(@plan, @lot, @window, problem, work, now) }
   }
 
-  suspects =
-    List.filled_by(@lot.problems.size, id => ProblemId(id)).filter(id => @calls_back(id, work, now))
+  suspects = @suspects(work, now)
   if suspects.size <= 1 { return suspects.first() }
   if suspects.last_where(id => @lot.problems[id].work == work) is some(own) { return own }
   has_opened = @problems_that_opened(earlier, work)
   suspects.last_where(id => has_opened[id]) else suspects.last()
+}
+
+spec fn was_redone_for(earlier: [Finding], id: Int, work: Work) -> Bool {
+  any finding in earlier {
+    finding.visit.work == work and finding.verdict is :rework(some(cause)) and cause == id
+  }
+}
+
+// A problem holds work up while it explains a return, if it's with that work or has had it redone.
+pub spec fn holds_up(
+  plan: Plan,
+  lot: Lot,
+  window: Duration,
+  earlier: [Finding],
+  id: Int,
+  work: Work,
+  now: Moment,
+) -> Bool {
+  problem = lot.problems.get(id) else return false
+  needs_return(plan, lot, window, problem, work, now)
+    and (problem.work == work or was_redone_for(earlier, id, work))
 }
 
 // The problem that has left one of these pieces of work unfinished. If several have, it's the
@@ -123,19 +143,43 @@ pub fn Evidence.cause_of_wait(
   now: Moment,
 ) -> ProblemId? {
   claim if result is some(id) {
-    was_reported(@lot, id, now) and any work in unfinished {
-      needs_return(@plan, @lot, @window, @lot.problems[id], work, now)
+    was_reported(@lot, id, now)
+      and any work in unfinished { holds_up(@plan, @lot, @window, earlier, id, work, now) }
+  } else {
+    every work in unfinished {
+      every id in 0..@lot.problems.size {
+        not holds_up(@plan, @lot, @window, earlier, id, work, now)
+      }
     }
   }
 
   unfinished.filter_map(work => @cause_of_setback(earlier, work, now)).min()
 }
 
+// The latest problem with `work` itself, or else the latest that has had it redone.
 fn Evidence.cause_of_setback(self, earlier: [Finding], work: Work, now: Moment) -> ProblemId? {
-  id = try @cause_of_return(earlier, work, now)
-  has_set_back = @lot.problems[id].work == work
-    or earlier.any(finding => finding.visit.work == work and finding.verdict == :rework(id))
-  if has_set_back { id } else { none }
+  claim if result is some(id) {
+    holds_up(@plan, @lot, @window, earlier, id, work, now)
+  } else {
+    every id in 0..@lot.problems.size { not holds_up(@plan, @lot, @window, earlier, id, work, now) }
+  }
+
+  var has_redone = List.filled(@lot.problems.size, false)
+  for done, finding in earlier {
+    invariant every id, is_marked in has_redone {
+      is_marked == was_redone_for(earlier[..done], id, work)
+    }
+
+    if finding.visit.work == work and finding.verdict is :rework(some(id)) { has_redone[id] = true }
+  }
+
+  suspects = @suspects(work, now)
+  suspects.last_where(id => @lot.problems[id].work == work)
+    else suspects.last_where(id => has_redone[id])
+}
+
+fn Evidence.suspects(self, work: Work, now: Moment) -> List<ProblemId> {
+  List.filled_by(@lot.problems.size, id => ProblemId(id)).filter(id => @calls_back(id, work, now))
 }
 
 // Whether a problem may still need a crew to come back to `work`.

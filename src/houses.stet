@@ -54,6 +54,10 @@ pub fn rebuild(plan: Plan, lot: Lot, window: Duration) -> House {
     rules.is_fair_on_timing(plan, lot, result.visits[..at], finding.visit, finding.verdict)
   }
 
+  claim every at, finding in result.visits {
+    rules.charges_the_wait(plan, lot, window, result.visits[..at], finding.visit, finding.verdict)
+  }
+
   claim every finding in result.visits {
     rules.is_fair_on_blame(plan, lot, window, finding.visit, finding.verdict)
   }

@@ -19,6 +19,10 @@ pub fn judge_visits(evidence: Evidence) -> List<Finding> {
     rules.is_fair_on_timing(plan, lot, result[..at], finding.visit, finding.verdict)
   }
 
+  claim every at, finding in result {
+    rules.charges_the_wait(plan, lot, window, result[..at], finding.visit, finding.verdict)
+  }
+
   claim every finding in result {
     rules.is_fair_on_blame(plan, lot, window, finding.visit, finding.verdict)
   }
@@ -52,6 +56,7 @@ fn judge_visit(evidence: Evidence, earlier: [Finding], visit: Visit, is_planned:
   }
 
   claim rules.is_fair_on_timing(evidence.plan, evidence.lot, earlier, visit, result)
+  claim rules.charges_the_wait(evidence.plan, evidence.lot, evidence.window, earlier, visit, result)
   claim rules.is_fair_on_blame(evidence.plan, evidence.lot, evidence.window, visit, result)
 
   (work, now) = (visit.work, visit.arrived)

@@ -159,3 +159,9 @@ test "a wait for work that's merely under way isn't charged to a problem beneath
   expect verdicts("2 8 work paint; 3 8 fail pipes; 4 8 trip taps")[1]
     == :wasted_trip(:premature([paint]), none)
 }
+
+test "a problem pays for a trip that it held up, though a later one has opened the wall" {
+  expect after_building(
+    "9 8 fail pipes; 10 8 work paint; 11 8 fail wires; 12 8 work wall; 13 8 trip taps"
+  ) == [:rework(0), :rework(1), :wasted_trip(:premature([paint]), 0)]
+}

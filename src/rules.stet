@@ -1,5 +1,5 @@
 // The rules that a lot's verdicts have to keep. Only claims use these.
-import ./causes { is_explained, needs_return, was_reported }
+import ./causes { holds_up, is_explained, needs_return, was_reported }
 import ./findings { Finding, Verdict }
 import ./lots { Lot, Visit }
 import ./plan { Plan }
@@ -127,4 +127,27 @@ pub spec fn awaits_planned_visits(plan: Plan, lot: Lot, judged: [Finding]) -> Bo
         and was_finished(lot, judged[..at], work, finding.visit.arrived)
     }
   }
+}
+
+// If any problem held up the work that a premature trip was waiting for, one that did pays for it.
+pub spec fn charges_the_wait(
+  plan: Plan,
+  lot: Lot,
+  window: Duration,
+  earlier: [Finding],
+  visit: Visit,
+  verdict: Verdict,
+) -> Bool {
+  opaque
+  :wasted_trip(:premature(waiting_for), cause) = verdict else return true
+  was_held_up = any work in waiting_for {
+    any id in 0..lot.problems.size {
+      holds_up(plan, lot, window, earlier, id, work, visit.arrived)
+    }
+  }
+
+  not was_held_up
+    or (cause is some(id) and any work in waiting_for {
+      holds_up(plan, lot, window, earlier, id, work, visit.arrived)
+    })
 }

@@ -1,0 +1,128 @@
+// Drawn plans and records, for other tests. They're crowded onto a few hours of a few days, so
+// that problems overlap and many records have the same time.
+import random { Rng }
+import time
+import ./lots { Problem, Rows, SignOff, Visit }
+import ./plan { Work }
+import ./records { Sheets }
+
+// A row of plan.csv. The work in the first row is named w0, and so on.
+pub data Trade { visits: Int, after: List<Work>, covers: List<Work> }
+
+pub data History { trades: List<Trade>, window_days: Int, lots: List<Rows> }
+
+// The records begin on day 0, a Wednesday.
+pub fn start_of(day: Int) -> Moment {
+  (time.Date.of(2026, 3, 4) else panic("it's a real date")).start_of_day() + day * 24h
+}
+
+pub fn draw(seed: u64, records: Size, lot_count: Size = 1) -> History {
+  var rng = random.stream(seed, records), lots = List<Rows>()
+  trades = draw_plan(edit rng)
+  for number in 1..=lot_count {
+    lots.push(draw_lot(edit rng, "{number}", trades.size, records))
+  }
+
+  History { trades, window_days: [0, 1, 3, 30][rng.below(4)], lots }
+}
+
+// The work is done in a shuffled order, so that a row may name one that's below it.
+fn draw_plan(edit rng: Rng) -> List<Trade> {
+  var order = List.filled_by(rng.between(2, 5), work => Work(work))
+  rng.shuffle(edit order)
+  var trades = List.filled(order.size, Trade { visits: 1, after: [], covers: [] })
+  for at, work in order {
+    trades[work].visits = [1, 1, 2, 3][rng.below(4)]
+    for earlier in order[..at] {
+      if rng.chance(0.3) { trades[work].after.push(earlier) }
+      if rng.chance(0.5) { trades[work].covers.push(earlier) }
+    }
+  }
+
+  trades
+}
+
+fn draw_lot(edit rng: Rng, name: Str, trades: Size, records: Size) -> Rows {
+  var rows = Rows { name }
+  days = rng.between(2, 20)
+  for _ in 0..records {
+    work = Work(rng.below(trades))
+    at = start_of(rng.below(days)) + rng.below(3) * 8h
+    match rng.below(10) {
+      0 => rows.sign_offs.push(SignOff { work, at, kind: :notice })
+      1 => rows.sign_offs.push(SignOff { work, at, kind: :passed_inspection })
+      2 => rows.problems.push(Problem { work, at, kind: :failed_inspection, note: "" })
+      3 => {
+        culprit = if rng.chance(0.7) { some(Work(rng.below(trades))) } else { none }
+        rows.problems.push(Problem { work, at, kind: :damage(culprit), note: "" })
+      }
+      else => _ = rows.check_ins.push_unique(draw_check_in(edit rng, work, at))
+    }
+  }
+
+  rows
+}
+
+// Stays are whole quarters of an hour, so their hours are printed exactly.
+fn draw_check_in(edit rng: Rng, work: Work, arrived: Moment) -> Visit {
+  stay = [0m, 45m, 2h, 8h, 25h][rng.below(5)]
+  Visit {
+    work,
+    crew: if rng.chance(0.8) { "Ames" } else { "Boyd" },
+    arrived,
+    left: arrived + stay,
+    labor: stay.seconds() * rng.between(1, 3),
+    worked: rng.chance(0.7),
+  }
+}
+
+pub fn History.plan_text(self) -> Text {
+  var text = "work,visits,after,covers\n"
+  for work, trade in @trades {
+    text.add("w{work},{trade.visits},{names(trade.after)},{names(trade.covers)}\n")
+  }
+
+  text
+}
+
+pub fn History.sheets(self) -> Sheets {
+  var files = Sheets {
+    check_ins: "lot,work,arrived,left,crew,workers,worked\n",
+    completions: "lot,work,finished\n",
+    inspections: "lot,work,inspected,result\n",
+    damage: "lot,work,found,caused_by\n",
+  }
+
+  for lot in @lots {
+    for visit in lot.check_ins {
+      seconds = (visit.left - visit.arrived).seconds()
+      workers = if seconds == 0 { 1 } else { visit.labor / seconds }
+      worked = if visit.worked { "yes" } else { "no" }
+      start = row_start(lot, visit.work, visit.arrived)
+      files.check_ins.add("{start},{stamp(visit.left)},{visit.crew},{workers},{worked}\n")
+    }
+
+    for sign_off in lot.sign_offs {
+      start = row_start(lot, sign_off.work, sign_off.at)
+      match sign_off.kind {
+        :notice => files.completions.add("{start}\n")
+        :passed_inspection => files.inspections.add("{start},pass\n")
+      }
+    }
+
+    for problem in lot.problems {
+      start = row_start(lot, problem.work, problem.at)
+      match problem.kind {
+        :failed_inspection => files.inspections.add("{start},fail\n")
+        :damage(none) => files.damage.add("{start},\n")
+        :damage(some(culprit)) => files.damage.add("{start},w{culprit}\n")
+      }
+    }
+  }
+
+  files
+}
+
+fn names(works: [Work]) -> Text { works.map(work => "w{work}").join(";") }
+fn row_start(lot: Rows, work: Work, at: Moment) -> Text { "{lot.name},w{work},{stamp(at)}" }
+fn stamp(at: Moment) -> Text { "{at}".first_bytes(16) }
