@@ -155,10 +155,38 @@ test "later days' records change an earlier verdict only through the choice of p
   today: Day,
 ) {
   plan = each(diary.small_plan(), plan_of(1), plan_of(2))
-  in_the_end = house_under(plan, records).visits
-  for at, so_far in house_under(plan, records.filter(record => record.day <= today)).visits {
-    // A repair has given up its place in the plan, which may bear on the verdicts after it.
-    if so_far.verdict is :planned_return and in_the_end[at].verdict is :rework(some(_)) { break }
-    expect in_the_end[at] == so_far
+
+  // With two planned visits, this trade's repair gives up its place on the 20th.
+  repaired = each(Trade.all)
+  history = records
+    + each(
+      [],
+      [(Day(2), Event.work), (3, :damage), (4, :work), (5, :done), (20, :work)].map(
+        ((day, event)) => Record { day, is_afternoon: false, event, trade: repaired, culprit: none }
+      ),
+    )
+  in_the_end = house_under(plan, history).visits
+  var replanned = List<Trade>()
+  for at, so_far in house_under(plan, history.filter(record => record.day <= today)).visits {
+    trade = Trade.all[so_far.visit.work]
+    if so_far.verdict is :planned_return and in_the_end[at].verdict is :rework(some(_)) {
+      replanned.push(trade)
+    }
+
+    // A repair that gave up its place in the plan can only bear on wasted trips and on who pays,
+    // and only for work that rests on it. judge.tests checks those verdicts.
+    expect in_the_end[at].visit == so_far.visit
+    if not replanned.any(changed => rests_on(trade, changed)) {
+      expect in_the_end[at] == so_far
+    } else if in_the_end[at] != so_far {
+      expect (so_far.verdict, in_the_end[at].verdict) is (
+        :planned_return | :rework(some(_)),
+        :rework(some(_)),
+      ) | (:wasted_trip(_, _), :wasted_trip(_, _))
+    }
   }
+}
+
+fn rests_on(trade: Trade, other: Trade) -> Bool {
+  trade == other or needs(trade).any(needed => rests_on(needed, other))
 }

@@ -1,4 +1,7 @@
 import ./diary
+import ./history
+import ./lots { Lot }
+import ./plan { Plan }
 
 const pipes = 0
 const wires = 1
@@ -164,4 +167,26 @@ test "a problem pays for a trip that it held up, though a later one has opened t
   expect after_building(
     "9 8 fail pipes; 10 8 work paint; 11 8 fail wires; 12 8 work wall; 13 8 trip taps"
   ) == [:rework(0), :rework(1), :wasted_trip(:premature([paint]), 0)]
+}
+
+test "given the same planned visits, later days' records change no verdict at all" (seed: u64) {
+  drawn = history.draw(seed, each(20, 60))
+  (plan, window) = (Plan.read(drawn.plan_text()), drawn.window_days * 24h)
+  whole = Lot(plan, drawn.lots[0])
+  in_the_end = judge_visits(Evidence(plan, whole, window))
+
+  var rows = copy drawn.lots[0]
+  for day in reverse 1..20 {
+    midnight = history.start_of(day)
+    rows.check_ins.retain(visit => visit.arrived < midnight)
+    rows.sign_offs.retain(sign_off => sign_off.at < midnight)
+    rows.problems.retain(problem => problem.at < midnight)
+    so_far = Lot(plan, rows)
+    evidence = Evidence(plan, so_far, window)
+    for at, visit in so_far.visits {
+      is_planned = in_the_end[at].verdict is :first_work | :planned_return
+      verdict = judge_visit(evidence, in_the_end[..at], visit, is_planned)
+      expect Finding { visit, verdict } == in_the_end[at]
+    }
+  }
 }
