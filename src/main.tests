@@ -1,6 +1,8 @@
 // These tests run the real main on a simulated machine.
 import server/scenarios { CommandResult, run_command, start_command, write_file }
 import ./diary
+import ./history
+import ./printed
 
 // Runs a test's commands on a machine whose folder `site` has these records.
 fn with_files(plan: Str, sheets: Sheets, scene: fn()) {
@@ -113,6 +115,17 @@ test "--csv gives each visit with its original problem" with scenarios {
 
       """
     expect run_command("site --csv --timeline").exit_code == 2
+  })
+}
+
+test "the summary, the stories, the timelines and --csv agree" (seed: u64) with scenarios {
+  drawn = history.draw(seed, each(2, 15, 50), lot_count: 3)
+  with_files(drawn.plan_text(), drawn.sheets(), () => {
+    command = "site --window {drawn.window_days}"
+    rows = run_command("{command} --csv").stdout
+    printed.expect_agreement(drawn, run_command("{command} --timeline").stdout, rows)
+    expect run_command("{command} --csv --lot 2").stdout.lines()[1..]
+      == rows.lines().filter(row => row.starts_with("2,"))
   })
 }
 

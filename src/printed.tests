@@ -1,0 +1,110 @@
+// Reads the program's output back as text, and checks each part of it against the rows of --csv.
+import ./history { History }
+
+// A row of --csv. Hours are in hundredths. No drawn name has a comma, but a reason may.
+type Row {
+  lot: Text,
+  hours: Int,
+  kind: Text,
+  number: Text,
+  problem: Text,
+  cause: Text,  // Its row among the summary's causes, or blank if it has none.
+  line: Text,   // How a story or a timeline shows it.
+}
+
+// A chain in a lot's story.
+type Told { title: Text, idle_days: Int }
+
+const kinds = ["first work", "continuation", "wasted trip", "rework"]
+
+// `report` has timelines.
+pub fn expect_agreement(drawn: History, report: Str, csv: Str) {
+  rows = csv.lines()[1..].map(read_row)
+  parts = report.split_text("\nLot ").list()
+  expect parts.size == 1 + drawn.lots.size
+
+  var told = List<Told>()
+  for at, lot in drawn.lots {
+    own = rows.filter(row => row.lot == lot.name)
+    expect own.sum(row => row.hours) * 36 == lot.check_ins.sum(visit => visit.labor)
+    told.append(check_story(lot.name, paragraphs(parts[at + 1]), own))
+  }
+
+  check_summary(paragraphs(parts[0]), rows, told, drawn.lots.size)
+}
+
+fn check_story(name: Str, story: [List<Text>], rows: [Row]) -> List<Told> {
+  counts = kinds.map(kind => "{kind} {rows.count(row => row.kind == kind)}")
+  expect story[0] == ["{name}: {counts.join(", ")}"]
+  expect visit_lines(story[story.size - 1]) == rows.map(row => row.line)
+
+  var told = List<Told>(), listed = 0
+  for at, lines in story[1..story.size - 1] {
+    heading = lines[0].strip_prefix("Problem {at + 1}: ")
+    number = if heading is none { "" } else { "{at + 1}" }
+    own = rows.filter(row => row.cause != "" and row.number == number)
+    cost = "{own.size.with_noun("visit", "visits")}, {hours_of(own)} crew hours"
+    expect visit_lines(lines) == own.map(row => row.line)
+    listed += own.size
+    if heading is some(steps) {
+      title = steps.cut_text(" -> ").0
+      expect own.all(row => row.problem == title) and lines[1].starts_with("{cost}, ")
+      told.push(Told { title, idle_days: number_in(lines[1].words().list()[5]) })
+    } else {
+      expect lines[0] == "No recorded problem: {cost}"
+    }
+  }
+
+  expect listed == rows.count(row => row.kind is "wasted trip" | "rework")
+  told
+}
+
+fn check_summary(summary: [List<Text>], rows: [Row], told: [Told], lots: Int) {
+  expect summary[0] == ["{rows.size.with_noun("visit", "visits")} to {lots} lots"]
+  expect summary[1][1..] == kinds.map(kind => total(kind, rows.filter(row => row.kind == kind)))
+
+  causes = Set.of(rows.map(row => row.cause) + told.map(chain => chain.title)).keys()
+  expected = causes.filter(cause => cause != "").map(cause => {
+    chains = told.filter(chain => chain.title == cause)
+    line = total(cause, rows.filter(row => row.cause == cause))
+    if chains.is_empty() {
+      line
+    } else {
+      "{line} {chains.sum(chain => chain.idle_days)} {chains.size}"
+    }
+  })
+
+  if expected.is_empty() {
+    expect summary[2] == ["No problems, wasted trips or rework."]
+  } else {
+    expect summary[3][1..].sorted() == expected.sorted()
+  }
+}
+
+fn read_row(text: Str) -> Row {
+  cells = text.replace("\"", "").replace(", ", "; ")
+  [lot, arrived, work, crew, hours, kind, reason, number, problem] =
+    cells.split(',').list() else panic("a row has nine cells")
+  cause = if problem != "" or kind is "first work" | "continuation" {
+    "{problem}"
+  } else {
+    "no recorded problem: {if reason.starts_with("premature") { "premature trip" } else { kind }}"
+  }
+
+  line = "{arrived} {hours} h {work}, {crew}: {kind} ({reason.replace(";", ",")})"
+  Row { lot, hours: number_in(hours.replace(".", "")), kind, number, problem, cause, line }
+}
+
+// The lines of each paragraph, with single spaces between their words.
+fn paragraphs(text: Str) -> List<List<Text>> {
+  text.split_text("\n\n").map(part => part.lines().map(line => line.words().list().join(" ")))
+}
+
+fn visit_lines(lines: [Text]) -> List<Text> { lines.filter(line => line.contains(" h ")) }
+fn number_in(word: Str) -> Int { word.to_int() else panic("expected a number") }
+fn total(title: Str, rows: [Row]) -> Text { "{title} {rows.size} {hours_of(rows)}" }
+
+fn hours_of(rows: [Row]) -> Text {
+  hundredths = rows.sum(row => row.hours)
+  "{hundredths / 100}.{(hundredths % 100).zero_pad(2)}"
+}
