@@ -27,6 +27,35 @@ test "a story has each chain with its cost, and then what's unexplained" {
     """
 }
 
+test "each chain lists all its problems and has its own status, and a repeated step shows once" {
+  house = house_after(
+    "9 8 fail pipes; 10 8 work pipes; 10 12 fail pipes; 11 8 work pipes; 11 12 fail pipes;"
+      + "12 8 pass pipes; 13 8 damage wires"
+  )
+  expect lot_story(diary.small_plan(), house) == """
+
+    Lot 1: first work 4, continuation 1, wasted trip 0, rework 2
+
+      Problem 1: pipes failed inspection -> pipes
+      2 visits, 4.00 crew hours, 0 idle days
+        2026-03-09 08:00          pipes failed inspection
+        2026-03-10 08:00  2.00 h  pipes, pipes crew: rework (repair)
+        2026-03-10 12:00          pipes failed inspection
+        2026-03-11 08:00  2.00 h  pipes, pipes crew: rework (repair)
+        2026-03-11 12:00          pipes failed inspection
+
+      Problem 2: wires damaged
+      0 visits, 0.00 crew hours, 0 idle days, not signed off yet
+        2026-03-13 08:00    wires damaged
+
+    """
+}
+
+test "an extra visit on unfinished work isn't shown as planned" {
+  expect timeline(diary.small_plan(), house_after("6 8 work taps; 9 8 work taps"))
+    .ends_with("taps, taps crew: continuation (more visits than planned)\n")
+}
+
 test "text from the records can't control the terminal" {
   var sheets = diary.sheets("")
   sheets.damage =

@@ -23,3 +23,14 @@ expect_text err 'no such file or folder'
 
 expect_exit 0 "$PROGRAM" --help
 expect_text out usage
+
+# A report that can't be written, as on a full disk, mustn't pass for a whole one.
+if [ -w /dev/full ]; then
+  echo 'work,visits,after,covers' > plan.csv
+  echo 'lot,work,crew,arrived,left,workers,worked' > checkins.csv
+  echo 'lot,work,finished' > completions.csv
+  echo 'lot,work,inspected,result' > inspections.csv
+  echo 'lot,work,found,caused_by' > damage.csv
+  expect_exit 3 sh -c '"$PROGRAM" . > /dev/full'
+  expect_text err 'the output is incomplete'
+fi
