@@ -67,20 +67,17 @@ pub fn idle_days(visits: [Visit], spans: [Span]) -> List<IdleDay> {
 
   var found = List<IdleDay>(), first_unseen = Int.min_value()
   for charged_to, span in spans {
-    invariant every each in found { each.day < first_unseen }
     invariant every before in 0..charged_to { spans[before].last <= first_unseen }
     invariant first_unseen == Int.min_value()
       or any before in 0..charged_to { spans[before].last == first_unseen }
+
+    // Each span so far has all its days, and the rest have none yet.
     invariant every at in 0..spans.size {
       found.count(each => each.charged_to == at)
         == if at < charged_to { days_owed(visits, spans, at) } else { 0 }
     }
 
     start = max(span.first + 1, first_unseen)
-    prove every day in span.first + 1..start { not is_owed_by(visits, spans, charged_to, day) }
-    prove range_list(span.first + 1, min(start, span.last))
-        .count(day => is_owed_by(visits, spans, charged_to, day))
-      == 0
     for day in start..span.last {
       invariant every at in 0..spans.size {
         at == charged_to
@@ -92,7 +89,6 @@ pub fn idle_days(visits: [Visit], spans: [Span]) -> List<IdleDay> {
         == range_list(span.first + 1, min(day, span.last))
           .count(seen => is_owed_by(visits, spans, charged_to, seen))
 
-      prove is_owed_by(visits, spans, charged_to, day) == stood_empty(visits, day)
       if is_idle(visits, day) { found.push(IdleDay { day, charged_to }) }
     }
 

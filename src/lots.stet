@@ -101,9 +101,7 @@ fn join_same_day(plan: Plan, check_ins: [Visit], problems: [Problem]) -> List<Vi
   claim result.sum(visit => visit.labor) == check_ins.sum(visit => visit.labor)
 
   var joined = List<Visit>()
-  for done, next in check_ins {
-    invariant every visit in joined { done > 0 and visit.arrived <= check_ins[done - 1].arrived }
-
+  for next in check_ins {
     latest = joined.find_last_where(
       visit => visit.worked and visit.work == next.work and visit.crew == next.crew
     )

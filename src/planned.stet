@@ -60,14 +60,12 @@ pub fn choose_planned(evidence: Evidence) -> List<Bool> {
 
   (visits, stages) = (evidence.lot.visits[..], evidence.plan.stages[..])
   var is_planned = List.filled(visits.size, false), taken = List.filled(stages.size, 0)
-  prove every work in 0..stages.size { marked(visits, is_planned, work, visits.size) == 0 }
 
   for done, round in Round.all {
     invariant every work, count in taken { count == marked(visits, is_planned, work, visits.size) }
 
     for at, visit in visits {
       invariant has_reached(evidence, is_planned, taken, done, at)
-      invariant is_in_order(evidence, is_planned)
 
       proof marks_in_range(visits, is_planned, visit.work, visits.size)
       has_room = taken[visit.work] < stages[visit.work].planned_visits
