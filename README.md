@@ -60,15 +60,30 @@ A repeated failure, damage done during a repair, and work that had passed but fa
 A chain's idle days are the weekdays between the days of its first and last records on which no crew worked on the lot.
 
 ## What's proved and what's tested
-These are proved of the analysis, given a lot's visits in order and the plan as they were read:
-- Work has exactly as many planned visits as its plan gives, or all its working visits if it had fewer, and they're chosen in the order above. None is rework, or is charged to a problem.
-- A working visit beyond the plan is charged to a problem exactly when one explains it.
-- No trip is called already finished until all of its work's planned visits have begun.
-- Every visit gets one verdict, and it's a wasted trip exactly when no work was done.
-- A wasted trip is called premature exactly when the records show required work unfinished on arrival.
-- No visit is charged to two original problems, or twice to one, and the problems' hours add up to the hours of the visits that have a cause.
-- A problem is only charged for wasted trips and rework, and for none that began before it was reported. (For a chain, that's proved of the problem that directly caused the visit.)
-- No idle day is charged twice, and no crew worked on the lot on any of them.
-- Joining a day's check-ins into visits keeps the total of their hours.
+The proofs start from the plan and a lot's rows, as they were read. They stop at the house that `houses.rebuild` returns, from which every report is printed. They cover calls that return, so they don't rule out a crash.
 
-These are only tested: reading and sorting the files, working out the plan's layers, which check-ins are joined, whether a problem explains a visit, which problem gets the blame, how problems are linked, that no idle day is missed, and the printed report with its totals. The tests include generated histories, damaged files, and 300,000 visits to 5,000 lots, which take about two seconds.
+Proved of a lot's records:
+- Its visits, sign-offs and problems are in time order. Sorting them and joining a day's check-ins loses no hours, sign-offs or problems, and adds none.
+
+Proved of its visits:
+- Every visit gets one verdict, and it's a wasted trip exactly when no work was done.
+- Work has exactly as many planned visits as its plan gives, or all its working visits if it had fewer, and they're chosen in the order above. None is rework, or is charged to a problem.
+- A working visit beyond the plan is charged exactly when a problem explains it, and then to one that does. If none does, it's rework exactly when its work was finished. `needs_return` in src/causes.stet says what "explains" means, from the records and the plan.
+- A wasted trip is called premature exactly when the records show required work unfinished on arrival. It's said to be waiting for all of that work, and for no other.
+- A trip is only charged to a problem that explains a return to its work, or to work that it was waiting for. If any problem held it up, it's charged to one that did.
+- No trip is called already finished unless its work was, and all of that work's planned visits had begun.
+
+Proved of its chains:
+- Every problem is in exactly one chain, and a chain has just the visits that its own problems caused.
+- A problem only joins a chain if it repeats one of that chain's failed inspections, or if the chain had brought a crew back for the work that then failed or did the damage.
+- No visit is charged to two original problems, or twice to one, and the problems' hours add up to the hours of the visits that have a cause.
+- A chain has only wasted trips and rework, and none that began before its direct cause or the original problem was reported.
+- A chain's idle days are exactly the weekdays between its first and last records on which no crew worked, apart from those inside an earlier chain. So none is charged twice or missed.
+- A chain is not signed off exactly while one of its failed inspections hasn't passed, or some of its damage isn't mended.
+
+These are only tested:
+- Reading the files, by examples and damaged files.
+- The plan's layers, which check-ins are joined, which of several problems pays, that a problem is charged for the trips that it called for, that no "already finished" is missed, and just when problems are linked. The tests compare these with a plain model (src/model.tests), on drawn plans and records.
+- That the order of the rows makes no difference, and that later days' records change a verdict only through the choice of planned visits.
+- All that's printed. On drawn records, the summary, the stories, the timelines and `--csv` are read back, and have to agree on visits, hours, original problems and idle days.
+- Size: 300,000 visits to 5,000 lots take about two seconds.
