@@ -56,4 +56,7 @@ pub fn lot(diary: Str) -> Lot {
 }
 
 fn number(word: Str) -> Int { word.to_int() else panic("an entry begins with two numbers") }
-fn stamp(day: Int, hour: Int) -> Text { "2026-03-{day.zero_pad(2)} {hour.zero_pad(2)}:00" }
+
+fn stamp(day: Int, hour: Int) -> Text {
+  "2026-03-{(day + hour / 24).zero_pad(2)} {(hour % 24).zero_pad(2)}:00"
+}

@@ -13,6 +13,15 @@ test "weekends and days with any work aren't idle, but a day with only a wasted 
   expect idle_after("12 8 fail pipes; 16 8 work taps; 17 8 trip pipes; 18 8 work pipes") == [2]
 }
 
+test "a crew that left at midnight didn't work on the next day" {
+  expect idle_after("9 8 fail pipes; 10 22 work pipes; 13 8 pass pipes") == [2]
+  expect idle_after("9 8 fail pipes; 10 23 work pipes; 13 8 pass pipes") == [1]
+}
+
+test "a trip that ended at midnight doesn't carry its chain into the next day" {
+  expect idle_after("9 8 fail pipes; 11 23 trip pipes") == [1]
+}
+
 test "the wait for the next inspection is idle" {
   expect idle_after("9 8 fail pipes; 10 8 work pipes; 10 12 done pipes; 13 8 pass pipes") == [2]
 }
