@@ -2,7 +2,7 @@
 import ./causes { Evidence, first_settled, settles, was_reported }
 import ./chains { Chain, has_cause_in, is_in }
 import ./findings { Finding }
-import ./idle { Span, day_of, days_owed }
+import ./idle { Span, day_of, days_owed, was_on_site }
 import ./judge
 import ./lots { Lot, Problem }
 import ./plan { Plan }
@@ -34,11 +34,14 @@ spec fn is_span_of(lot: Lot, chain: Chain, span: Span) -> Bool {
   origin = lot.problems.get(chain.origin) else return false
   none_is_later = (every id, problem in lot.problems {
     if is_in(chain, id) { day_of(last_heard(lot, problem)) <= span.last }
-  }) and every finding in chain.visits { day_of(finding.visit.left) <= span.last }
+  })
+    and every finding in chain.visits {
+      every day: Int { day <= span.last or not was_on_site(finding.visit, day) }
+    }
 
   one_is_last = (any id, problem in lot.problems {
     is_in(chain, id) and day_of(last_heard(lot, problem)) == span.last
-  }) or any finding in chain.visits { day_of(finding.visit.left) == span.last }
+  }) or any finding in chain.visits { was_on_site(finding.visit, span.last) }
 
   span.first == day_of(origin.at) and none_is_later and one_is_last
 }

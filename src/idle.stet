@@ -12,11 +12,15 @@ pub data IdleDay { day: Int, charged_to: Size }
 // Day 0 was a Thursday.
 fn is_weekday(day: Int) -> Bool { day.floor_mod(7) is not 2 | 3 }
 
+// A crew is there on the day that it arrives, and on each day that begins before it leaves.
+pub spec fn was_on_site(visit: Visit, day: Int) -> Bool {
+  day == day_of(visit.arrived) or visit.arrived.micros() < day * 24h.micros() < visit.left.micros()
+}
+
 // A day from Monday to Friday on which no crew was at work. Day 4 was a Monday.
 pub spec fn stood_empty(visits: [Visit], day: Int) -> Bool {
-  (day - 4).floor_mod(7) < 5 and every visit in visits {
-    not visit.worked or day < day_of(visit.arrived) or day_of(visit.left) < day
-  }
+  (day - 4).floor_mod(7) < 5
+    and every visit in visits { not (visit.worked and was_on_site(visit, day)) }
 }
 
 // Whether `day` was idle, and the span at `at` is the first that has it.
@@ -60,9 +64,7 @@ pub fn idle_days(visits: [Visit], spans: [Span]) -> List<IdleDay> {
 
   // No crew was at work on an idle day.
   claim every each in result {
-    every visit in visits {
-      not visit.worked or each.day < day_of(visit.arrived) or day_of(visit.left) < each.day
-    }
+    every visit in visits { not (visit.worked and was_on_site(visit, each.day)) }
   }
 
   var found = List<IdleDay>(), first_unseen = Int.min_value()

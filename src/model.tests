@@ -223,16 +223,22 @@ fn Model.chains(self) -> List<Chain> {
   })
 }
 
+// A crew is gone by the time that it checks out.
+fn last_on_site(visit: Visit) -> Moment {
+  if visit.left == visit.arrived { visit.left } else { visit.left - 1s }
+}
+
 fn Model.idle_days(self, chains: [Chain]) -> List<Int> {
   ends = chains.map(chain => {
     ([chain.origin] + chain.follow_ons).map(id => @settled(@problems[id]) else @problems[id].at)
-      + chain.visits.map(finding => finding.visit.left)
+      + chain.visits.map(finding => last_on_site(finding.visit))
   })
 
   var counts = List.filled(chains.size, 0)
   for day in 0..30 {
     (start, next) = (history.start_of(day), history.start_of(day + 1))
-    is_busy = @visits.any(visit => visit.worked and visit.arrived < next and visit.left >= start)
+    is_busy =
+      @visits.any(visit => visit.worked and visit.arrived < next and last_on_site(visit) >= start)
     if is_busy or time.date(start).weekday() > 5 { continue }
     first = positions(chains.size).find_where(at => {
       @problems[chains[at].origin].at < start and ends[at].any(end => end >= next)
