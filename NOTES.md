@@ -30,6 +30,7 @@ None.
 - A problem is charged for a trip that it called for only once the work has had as many working visits as its plan gives, repairs included. One that held a trip up is charged either way.
 - A problem holds work up while it explains a return to that work, if it's with the work itself or has had it redone. One with the work itself comes first, and among equals the latest.
 - If several pieces of work held up a trip, the earliest of their problems pays.
+- A stay that runs past midnight is work on each of its days. One that ends at 00:00 isn't work on the day that's beginning.
 - Only Monday to Friday can be idle. Holidays and weather make no difference.
 - An idle day in several chains goes to the one that began first. A day with only an inspection or a wasted trip is idle.
 - Hours are added in seconds and shown to the nearest hundredth, so rounded rows may not add up exactly.

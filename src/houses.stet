@@ -2,7 +2,7 @@
 import ./causes { Evidence, first_settled, settles, was_reported }
 import ./chains { Chain, has_cause_in, is_in }
 import ./findings { Finding }
-import ./idle { Span, day_of, days_owed, was_on_site }
+import ./idle { Span, day_of, days_owed, last_day_of, was_on_site }
 import ./judge
 import ./lots { Lot, Problem }
 import ./plan { Plan }
@@ -146,10 +146,10 @@ fn span_of(evidence: Evidence, chain: Chain) -> Span {
   spec last_problem = last
   for done, finding in chain.visits {
     invariant last >= last_problem
-    invariant every seen in chain.visits[..done] { day_of(seen.visit.left) <= last }
-    invariant last == last_problem or any seen in chain.visits { day_of(seen.visit.left) == last }
+    invariant every seen in chain.visits[..done] { last_day_of(seen.visit) <= last }
+    invariant last == last_problem or any seen in chain.visits { last_day_of(seen.visit) == last }
 
-    last = max(last, day_of(finding.visit.left))
+    last = max(last, last_day_of(finding.visit))
   }
 
   Span { first, last }

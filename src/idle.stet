@@ -17,6 +17,15 @@ pub spec fn was_on_site(visit: Visit, day: Int) -> Bool {
   day == day_of(visit.arrived) or visit.arrived.micros() < day * 24h.micros() < visit.left.micros()
 }
 
+// The last day on which a crew was there. Leaving at midnight doesn't begin another.
+pub fn last_day_of(visit: Visit) -> Int {
+  claim every day: Int {
+    was_on_site(visit, day) == (day_of(visit.arrived) <= day <= result)
+  }
+
+  max(day_of(visit.arrived), (visit.left.micros() - 1).floor_div(24h.micros()))
+}
+
 // A day from Monday to Friday on which no crew was at work. Day 4 was a Monday.
 pub spec fn stood_empty(visits: [Visit], day: Int) -> Bool {
   (day - 4).floor_mod(7) < 5
@@ -40,7 +49,7 @@ fn is_idle(visits: [Visit], day: Int) -> Bool {
   claim result == stood_empty(visits, day)
 
   is_weekday(day)
-    and not visits.any(visit => visit.worked and day_of(visit.arrived) <= day <= day_of(visit.left))
+    and not visits.any(visit => visit.worked and day_of(visit.arrived) <= day <= last_day_of(visit))
 }
 
 // A day that's in several spans is charged to the first.
