@@ -46,3 +46,10 @@ grep -v ',pass$' inspections.csv > failures.csv
 mv failures.csv inspections.csv
 "$PROGRAM" . > out
 grep -Eq '^  pipes failed inspection +9000 +36000\.00 +[0-9]+ +1$' out
+
+# Some exports write 9999-12-31 for "not yet". Each of these chains spans three million days.
+make_records 20000 1
+sed 's/2000-02-11 12:00,pass/9999-12-31 12:00,pass/' inspections.csv > late.csv
+mv late.csv inspections.csv
+timeout 30 "$PROGRAM" . > out || { echo 'dates far in the future failed or took too long'; exit 1; }
+grep -Eq "^  pipes failed inspection +60000 +240000\.00 +$((20000 * 2087069)) +20000\$" out
