@@ -1,4 +1,5 @@
 // The working days on which a house stood empty while a problem played out.
+import cost
 import ./lots { Visit }
 
 // Days are numbered from January 1, 1970.
@@ -63,6 +64,9 @@ pub fn idle_days(visits: [Visit], spans: [Span]) -> List<IdleDay> {
   claim every at in 0..spans.size {
     result.count(each => each.charged_to == at) == days_owed(visits, spans, at)
   }
+
+  // The work depends on the number of records, and not on how far apart their dates are.
+  claim cost.steps() <= 10 * (spans.size + 1) * (visits.size + 1)
 
   // No day is charged twice.
   claim every at in 1..result.size { result[at - 1].day < result[at].day }
