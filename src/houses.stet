@@ -112,7 +112,7 @@ pub fn rebuild(plan: Plan, lot: Lot, window: Duration) -> House {
   setbacks = List.filled_by(traced.size, at => Setback {
     chain: traced[at],
     span: spans[at],
-    idle_days: idle_days.count(day => day.charged_to == at),
+    idle_days: idle_days[at],
     is_open: traced[at].problems().any(id => evidence.settled_at(id) is none),
   })
 

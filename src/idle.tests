@@ -10,7 +10,7 @@ test "idle days match a walk through the calendar" (
   periods: List<(Day, Length)>,
 ) {
   var visits = List<Visit>(), busy = Set<Int>()
-  for (day, is_overnight, worked) in stays {
+  for (day, is_overnight, worked) in stays.sorted() {
     last = if is_overnight { day + 1 } else { day }
     visits.push(Visit {
       work: 0,
@@ -25,11 +25,11 @@ test "idle days match a walk through the calendar" (
   }
 
   spans = periods.sorted().map(((first, length)) => Span { first, last: first + length })
-  var expected = List<IdleDay>()
+  var expected = List.filled(spans.size, 0)
   for day in -20..40 {
     if busy.has(day) or time.date(noon(day)).weekday() > 5 { continue }
     charged_to = spans.find_where(span => span.first < day < span.last) else continue
-    expected.push(IdleDay { day, charged_to })
+    expected[charged_to] += 1
   }
 
   expect idle_days(visits, spans) == expected

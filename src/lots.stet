@@ -52,7 +52,7 @@ pub type Lot {
     every before in 0..later { @problems[before].at <= problem.at }
   }
 
-spec fn is_in_order_of_arrival(visits: [Visit]) -> Bool {
+pub spec fn is_in_order_of_arrival(visits: [Visit]) -> Bool {
   every later, visit in visits {
     every before in 0..later { visits[before].arrived <= visit.arrived }
   }
