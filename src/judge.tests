@@ -73,6 +73,11 @@ test "a problem or rework makes work unfinished again, until it's signed off" {
     == [:wasted_trip(:premature([pipes]), cause), :wasted_trip(:other, none)]
 }
 
+test "rework that begins at the time of a sign-off leaves the work unfinished" {
+  expect verdicts("2 8 work pipes; 2 12 done wires; 3 8 done pipes; 3 8 work pipes; 3 9 trip wall")
+    == [:first_work, :rework(none), :wasted_trip(:premature([pipes]), none)]
+}
+
 test "a crew that came early and worked anyway didn't waste its trip" {
   expect verdicts("2 8 work wall") == [:first_work]
 }
@@ -125,6 +130,11 @@ test "a pipe that was mended before the wall went up doesn't explain the wall" {
 
 test "a failure that passed with no repair opened no wall" {
   expect after_building("9 8 fail pipes; 10 8 pass pipes; 11 8 work wall") == [:rework(none)]
+}
+
+test "a visit that begins as a failure is passed wasn't its repair" {
+  expect after_building("9 8 fail pipes; 10 8 pass pipes; 10 8 work pipes; 11 8 work wall")
+    == [:rework(none), :rework(none)]
 }
 
 test "a problem stops explaining work that's restored, and any work after the window" {
