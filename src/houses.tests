@@ -1,5 +1,7 @@
 import time
 import ./diary
+import ./findings { Verdict }
+import ./history { History, draw }
 
 fn setbacks_after(entries: Str) -> List<Setback> {
   rebuild(diary.small_plan(), diary.lot(diary.built + entries), 30 * 24h).setbacks
@@ -157,6 +159,30 @@ test "every problem is in one chain" (records: List<Record>) {
 
 test "the order of the rows makes no difference" (records: List<Record>) {
   expect house_from(records) == house_from(records.reversed())
+}
+
+// The verdicts and the chains' problems, if every check-in is moved `delay` later. Stays and the
+// window get a little longer, so that nothing but an arrival can tie with a sign-off or a problem.
+fn outcome_with_delay(drawn: History, delay: Duration) -> (List<Verdict>, List<List<Size>>) {
+  var rows = copy drawn.lots[0]
+  for edit stay in rows.check_ins {
+    stay.arrived += delay
+    stay.left += delay + 1m
+  }
+
+  plan = Plan.read(drawn.plan_text())
+  house = rebuild(plan, Lot(plan, rows), drawn.window_days * 24h + 30s)
+  (
+    house.visits.map(finding => finding.verdict),
+    house.setbacks.map(setback => setback.chain.problems()),
+  )
+}
+
+test "arriving at the time of a sign-off or a problem is the same as just after it" (seed: u64) {
+  for count in 5..=60 by 5 {
+    drawn = draw(seed, count)
+    expect outcome_with_delay(drawn, 0s) == outcome_with_delay(drawn, 1s)
+  }
 }
 
 test "later days' records change an earlier verdict only through the choice of planned visits" (
