@@ -21,6 +21,7 @@ None.
 - A repeated check-in is refused. A repeated notice, inspection or damage report counts once. A row of empty cells is skipped.
 - A crew's working check-ins for the same work on one day are one visit, unless a problem with that work, or with what it covers, came in between. Each check-in with no work is its own trip, and uses up no planned visit.
 - A record with the same time as an arrival was known on arrival. A problem with the same time as a sign-off came after it.
+- Rework that begins at the time of a sign-off leaves the work unfinished, unless the crew checked out at that time too.
 - A crew that came early and worked anyway made no wasted trip.
 - A problem is mended at its work's next sign-off. A failed inspection is still shown as not signed off, and explains returns to that work within the window, until it passes.
 - A mended problem explains a covering layer only if a crew worked on the repair, and the layer was begun before it was mended.

@@ -68,7 +68,7 @@ pub spec fn needs_return(
       (any repair in lot.visits {
         repair.worked
           and repair.work == problem.work
-          and repair.arrived <= mended
+          and (repair.arrived < mended or repair.left <= mended)
           and problem.at < repair.left
       })
         and (any visit in lot.visits {
@@ -221,7 +221,7 @@ fn Evidence.awaits_patch(self, problem: Problem, mended: Moment, cover: Work, no
     visit.worked
       and visit.work == problem.work
       and visit.left > problem.at
-      and visit.arrived <= mended
+      and not visit.comes_after(mended)
   })
 
   was_in_the_way =

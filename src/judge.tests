@@ -2,6 +2,7 @@ import ./diary
 import ./history
 import ./lots { Lot }
 import ./plan { Plan }
+import ./records
 
 const pipes = 0
 const wires = 1
@@ -76,6 +77,14 @@ test "a problem or rework makes work unfinished again, until it's signed off" {
 test "rework that begins at the time of a sign-off leaves the work unfinished" {
   expect verdicts("2 8 work pipes; 2 12 done wires; 3 8 done pipes; 3 8 work pipes; 3 9 trip wall")
     == [:first_work, :rework(none), :wasted_trip(:premature([pipes]), none)]
+}
+
+test "rework that's checked in and out at the time of its sign-off is finished" {
+  var sheets = diary.sheets("2 8 work pipes; 2 12 done wires; 3 8 done pipes; 4 8 trip wall")
+  sheets.check_ins += "1,pipes,2026-03-03 08:00,2026-03-03 08:00,pipes crew,1,yes"
+  plan = diary.small_plan()
+  lots = records.read_lots(plan, sheets)
+  expect judge_visits(Evidence(plan, lots[0], 5 * 24h))[2].verdict == :wasted_trip(:other, none)
 }
 
 test "a crew that came early and worked anyway didn't waste its trip" {

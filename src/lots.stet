@@ -14,6 +14,12 @@ pub data Visit {
   worked: Bool,  // This is false if the crew went away without doing any work.
 }
 
+// A sign-off at the time of arrival came before the visit, unless the crew left at that time too.
+// Then it may well be the visit's own, and its work mustn't stay unfinished.
+pub fn Visit.comes_after(self, signed_off: Moment) -> Bool {
+  signed_off <= @arrived and signed_off < @left
+}
+
 pub type SignOffKind = notice | passed_inspection
 
 // A record that says that a piece of work is finished.

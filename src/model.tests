@@ -96,6 +96,8 @@ fn Model.signed_off(self, work: Work, needs_pass: Bool = false) -> List<Moment> 
     .map(each => each.at)
 }
 
+fn follows(visit: Visit, signed: Moment) -> Bool { (visit.arrived, visit.left) > (signed, signed) }
+
 fn Model.settled(self, problem: Problem) -> Moment? {
   @signed_off(problem.work, problem.kind is :failed_inspection).filter(at => at > problem.at).min()
 }
@@ -105,7 +107,8 @@ fn Model.explains(self, problem: Problem, work: Work, now: Moment) -> Bool {
   mended = @signed_off(problem.work).filter(at => problem.at < at <= now).min() else return true
   if mended + @window < now { return false }
   if work == problem.work { return not (@settled(problem) is some(at) and at <= now) }
-  @working(problem.work).any(at => problem.at < @visits[at].left and @visits[at].arrived <= mended)
+  @working(problem.work)
+      .any(at => problem.at < @visits[at].left and not follows(@visits[at], mended))
     and @working(work).any(at => @visits[at].arrived < mended)
     and not @signed_off(work).any(at => mended <= at <= now)
 }
@@ -138,7 +141,10 @@ fn Model.is_finished(self, work: Work, now: Moment) -> Bool {
     signed <= now
       and not @problems.any(problem => problem.work == work and signed <= problem.at <= now)
       and not @judged.any(each => {
-        each.verdict is :rework(_) and each.visit.work == work and signed < each.visit.arrived < now
+        each.verdict is :rework(_)
+          and each.visit.work == work
+          and follows(each.visit, signed)
+          and each.visit.arrived < now
       })
   })
 }

@@ -15,7 +15,8 @@ pub spec fn was_finished(lot: Lot, earlier: [Finding], work: Work, now: Moment) 
       and not (any finding in earlier {
         finding.visit.work == work
           and finding.verdict is :rework(_)
-          and sign_off.at < finding.visit.arrived < now
+          and sign_off.at <= finding.visit.arrived < now
+          and sign_off.at < finding.visit.left
       })
   }
 }
@@ -27,7 +28,9 @@ pub fn is_finished(lot: Lot, earlier: [Finding], work: Work, now: Moment) -> Boo
   latest = sign_offs.max_by(sign_off => sign_off.at) else return false
   not lot.problems.any(problem => problem.work == work and latest.at <= problem.at <= now)
     and not earlier.any(
-      finding => finding.is_rework_of(work) and latest.at < finding.visit.arrived < now
+      finding => finding.is_rework_of(work)
+        and finding.visit.comes_after(latest.at)
+        and finding.visit.arrived < now
     )
 }
 
