@@ -41,6 +41,21 @@ test "check-ins are sorted by lot and time, however the names are typed" {
     == ["0 Pat 3600 true", "1 Dee 10800 false"]
 }
 
+test "how another row spells a crew's name doesn't decide which of two crews came first" {
+  stay = "2026-03-02 08:00,2026-03-02 16:00"
+  lots = read("""
+    2,pipes,{each("Ames", "ames")},{stay},1,yes
+    1,pipes,Ames,{stay},1,yes
+    1,pipes,Boyd,{stay},5,yes
+    """)
+  expect lots[0].visits.map(visit => visit.labor / 3600) == [8, 40]
+}
+
+test "lots are listed by the length of their names and then by letter, whatever the case" {
+  rows = ["A10", "É1", "B1", "a1"].map(lot => "{lot},pipes,2026-03-02 16:00")
+  expect read(completions: rows.join("\n")).map(lot => lot.name) == ["a1", "B1", "É1", "A10"]
+}
+
 test "notices and passes are sign-offs, failures and damage are problems, and repeats count once" {
   lots = read(
     completions: "1,pipes,2026-03-02 16:00\n1,pipes,2026-03-02 16:00",
