@@ -1,4 +1,5 @@
 // These tests run the real main on a simulated machine.
+import random { Rng }
 import server/scenarios { CommandResult, run_command, start_command, write_file }
 import ./diary
 import ./history
@@ -127,6 +128,36 @@ test "the summary, the stories, the timelines and --csv agree" (seed: u64) with 
     expect run_command("{command} --csv --lot 2").stdout.lines()[1..]
       == rows.lines().filter(row => row.starts_with("2,"))
   })
+}
+
+// Shuffles a file's rows, and puts each of them in capitals or in small letters.
+fn jumbled(edit rng: Rng, file: Str) -> Text {
+  var rows = List<Text>()
+  for row in file.replace("T", " ").lines() {
+    rows.push(if rng.chance(0.5) { row.upper_ascii() } else { row.lower_ascii() })
+  }
+
+  rng.shuffle(edit rows[1..])
+  rows.join("\n")
+}
+
+fn all_output(plan: Plan, sheets: Sheets) -> Text {
+  built = records.read_lots(plan, sheets).map(lot => houses.rebuild(plan, lot, 30 * 24h))
+  report(plan, built, true) + export.visits_csv(plan, built)
+}
+
+test "the records' order and case change nothing but the case of what's printed" (seed: u64) {
+  var drawn = history.draw(seed, 60, lot_count: 3), rng = random.new(seed)
+  for at, name in ["a", "b", "c"] { drawn.lots[at].name = name }
+  (plan, tidy) = (Plan.read(drawn.plan_text()), drawn.sheets())
+  untidy = Sheets {
+    check_ins: jumbled(edit rng, tidy.check_ins),
+    completions: jumbled(edit rng, tidy.completions),
+    inspections: jumbled(edit rng, tidy.inspections),
+    damage: jumbled(edit rng, tidy.damage),
+  }
+
+  expect all_output(plan, untidy).lower_ascii() == all_output(plan, tidy).lower_ascii()
 }
 
 test "a crew's name can't run as a formula" with scenarios {
