@@ -1,5 +1,6 @@
 // What was recorded about one house.
 import time
+import unicode
 import ./plan { Plan, Work }
 
 // Crew time in seconds: the length of a stay, times the number of workers.
@@ -76,9 +77,11 @@ pub fn Lot.new(plan: Plan, take rows: Rows) -> Lot {
   }
 
   // Sorts by time, and then by every other field, so that ties don't depend on the rows' order.
-  rows.check_ins.sort_by(
-    visit => (visit.arrived, visit.left, visit.work, visit.crew[..], visit.labor, visit.worked)
-  )
+  rows.check_ins.sort_by(visit => {
+    crew = unicode.name_key(visit.crew)
+    (visit.arrived, visit.left, visit.work, crew, visit.labor, visit.worked)
+  })
+
   rows.sign_offs.sort_by(sign_off => (sign_off.at, sign_off.work, Int(sign_off.kind)))
   rows.problems.sort_by(
     problem => (problem.at, problem.work, kind_order(problem), problem.note[..])

@@ -44,7 +44,11 @@ pub fn read_lots(plan: Plan, sheets: Sheets) -> List<Lot> {
   for _, rows in take site.lots { lots.push(Lot(plan, rows)) }
 
   // Shorter names come first, so that lot 9 is before lot 10.
-  lots.sort_by(lot => (lot.name.size, lot.name[..]))
+  lots.sort_by(lot => {
+    key = unicode.name_key(lot.name)
+    (key.char_count(), key)
+  })
+
   lots
 }
 
