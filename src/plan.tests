@@ -18,6 +18,21 @@ test "headings are read as a spreadsheet writes them" {
   expect refusal("\u{feff}Covers, Work ,Cost,After,Visits\r\n,slab,900,, 1\r\n") == "accepted"
 }
 
+test "other columns are ignored, even if they have the same heading" {
+  expect refusal("work,cost,visits,after,covers,{each("cost", "Cost")}\nslab,900,1,,,950")
+    == "accepted"
+}
+
+test "a row of empty cells is skipped, whatever its length and wherever it is" {
+  blank = each(" ", ",", ",,,,,,")
+  expect refusal("{headings}slab,1,,\n{blank}\n") == "accepted"
+  expect refusal("{blank}\n{headings}slab,1,,") == "accepted"
+}
+
+test "a mistake in the headings is reported at their own line" {
+  expect refusal("\n\nwork,visits,after\n") == "plan.csv, line 3: there's no column headed covers"
+}
+
 test "a plan that makes no sense is refused, with its line" {
   expect refusal("") == "plan.csv, line 1: the headings are missing"
   expect refusal(headings + "a,1,,\nA,1,,") == `plan.csv, line 3: "A" is listed twice`
