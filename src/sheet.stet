@@ -28,34 +28,73 @@ const optional_column = "note"
 
 // Columns are found by their headings, in any order and any case. Others are ignored.
 pub fn read_rows<T: csv.Csv + Owned>(sheet: Sheet, text: Str) -> List<Row<T>> {
-  options = csv.RecordOptions { trim_cells: true, allow_missing: [optional_column] }
+  (tidy_text, lines) = tidy(sheet, text, csv.column_names<T>()) catch csv.ParseError(bad) {
+    fail Mistake { sheet, line: bad.line, message: "{bad.kind.message()}" }
+  }
+
   var rows = List<Row<T>>()
   {
-    var reader = csv.named_reader(text, ',')
-    if reader.names.is_empty() {
-      fail Mistake { sheet, line: 1, message: "the headings are missing" }
-    }
-
-    reader.rename_columns(name => name.trim().lower_ascii())
-    for column in csv.column_names<T>() {
-      if column != optional_column and not reader.names.has(column) {
-        fail Mistake { sheet, line: 1, message: "there's no column headed {column}" }
-      }
-    }
-
+    var reader = csv.named_reader(tidy_text, ',')
     while reader.next() {
-      if reader.row.all(cell => cell.is_blank()) { continue }  // Spreadsheets leave such rows.
-      rows.push(Row { sheet, line: reader.line, cells: reader.decode<T>(options) })
+      line = lines[rows.size]
+      cells = reader.decode<T>(csv.RecordOptions { trim_cells: true }) catch bad {
+        fail Mistake { sheet, line, message: describe_bad_cell(bad) }
+      }
+
+      rows.push(Row { sheet, line, cells })
     }
-  } catch e {
-    fail match e {
-      Mistake(mistake) => mistake
-      csv.ParseError(bad) => Mistake { sheet, line: bad.line, message: "{bad.kind.message()}" }
-      csv.RecordError(bad) => Mistake { sheet, line: bad.line, message: describe_bad_cell(bad) }
-    }
+  } catch csv.ParseError(_) {
+    panic("tidy writes valid CSV")
   }
 
   rows
+}
+
+// Rewrites a file with just these columns and no empty rows, and gives each row's original line.
+// csv.named_reader would refuse any repeated heading, and an empty row of the wrong length.
+fn tidy(sheet: Sheet, text: Str, names: [Text]) -> (Text, List<Int>) {
+  var reader = csv.reader(text, ','), out = csv.Writer.for_programs(','), lines = List<Int>()
+  headings = next_row(sheet, edit reader)
+    else fail Mistake { sheet, line: 1, message: "the headings are missing" }
+  columns = names.map(name => find_column(headings, name))
+  out.write_row(names)
+  while next_row(sheet, edit reader) is some(row) {
+    if row.cells.size != headings.cells.size {
+      fail row.mistake("a row has a different number of cells than the header")
+    }
+
+    for column in columns {
+      out.write_cell(if column is some(at) { row.cells[at] } else { "" })
+    }
+
+    out.end_row()
+    lines.push(row.line)
+  }
+
+  (out.take_text(), lines)
+}
+
+// Skips rows of empty cells, which spreadsheets leave.
+fn next_row(sheet: Sheet, edit reader: csv.Reader) -> Row<List<Text>>? {
+  while reader.next() {
+    if reader.row.any(cell => not cell.is_blank()) {
+      return Row { sheet, line: reader.line, cells: reader.row }
+    }
+  }
+
+  none
+}
+
+// This is none only for the optional column.
+fn find_column(headings: Row<List<Text>>, name: Str) -> Size? {
+  names = headings.cells.map(heading => heading.trim().lower_ascii())
+  count = names.count(heading => heading == name)
+  if count > 1 { fail headings.mistake("two columns have the same name") }
+  if count == 0 and name != optional_column {
+    fail headings.mistake("there's no column headed {name}")
+  }
+
+  names.find(name)
 }
 
 fn describe_bad_cell(bad: csv.RecordError) -> Text {
