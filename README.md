@@ -63,7 +63,7 @@ A chain's idle days are the weekdays between the days of its first and last reco
 The proofs start from the plan and a lot's rows, as they were read. They stop at the house that `houses.rebuild` returns, from which every report is printed. They cover calls that return, so they don't rule out a crash.
 
 Proved of a lot's records:
-- Its visits, sign-offs and problems are in time order. Sorting them and joining a day's check-ins loses no hours, sign-offs or problems, and adds none.
+- Its visits, sign-offs and problems are in time order. Sorting them and joining a day's check-ins loses no hours, sign-offs or problems, and adds none. No hours move to other work or another crew, or between working visits and wasted trips.
 
 Proved of its visits:
 - Every visit gets one verdict, and it's a wasted trip exactly when no work was done.

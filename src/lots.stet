@@ -65,9 +65,23 @@ pub spec fn is_in_order_of_arrival(visits: [Visit]) -> Bool {
   }
 }
 
+// No hours move to other work or another crew, or between working visits and wasted trips.
+spec fn keeps_hours_apart(visits: [Visit], check_ins: [Visit]) -> Bool {
+  every sample: Visit { labor_like(visits, sample) == labor_like(check_ins, sample) }
+}
+
+spec fn labor_like(visits: [Visit], sample: Visit) -> Int {
+  visits.sum(visit => {
+    is_alike =
+      visit.work == sample.work and visit.crew == sample.crew and visit.worked == sample.worked
+    if is_alike { visit.labor } else { 0 }
+  })
+}
+
 pub fn Lot.new(plan: Plan, take rows: Rows) -> Lot {
   // No hours, sign-offs or problems are lost or added.
   claim result.visits.sum(visit => visit.labor) == (old rows).check_ins.sum(visit => visit.labor)
+  claim keeps_hours_apart(result.visits, (old rows).check_ins)
   claim every sign_off: SignOff {
     result.sign_offs.has(sign_off) == (old rows).sign_offs.has(sign_off)
   }
@@ -108,6 +122,7 @@ fn join_same_day(plan: Plan, check_ins: [Visit], problems: [Problem]) -> List<Vi
   proved require is_in_order_of_arrival(check_ins)
   claim is_in_order_of_arrival(result)
   claim result.sum(visit => visit.labor) == check_ins.sum(visit => visit.labor)
+  claim keeps_hours_apart(result, check_ins)
 
   var joined = List<Visit>()
   for next in check_ins {
