@@ -19,10 +19,10 @@ The first report ends:
       2026-03-25 08:00  8.00 h  drywall, Flat Walls: rework (covers rough plumbing)
       2026-03-27 08:00  6.00 h  paint, True Coat: rework (covers rough plumbing)
 
-It exits with 1 for a mistake in the records, naming the file and line, with 2 for a wrong option or a file that can't be read, and with 3 if output was lost.
+It exits with 1 for a mistake in the records, naming the file and line, with 2 for a wrong option or a file that can't be read, with 3 if output was lost, and quietly with 141 if its reader went away, as `head` does.
 
 ## The records
-The folder has five CSV files in UTF-8, as example/ does. A file with nothing to report has just its headings. Rows and columns can be in any order, and other columns are ignored. Times are the site's own, written as `2026-03-02 07:30`.
+The folder has five CSV files in UTF-8, as example/ does. A file with nothing to report has just its headings. Rows and columns can be in any order, and other columns are ignored. The order of plan.csv breaks ties between records with the same time. Times are the site's own, written as `2026-03-02 07:30`.
 
 | File | Columns | |
 |-|-|-|
@@ -57,7 +57,7 @@ A problem is a failed inspection or a damage report. It explains returns to the 
 
 A repeated failure, damage done during a repair, and work that had passed but fails after a repair all join the original problem's chain. Extra visits that no problem explains are listed separately.
 
-A chain's idle days are the weekdays between the days of its first and last records on which no crew worked on the lot.
+A chain's idle days are the weekdays between the days of its first and last records on which no crew worked on the lot. Its records are its problems, its visits, the pass that follows a failed inspection, and the sign-off that mends damage.
 
 ## What's proved and what's tested
 The proofs start from the plan and a lot's rows, as they were read. They stop at the house that `houses.rebuild` returns, from which every report is printed. They cover calls that return, so they don't rule out a crash.
@@ -78,12 +78,12 @@ Proved of its chains:
 - A problem only joins a chain if it repeats one of that chain's failed inspections, or if the chain had brought a crew back for the work that then failed or did the damage.
 - No visit is charged to two original problems, or twice to one, and the problems' hours add up to the hours of the visits that have a cause.
 - A chain has only wasted trips and rework, and none that began before its direct cause or the original problem was reported.
-- A chain's idle days are exactly the weekdays between its first and last records on which no crew worked, apart from those inside an earlier chain. So none is charged twice or missed.
+- A chain's idle days are exactly the weekdays between its first and last records on which no crew worked, apart from those inside an earlier chain. So none is charged twice or missed. Counting them takes no longer for dates that are far apart.
 - A chain is not signed off exactly while one of its failed inspections hasn't passed, or some of its damage isn't mended.
 
 These are only tested:
 - Reading the files, by examples and damaged files.
 - The plan's layers, which check-ins are joined, which of several problems pays, that a problem is charged for the trips that it called for, that no "already finished" is missed, and just when problems are linked. The tests compare these with a plain model (src/model.tests), on drawn plans and records.
-- That the order of the rows makes no difference, and that later days' records change a verdict only through the choice of planned visits.
+- That outside plan.csv the order and case of the rows change only how names are spelled, and that later days' records change a verdict only through the choice of planned visits.
 - All that's printed. On drawn records, the summary, the stories, the timelines and `--csv` are read back, and have to agree on visits, hours, original problems and idle days.
-- Size: 300,000 visits to 5,000 lots take about two seconds.
+- Size: 300,000 visits to 5,000 lots take about two seconds. Within one lot, time grows much faster than the records do, which shows at thousands of problems.
