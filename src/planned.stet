@@ -67,7 +67,6 @@ pub fn choose_planned(evidence: Evidence) -> List<Bool> {
     for at, visit in visits {
       invariant has_reached(evidence, is_planned, taken, done, at)
 
-      proof marks_in_range(visits, is_planned, visit.work, visits.size)
       has_room = taken[visit.work] < stages[visit.work].planned_visits
       if not visit.worked or is_planned[at] or not has_room { continue }
       is_due = match round {
