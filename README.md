@@ -78,7 +78,7 @@ Proved of its chains:
 - A problem only joins a chain if it repeats one of that chain's failed inspections, or if the chain had brought a crew back for the work that then failed or did the damage.
 - No visit is charged to two original problems, or twice to one, and the problems' hours add up to the hours of the visits that have a cause.
 - A chain has only wasted trips and rework, and none that began before its direct cause or the original problem was reported.
-- A chain's idle days are exactly the weekdays between its first and last records on which no crew worked, apart from those inside an earlier chain. So none is charged twice or missed. Counting them takes no longer for dates that are far apart.
+- A chain's idle days are exactly the weekdays between its first and last records on which no crew worked, apart from those inside an earlier chain. So none is charged twice or missed.
 - A chain is not signed off exactly while one of its failed inspections hasn't passed, or some of its damage isn't mended.
 
 These are only tested:
@@ -86,4 +86,4 @@ These are only tested:
 - The plan's layers, which check-ins are joined, which of several problems pays, that a problem is charged for the trips that it called for, that no "already finished" is missed, and just when problems are linked. The tests compare these with a plain model (src/model.tests), on drawn plans and records.
 - That outside plan.csv the order and case of the rows change only how names are spelled, and that later days' records change a verdict only through the choice of planned visits.
 - All that's printed. On drawn records, the summary, the stories, the timelines and `--csv` are read back, and have to agree on visits, hours, original problems and idle days.
-- Size: 300,000 visits to 5,000 lots take about two seconds. Within one lot, time grows much faster than the records do, which shows at thousands of problems.
+- Size: 300,000 visits to 5,000 lots take about two seconds, and dates that are far apart take no longer. Within one lot, time grows much faster than the records do, which shows at thousands of problems.

@@ -35,6 +35,18 @@ test "idle days match a walk through the calendar" (
   expect idle_days(visits, spans) == expected
 }
 
+// A walk through this many days would never finish.
+test "idle days are counted in a span and a stay of any length" (
+  extra_weeks: u32,
+  busy_weeks: u16,
+) {
+  (monday, weeks) = (4, 1_000_000_000_000 + Int(extra_weeks))
+  left = noon(monday + 7 * Int(busy_weeks))
+  stay = Visit { work: 0, crew: "a", arrived: noon(monday), left, labor: 0, worked: true }
+  expect idle_days([stay], [Span { first: monday, last: monday + 7 * weeks + 1 }])
+    == [5 * (weeks - busy_weeks)]
+}
+
 test "a day runs from midnight to midnight, in any year" {
   (year, month, day) = each((0, 1, 1), (1969, 12, 31), (1970, 1, 1), (2028, 2, 29), (9999, 12, 31))
   date = time.Date.of(year, month, day) else panic("it's a real date")
