@@ -23,7 +23,8 @@ pub fn small_plan() -> Plan { Plan.read(plan_text) }
 // Entries are separated by semicolons or lines. Each has a day of March 2026, whose 2nd is a
 // Monday, an hour, an event and a piece of work, as in "2 8 work pipes; 2 12 done pipes". The
 // events are:
-// - `work`, a visit of two crew hours, and `trip`, one of an hour in which no work was done
+// - `work`, a visit of two crew hours, and `trip`, one of an hour in which no work was done. A
+//   last word names the crew, if it isn't that work's usual one
 // - `done`, a completion notice, and `pass` and `fail`, inspections
 // - `damage`, where a second piece of work is the one that caused it
 pub fn sheets(diary: Str) -> Sheets {
@@ -39,9 +40,10 @@ pub fn sheets(diary: Str) -> Sheets {
     words = entry.words().list()
     (day, hour, work) = (number(words[0]), number(words[1]), words[3])
     start = "1,{work},{stamp(day, hour)}"
+    crew = "{words.get(4) else work} crew"
     match words[2] {
-      "work" => files.check_ins.add("{start},{stamp(day, hour + 2)},{work} crew,1,yes\n")
-      "trip" => files.check_ins.add("{start},{stamp(day, hour + 1)},{work} crew,1,no\n")
+      "work" => files.check_ins.add("{start},{stamp(day, hour + 2)},{crew},1,yes\n")
+      "trip" => files.check_ins.add("{start},{stamp(day, hour + 1)},{crew},1,no\n")
       "done" => files.completions.add("{start}\n")
       "damage" => files.damage.add("{start},{words.get(4) else ""}\n")
       else => files.inspections.add("{start},{words[2]}\n")

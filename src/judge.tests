@@ -46,6 +46,31 @@ test "repairs are charged to their problems, wherever the planned return falls a
   expect verdicts(entries) == expected
 }
 
+test "a sign-off, or a problem with other work, doesn't split two crews' day" {
+  between = each("2 10 done wall", "2 10 damage paint", "2 8 fail pipes", "2 14 fail pipes")
+  expect verdicts("2 8 work wall; {between}; 2 13 work wall other")
+    == [:first_work, :planned_return]
+}
+
+test "a problem with the work, or with what it covers, splits two crews' day" {
+  between = each("2 9 damage wall", "2 13 fail pipes")
+  expect verdicts("2 8 work wall; {between}; 2 13 work wall other") == [:first_work, :rework(0)]
+}
+
+test "a day goes by its earliest visit, though nothing explains a later one" {
+  expect verdicts(
+    "2 8 work paint; 3 6 damage paint; 3 8 work paint; 3 10 done paint; 3 13 work paint other;"
+      + "4 8 work paint"
+  ) == [:first_work, :rework(0), :rework(none), :planned_return]
+}
+
+test "after one shared day of two, a trip isn't for finished work or charged to a problem" {
+  shared_day = "2 12 done wall; 3 8 work paint; 3 9 work paint other;"
+  event = each("done", "damage")
+  expect verdicts(roughed_in + shared_day + "3 12 {event} paint; 4 8 trip paint")[2]
+    == :wasted_trip(:other, none)
+}
+
 test "a wasted trip doesn't use up a planned visit" {
   expect verdicts("2 8 work paint; 2 12 done paint; 3 8 trip paint; 4 8 work paint")[2]
     == :planned_return

@@ -410,6 +410,51 @@ test "damage from a repair between planned visits joins the repair's chain" with
   expect_output("site --csv", "plumbing,2,,\nwiring,1,,", sheets, output)
 }
 
+test "two crews that share a day use up one planned visit" with scenarios {
+  sheets = sheets_of(
+    check_ins: [
+      "7,paint,True Coat,2026-03-02 08:00,2026-03-02 16:00,2,yes",
+      "7,paint,True Coat,2026-03-05 08:00,2026-03-05 09:00,1,no",
+      "7,paint,True Coat,2026-03-09 08:00,2026-03-09 16:00,2,yes",
+      "7,paint,True Coat,2026-03-16 08:00,2026-03-16 10:00,1,yes",
+      "7,paint,Second Coat,2026-03-02 09:00,2026-03-02 16:00,2,yes",
+    ],
+    completions: ["7,paint,2026-03-02 16:00", "7,paint,2026-03-09 16:00"],
+  )
+  output = """
+    lot,arrived,work,crew,crew_hours,kind,reason,problem_number,problem
+    7,2026-03-02 08:00,paint,True Coat,16.00,first work,planned,,
+    7,2026-03-02 09:00,paint,Second Coat,14.00,continuation,planned,,
+    7,2026-03-05 08:00,paint,True Coat,1.00,wasted trip,no work done,,
+    7,2026-03-09 08:00,paint,True Coat,16.00,continuation,planned,,
+    7,2026-03-16 08:00,paint,True Coat,2.00,rework,no recorded cause,,
+
+    """
+  expect_output("site --csv", "paint,2,,", sheets, output)
+}
+
+test "damage between two crews' arrivals splits their day" with scenarios {
+  sheets = sheets_of(
+    check_ins: [
+      "7,paint,True Coat,2026-03-02 08:00,2026-03-02 12:00,2,yes",
+      "7,paint,True Coat,2026-03-09 08:00,2026-03-09 16:00,2,yes",
+      "7,paint,Second Coat,2026-03-02 14:00,2026-03-02 16:00,1,yes",
+      "7,paint,Second Coat,2026-03-09 10:00,2026-03-09 16:00,2,yes",
+    ],
+    completions: ["7,paint,2026-03-02 12:00", "7,paint,2026-03-02 16:00"],
+    damage: ["7,paint,2026-03-02 13:00,,"],
+  )
+  output = """
+    lot,arrived,work,crew,crew_hours,kind,reason,problem_number,problem
+    7,2026-03-02 08:00,paint,True Coat,8.00,first work,planned,,
+    7,2026-03-02 14:00,paint,Second Coat,2.00,rework,repair,1,paint damaged
+    7,2026-03-09 08:00,paint,True Coat,16.00,continuation,planned,,
+    7,2026-03-09 10:00,paint,Second Coat,12.00,continuation,planned,,
+
+    """
+  expect_output("site --csv", "paint,2,,", sheets, output)
+}
+
 const example = embed "../example/"
 const readme: [u8] = embed "../README.md"
 
