@@ -50,6 +50,7 @@ pub fn rebuild(plan: Plan, lot: Lot, window: Duration) -> House {
   claim result.lot == lot
   claim rules.counts_each_visit(lot, result.visits)
   claim rules.fills_the_plan(plan, lot, result.visits)
+  claim rules.keeps_days_whole(plan, lot, result.visits)
   claim rules.plans_in_order(plan, lot, window, result.visits)
   claim rules.sorts_extra_visits(plan, lot, window, result.visits)
   claim rules.awaits_planned_visits(plan, lot, result.visits)

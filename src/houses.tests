@@ -2,6 +2,7 @@ import time
 import ./diary
 import ./findings { Verdict }
 import ./history { History, draw }
+import ./lots { Visit }
 
 fn setbacks_after(entries: Str) -> List<Setback> {
   rebuild(diary.small_plan(), diary.lot(diary.built + entries), 30 * 24h).setbacks
@@ -182,6 +183,23 @@ test "arriving at the time of a sign-off or a problem is the same as just after 
   for count in 5..=60 by 5 {
     drawn = draw(seed, count)
     expect outcome_with_delay(drawn, 0s) == outcome_with_delay(drawn, 1s)
+  }
+}
+
+test "a helper crew beside each working one changes no other crew's verdict" (seed: u64) {
+  for count in 5..=60 by 5 {
+    drawn = draw(seed, count)
+    (plan, window) = (Plan.read(drawn.plan_text()), drawn.window_days * 24h)
+    var rows = copy drawn.lots[0]
+    alone = rebuild(plan, Lot(plan, rows), window).visits
+    for stay in drawn.lots[0].check_ins {
+      if stay.worked {
+        rows.check_ins.push(Visit { ..stay, crew: "{stay.crew} helper" })
+      }
+    }
+
+    helped = rebuild(plan, Lot(plan, rows), window).visits
+    expect helped.filter(finding => not finding.visit.crew.ends_with("helper")) == alone
   }
 }
 

@@ -12,6 +12,7 @@ pub fn judge_visits(evidence: Evidence) -> List<Finding> {
   spec window = evidence.window
   claim rules.counts_each_visit(lot, result)
   claim rules.fills_the_plan(plan, lot, result)
+  claim rules.keeps_days_whole(plan, lot, result)
   claim rules.plans_in_order(plan, lot, window, result)
   claim rules.sorts_extra_visits(plan, lot, window, result)
   claim rules.awaits_planned_visits(plan, lot, result)
@@ -36,7 +37,8 @@ pub fn judge_visits(evidence: Evidence) -> List<Finding> {
     }
 
     invariant every work: Int {
-      rules.planned_count(judged, work) == marked(evidence.lot.visits, is_planned, work, at)
+      rules.planned_days(plan, lot, judged, work, at)
+        == marked(evidence.lot.visits, is_planned, work, at)
     }
 
     verdict = judge_visit(evidence, judged, visit, is_planned[at])

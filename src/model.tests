@@ -66,18 +66,18 @@ fn Model.is_over(self, upper: Work, lower: Work) -> Bool {
   upper == lower or @trades[upper].covers.any(layer => @is_over(layer, lower))
 }
 
-fn Model.check_in(edit self, stay: Visit) {
-  same = @visits.find_where(visit => {
-    visit.worked
-      and stay.worked
-      and visit.work == stay.work
-      and visit.crew == stay.crew
-      and time.date(visit.arrived) == time.date(stay.arrived)
-      and not @problems.any(problem => {
-        @is_over(stay.work, problem.work) and visit.arrived < problem.at <= stay.arrived
-      })
-  })
+fn Model.is_same_day(self, visit: Visit, later: Visit) -> Bool {
+  visit.worked
+    and later.worked
+    and visit.work == later.work
+    and time.date(visit.arrived) == time.date(later.arrived)
+    and not @problems.any(problem => {
+      @is_over(later.work, problem.work) and visit.arrived < problem.at <= later.arrived
+    })
+}
 
+fn Model.check_in(edit self, stay: Visit) {
+  same = @visits.find_where(visit => visit.crew == stay.crew and @is_same_day(visit, stay))
   if same is some(at) {
     @visits[at].left = max(@visits[at].left, stay.left)
     @visits[at].labor += stay.labor
@@ -117,10 +117,26 @@ fn Model.suspects(self, work: Work, now: Moment) -> List<ProblemId> {
   positions(@problems.size).filter(id => @explains(@problems[id], work, now))
 }
 
-fn Model.planned(self, work: Work) -> List<Size> {
-  working = @working(work)
-  working
-    .sorted_by(at => (at != working[0], not @suspects(work, @visits[at].arrived).is_empty(), at))
+// The visits in each day of work.
+fn Model.days(self, work: Work) -> List<List<Size>> {
+  var days = List<List<Size>>()
+  for at in @working(work) {
+    if days.find_where(day => @is_same_day(@visits[day[0]], @visits[at])) is some(same) {
+      days[same].push(at)
+    } else {
+      days.push([at])
+    }
+  }
+
+  days
+}
+
+fn Model.planned(self, work: Work) -> List<List<Size>> {
+  days = @days(work)
+  days
+    .sorted_by(
+      day => (day != days[0], not @suspects(work, @visits[day[0]].arrived).is_empty(), day[0])
+    )
     .first_items(@trades[work].visits)
 }
 
@@ -153,17 +169,15 @@ fn Model.verdict(self, at: Size) -> Verdict {
   (work, now) = (@visits[at].work, @visits[at].arrived)
   cause = @payer(@suspects(work, now), work)
   if not @visits[at].worked { return @trip_verdict(at, cause) }
-  if @planned(work).find(at) is some(place) {
-    return if place == 0 { :first_work } else { :planned_return }
-  }
-
+  if at == @working(work)[0] { return :first_work }
+  if @planned(work).any(day => day.has(at)) { return :planned_return }
   if cause is not none or @is_finished(work, now) { :rework(cause) } else { :overrun }
 }
 
 fn Model.trip_verdict(self, at: Size, cause: ProblemId?) -> Verdict {
   (work, now) = (@visits[at].work, @visits[at].arrived)
   trade = @trades[work]
-  caller = if @working(work).count(made => made < at) >= trade.visits { cause } else { none }
+  caller = if @days(work).count(day => day[0] < at) >= trade.visits { cause } else { none }
   unfinished = positions(@trades.size).filter(other => {
     other != work
       and (trade.after.has(other) or @is_over(work, other))
@@ -175,7 +189,7 @@ fn Model.trip_verdict(self, at: Size, cause: ProblemId?) -> Verdict {
     return :wasted_trip(:premature(unfinished), holders.min() else caller)
   }
 
-  is_all_done = @planned(work).count(made => made < at) == trade.visits
+  is_all_done = @planned(work).count(day => day[0] < at) == trade.visits
     and caller is none
     and @is_finished(work, now)
   :wasted_trip(if is_all_done { :already_finished } else { :other }, caller)

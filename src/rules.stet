@@ -4,6 +4,7 @@ import ./findings { Finding, Verdict }
 import ./lots { Lot, Visit }
 import ./plan { Plan }
 import ./progress { was_finished }
+import ./workdays { begins_a_day, days_worked, share_a_day }
 
 // Only the first working visit is first work, and only a visit with no work is a wasted trip.
 pub spec fn fits_the_check_ins(earlier: [Finding], visit: Visit, verdict: Verdict) -> Bool {
@@ -12,11 +13,19 @@ pub spec fn fits_the_check_ins(earlier: [Finding], visit: Visit, verdict: Verdic
     and (verdict is :wasted_trip(_, _)) == (not visit.worked)
 }
 
-// How many visits for `work` are called planned. These verdicts aren't rework, and have no cause.
-pub spec fn planned_count(findings: [Finding], work: Int) -> Int {
-  findings.count(
-    finding => finding.visit.work == work and finding.verdict is :first_work | :planned_return
-  )
+// These verdicts aren't rework, and have no cause.
+pub spec fn is_called_planned(finding: Finding) -> Bool {
+  finding.verdict is :first_work | :planned_return
+}
+
+// How many days of `work` that began before the visit at `end` are called planned.
+pub spec fn planned_days(plan: Plan, lot: Lot, judged: [Finding], work: Int, end: Int) -> Int {
+  range_list(0, end).count(at => {
+    begins_a_day(plan, lot, at)
+      and judged.get(at) is some(finding)
+      and finding.visit.work == work
+      and is_called_planned(finding)
+  })
 }
 
 // Whether the return at `at` is taken as planned before the one at `other`: one that no problem
@@ -80,21 +89,35 @@ pub spec fn counts_each_visit(lot: Lot, judged: [Finding]) -> Bool {
   }
 }
 
-// Work has as many planned visits as its plan gives, or all its working visits if it had fewer.
+// Work has as many planned days as its plan gives, or all its days of work if it had fewer.
 pub spec fn fills_the_plan(plan: Plan, lot: Lot, judged: [Finding]) -> Bool {
   every work, stage in plan.stages {
-    planned_count(judged, work)
-      == min(stage.planned_visits, lot.visits.count(visit => visit.worked and visit.work == work))
+    planned_days(plan, lot, judged, work, judged.size)
+      == min(stage.planned_visits, days_worked(plan, lot, work))
   }
 }
 
-// No visit is left beyond the plan while one with less right to it is called planned.
+// If one visit in a day of work is planned, they all are, however many crews came.
+pub spec fn keeps_days_whole(plan: Plan, lot: Lot, judged: [Finding]) -> Bool {
+  every one in judged {
+    every other in judged {
+      if is_called_planned(one) and share_a_day(plan, lot, one.visit, other.visit) {
+        is_called_planned(other)
+      }
+    }
+  }
+}
+
+// No day is left beyond the plan while one with less right to it is called planned. Each goes by
+// its earliest visit.
 pub spec fn plans_in_order(plan: Plan, lot: Lot, window: Duration, judged: [Finding]) -> Bool {
   judged.size == lot.visits.size and every at, planned in judged {
     every other, extra in judged {
       if planned.verdict is :planned_return
           and extra.verdict is :overrun | :rework(_)
-          and planned.visit.work == extra.visit.work {
+          and planned.visit.work == extra.visit.work
+          and begins_a_day(plan, lot, at)
+          and begins_a_day(plan, lot, other) {
         has_priority(plan, lot, window, at, other)
       }
     }
@@ -117,13 +140,13 @@ pub spec fn sorts_extra_visits(plan: Plan, lot: Lot, window: Duration, judged: [
   }
 }
 
-// A trip is only for finished work if it was, and all of its planned visits had been made.
+// A trip is only for finished work if it was, and all of its planned days had begun.
 pub spec fn awaits_planned_visits(plan: Plan, lot: Lot, judged: [Finding]) -> Bool {
   every at, finding in judged {
     work = finding.visit.work
     if finding.verdict is :wasted_trip(:already_finished, _) {
       plan.stages.get(work) is some(stage)
-        and planned_count(judged[..at], work) >= stage.planned_visits
+        and planned_days(plan, lot, judged, work, at) >= stage.planned_visits
         and was_finished(lot, judged[..at], work, finding.visit.arrived)
     }
   }
