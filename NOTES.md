@@ -3,7 +3,6 @@
 ## Open questions
 Each gives what the program does today, and then the alternative.
 
-1. **Should two crews on one day use up two planned visits?** They do. If two paint crews share the first of two planned days and sign off, the real second visit is called rework. A visit could be a day of work, whoever came.
 2. **Should the limit on planned visits stay?** If a repair's notice is missing, a planned second visit weeks later is called the repair. A column in checkins.csv that marks planned visits would settle it.
 3. **Is every day of an unexplained redo rework?** Only the first is. It leaves the work unfinished, so the rest are continuation, and their hours are left out of the causes. They could be rework until the next sign-off.
 4. **Does an inspection that fails on unmended damage follow from that damage?** It starts its own chain and pays for the repair, and the damage shows no hours. It could join the damage's chain.
@@ -14,13 +13,13 @@ Each gives what the program does today, and then the alternative.
 9. **Can a problem pay for a covering that was first begun after the repair?** Yes, if the repair wasn't signed off until later. Only coverings begun before the repair could count.
 
 ## Rules that must always hold
-1. A planned visit, as README.md says they're chosen, never counts as rework and is never charged to a problem.
+1. No visit on a planned day of work, as README.md says they're chosen, is rework or is charged to a problem, however many crews came.
 2. A visit's hours are charged to at most one original problem.
 3. A trip is called premature only if required earlier work was unfinished when the crew arrived.
 4. Every visit is counted once, as first work, continuation, a wasted trip or rework.
 5. A problem is never charged for planned work, or for a visit that began before it was reported.
 6. An idle day is charged to at most one problem, and a day when a crew worked on the lot isn't idle.
-7. Work has exactly as many planned visits as its plan gives, or all its working visits if it had fewer.
+7. Work has exactly as many planned days as its plan gives, or all its days of work if it had fewer.
 
 ## Other rules
 - One plan serves every lot.
@@ -29,7 +28,7 @@ Each gives what the program does today, and then the alternative.
 - Names of lots, crews and work match whatever their case. Lots are listed with shorter names first, so that 9 is before 10.
 - Times have no zone, and clock changes are ignored. A date with no time is refused, since the order within a day matters.
 - A repeated check-in is refused. A repeated notice, inspection or damage report counts once. A row of empty cells is skipped, even above the headings. A heading may be repeated only if its column isn't read.
-- A crew's working check-ins for the same work on one day are one visit, unless a problem with that work, or with what it covers, came between their arrivals. Each check-in with no work is its own trip, and uses up no planned visit.
+- A crew's working check-ins for the same work on one day are one visit, unless a problem with that work, or with what it covers, came between their arrivals. A sign-off splits neither a visit nor a day of work. Each check-in with no work is its own trip, and is in no day of work.
 - A sign-off or a problem with the same time as an arrival was known on arrival. Another crew's rework that began then was not. A problem with the same time as a sign-off came after it.
 - Rework that begins at the time of a sign-off leaves the work unfinished, unless the crew checked out at that time too.
 - `covers` reaches through any number of layers, but `after` is only the work that it lists.
@@ -39,8 +38,8 @@ Each gives what the program does today, and then the alternative.
 - When two problems need the same visit, one of them takes all of its hours. They aren't split.
 - Problems with the same time are taken in the order of their work in plan.csv. So are check-ins with the same arrival and check-out, and then by the crew's name.
 - If several problems could explain a return, one with that work itself pays, or else one for which the covering was already opened, or else any. Among equals it's the latest.
-- A planned visit is still to come, so that a trip isn't "already finished", even if the records end before it.
-- A problem is charged for a trip that it called for only once the work has had as many working visits as its plan gives, repairs included. One that held a trip up is charged either way.
+- A planned day is still to come, so that a trip isn't "already finished", even if the records end before it.
+- A problem is charged for a trip that it called for only once the work has had as many days of work as its plan gives, repairs included. One that held a trip up is charged either way.
 - A problem holds work up while it explains a return to that work, if it's with the work itself or has had it redone. One with the work itself comes first, and among equals the latest.
 - If several pieces of work held up a trip, the earliest of their problems pays.
 - A stay that runs past midnight is work on each of its days. One that ends at 00:00 isn't work on the day that's beginning.

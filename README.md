@@ -26,7 +26,7 @@ The folder has five CSV files in UTF-8, as example/ does. A file with nothing to
 
 | File | Columns | |
 |-|-|-|
-| plan.csv | work, visits, after, covers | `visits` is how many visits the work is planned to take. `after` lists work that has to be finished first, and `covers` the work that this one hides, with `;` between names. |
+| plan.csv | work, visits, after, covers | `visits` is how many days of work it is planned to take. `after` lists work that has to be finished first, and `covers` the work that this one hides, with `;` between names. |
 | checkins.csv | lot, work, crew, arrived, left, workers, worked | `worked` is yes, or no if the crew left without working. |
 | completions.csv | lot, work, finished | Repairs need a notice too. |
 | inspections.csv | lot, work, inspected, result, note | `result` is pass or fail. `note` is optional. |
@@ -37,20 +37,22 @@ Give each of a trade's stages its own row in the plan, such as rough plumbing an
 ## How visits are judged
 A visit is one crew's day at one piece of work. Its crew hours are its time on site times its workers. Work is *finished* from a sign-off (a completion notice or a passed inspection) until it fails an inspection, is damaged or is reworked.
 
-- **First work** is the first working visit for a piece of work.
+A *day of work* is all the working visits to one piece of work on a lot that arrive on one date, whoever came. A problem with that work, or with what it covers, splits the day between arrivals. Each crew keeps its own visit and hours.
+
+- **First work** is the earliest working visit for a piece of work.
 - **Continuation** is a later visit that was planned, or an extra one on unfinished work that no problem explains.
-- **A wasted trip** is one with no work done. It's *premature* if work that it comes after, or covers, wasn't finished when the crew arrived. It's never *already finished* while a planned visit for its work is still to come.
+- **A wasted trip** is one with no work done. It's *premature* if work that it comes after, or covers, wasn't finished when the crew arrived. It's never *already finished* while a planned day of its work is still to come.
 - **Rework** is a visit beyond the plan that a problem explains, or that's on finished work.
 
-The records can't always say which visits were the planned ones. So for each piece of work on a lot, working visits are taken as planned in this order, until the plan's number is reached:
+The records can't always say which days were the planned ones. So for each piece of work on a lot, days of work are taken as planned in this order, each going by its earliest visit, until the plan's number is reached:
 
-1. The first working visit.
+1. The first day.
 2. Those that no problem explains, earliest first.
 3. Those that a problem explains, earliest first.
 
-The rest are beyond the plan. A repair therefore shows as planned until the records hold more visits than the plan has, and that choice is the only way in which later records change an earlier verdict.
+Every visit in those days is planned, and the rest are beyond the plan. A repair therefore shows as planned until the records hold more days than the plan has, and that choice is the only way in which later records change an earlier verdict.
 
-The rule has a limit: a planned visit made while a problem was open can be taken for a repair, unless it has its own row in the plan.
+The rule has two limits. A planned visit made while a problem was open can be taken for a repair, unless it has its own row in the plan. And a repair made by another crew on a planned day can show as planned.
 
 ## Chains
 A problem is a failed inspection or a damage report. It explains returns to the faulty work, and to each layer that covered it until that layer is signed off after the repair. It stops explaining visits 30 days after it's mended, and `--window` changes that number. It's also charged for premature trips that it held up.
@@ -67,11 +69,11 @@ Proved of a lot's records:
 
 Proved of its visits:
 - Every visit gets one verdict, and it's a wasted trip exactly when no work was done.
-- Work has exactly as many planned visits as its plan gives, or all its working visits if it had fewer, and they're chosen in the order above. None is rework, or is charged to a problem.
+- Work has exactly as many planned days as its plan gives, or all its days of work if it had fewer, and they're chosen in the order above. No visit in one is rework, or is charged to a problem, however many crews came.
 - A working visit beyond the plan is charged exactly when a problem explains it, and then to one that does. If none does, it's rework exactly when its work was finished. `needs_return` in src/causes.stet says what "explains" means, from the records and the plan.
 - A wasted trip is called premature exactly when the records show required work unfinished on arrival. It's said to be waiting for all of that work, and for no other.
 - A trip is only charged to a problem that explains a return to its work, or to work that it was waiting for. If any problem held it up, it's charged to one that did.
-- No trip is called already finished unless its work was, and all of that work's planned visits had begun.
+- No trip is called already finished unless its work was, and all of that work's planned days had begun.
 
 Proved of its chains:
 - Every problem is in exactly one chain, and a chain has just the visits that its own problems caused.
@@ -84,6 +86,7 @@ Proved of its chains:
 These are only tested:
 - Reading the files, by examples and damaged files.
 - The plan's layers, which check-ins are joined, which of several problems pays, that a problem is charged for the trips that it called for, that no "already finished" is missed, and just when problems are linked. The tests compare these with a plain model (src/model.tests), on drawn plans and records.
-- That outside plan.csv the order and case of the rows change only how names are spelled, and that later days' records change a verdict only through the choice of planned visits.
+- That outside plan.csv the order and case of the rows change only how names are spelled, and that later days' records change a verdict only through the choice of planned days.
+- That adding a second crew beside one that's working changes no other crew's verdict.
 - All that's printed. On drawn records, the summary, the stories, the timelines and `--csv` are read back, and have to agree on visits, hours, original problems and idle days.
 - Size: 300,000 visits to 5,000 lots take about two seconds, and dates that are far apart take no longer. Within one lot, time grows much faster than the records do, which shows at thousands of problems.

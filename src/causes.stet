@@ -2,16 +2,19 @@
 import ./findings { Finding }
 import ./lots { Lot, Problem, ProblemId, SignOff, Visit }
 import ./plan { Plan, Work }
+import ./workdays { are_day_starts, begins_a_day, find_day_starts }
 
 // All that's needed to judge one lot.
 pub type Evidence {
   pub readonly plan: read Plan,
   pub readonly lot: read Lot,
-  pub readonly window: Duration,       // How long after it's mended a problem can explain a visit.
-  pub readonly mended: List<Moment?>,  // For each problem, when its work was next signed off.
+  pub readonly window: Duration,        // How long after it's mended a problem can explain a visit.
+  pub readonly mended: List<Moment?>,   // For each problem, when its work was next signed off.
+  pub readonly day_starts: List<Size>,  // For each visit, the one that began its day of work.
 }
   claim @mended.size == @lot.problems.size
   claim every id, problem in @lot.problems { @mended[id] == mended_at(@lot, problem) }
+  claim @day_starts.size == @lot.visits.size and are_day_starts(@plan, @lot, @day_starts)
 
 pub fn Evidence.new(plan: Plan, lot: Lot, window: Duration) -> Evidence {
   mended = lot.problems.map(problem => {
@@ -20,7 +23,13 @@ pub fn Evidence.new(plan: Plan, lot: Lot, window: Duration) -> Evidence {
     )?.at
   })
 
-  Evidence { plan, lot, window, mended }
+  Evidence { plan, lot, window, mended, day_starts: find_day_starts(plan, lot) }
+}
+
+pub fn Evidence.begins_day(self, at: Size) -> Bool {
+  claim result == begins_a_day(@plan, @lot, at)
+
+  @lot.visits[at].worked and @day_starts[at] == at
 }
 
 pub spec fn was_reported(lot: Lot, id: ProblemId, now: Moment) -> Bool {

@@ -2,6 +2,7 @@
 import ./causes { Evidence }
 import ./findings { Finding, Verdict }
 import ./lots { Visit }
+import ./plan { Work }
 import ./planned { choose_planned, marked }
 import ./progress
 import ./rules
@@ -33,15 +34,15 @@ pub fn judge_visits(evidence: Evidence) -> List<Finding> {
   for at, visit in evidence.lot.visits {
     invariant judged.map(finding => finding.visit) == evidence.lot.visits[..at]
     invariant every before, finding in judged {
-      (finding.verdict is :first_work | :planned_return) == is_planned[before]
+      (finding.verdict is :first_work | :planned_return) == is_planned[evidence.day_starts[before]]
     }
 
     invariant every work: Int {
-      rules.planned_days(plan, lot, judged, work, at)
+      rules.planned_days(plan, lot, judged, work)
         == marked(evidence.lot.visits, is_planned, work, at)
     }
 
-    verdict = judge_visit(evidence, judged, visit, is_planned[at])
+    verdict = judge_visit(evidence, judged, visit, is_planned[evidence.day_starts[at]])
     judged.push(Finding { visit, verdict })
   }
 
@@ -62,19 +63,21 @@ fn judge_visit(evidence: Evidence, earlier: [Finding], visit: Visit, is_planned:
   claim rules.is_fair_on_blame(evidence.plan, evidence.lot, evidence.window, visit, result)
 
   (work, now) = (visit.work, visit.arrived)
-  made = earlier.count(finding => finding.visit.worked and finding.visit.work == work)
-  if not visit.worked { return judge_wasted_trip(evidence, earlier, visit, made) }
+  if not visit.worked { return judge_wasted_trip(evidence, earlier, visit) }
 
-  if made == 0 { return :first_work }
+  if not earlier.any(finding => finding.visit.worked and finding.visit.work == work) {
+    return :first_work
+  }
+
   if is_planned { return :planned_return }
   if evidence.cause_of_return(earlier, work, now) is some(cause) { return :rework(cause) }
   if progress.is_finished(evidence.lot, earlier, work, now) { :rework(none) } else { :overrun }
 }
 
-// `made` counts the work's earlier working visits, whether they were planned or not.
-fn judge_wasted_trip(evidence: Evidence, earlier: [Finding], visit: Visit, made: Int) -> Verdict {
+fn judge_wasted_trip(evidence: Evidence, earlier: [Finding], visit: Visit) -> Verdict {
   (work, now) = (visit.work, visit.arrived)
   planned_visits = evidence.plan.stages[work].planned_visits
+  (made, planned) = days_begun(evidence, earlier, work)
   callback = if made < planned_visits { none } else { evidence.cause_of_return(earlier, work, now) }
   waiting_for = progress.waiting_for(evidence.plan, evidence.lot, earlier, work, now)
   if not waiting_for.is_empty() {
@@ -82,9 +85,25 @@ fn judge_wasted_trip(evidence: Evidence, earlier: [Finding], visit: Visit, made:
     return :wasted_trip(:premature(waiting_for), cause)
   }
 
-  has_planned_left = earlier.count(finding => finding.is_planned_for(work)) < planned_visits
-  was_needed = has_planned_left
+  was_needed = planned < planned_visits
     or callback is not none
     or not progress.is_finished(evidence.lot, earlier, work, now)
   :wasted_trip(if was_needed { :other } else { :already_finished }, callback)
+}
+
+// How many days of `work` the earlier visits began, and how many of those are planned.
+fn days_begun(evidence: Evidence, earlier: [Finding], work: Work) -> (Int, Int) {
+  claim result.1 == rules.planned_days(evidence.plan, evidence.lot, earlier, work)
+
+  var made = 0, planned = 0
+  for at, finding in earlier {
+    invariant planned == rules.planned_days(evidence.plan, evidence.lot, earlier[..at], work)
+
+    if finding.visit.work == work and evidence.begins_day(at) {
+      made += 1
+      if finding.is_planned_for(work) { planned += 1 }
+    }
+  }
+
+  (made, planned)
 }

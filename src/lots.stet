@@ -116,8 +116,7 @@ fn kind_order(problem: Problem) -> Int {
   }
 }
 
-// A crew that checks in again after lunch is still on the same visit. Counting it as another would
-// use up the planned visits, and a planned one could then pass for rework.
+// A crew that checks in again after lunch is still on the same visit.
 fn join_same_day(plan: Plan, check_ins: [Visit], problems: [Problem]) -> List<Visit> {
   proved require is_in_order_of_arrival(check_ins)
   claim is_in_order_of_arrival(result)
@@ -129,7 +128,7 @@ fn join_same_day(plan: Plan, check_ins: [Visit], problems: [Problem]) -> List<Vi
     latest = joined.find_last_where(
       visit => visit.worked and visit.work == next.work and visit.crew == next.crew
     )
-    if latest is some(at) and is_resumed(plan, problems, joined[at], next) {
+    if latest is some(at) and is_same_day(plan, problems, joined[at], next) {
       joined[at].left = max(joined[at].left, next.left)
       joined[at].labor += next.labor
     } else {
@@ -140,8 +139,9 @@ fn join_same_day(plan: Plan, check_ins: [Visit], problems: [Problem]) -> List<Vi
   joined
 }
 
-// If a problem came up in between, the crew was called back, and that's a new visit.
-fn is_resumed(plan: Plan, problems: [Problem], visit: Visit, next: Visit) -> Bool {
+// Whether `next` carries on the day of `visit`, an earlier working one for the same work. If a
+// problem came up in between, its crew was called back, and that's a new day of work.
+pub fn is_same_day(plan: Plan, problems: [Problem], visit: Visit, next: Visit) -> Bool {
   next.worked
     and time.date(visit.arrived) == time.date(next.arrived)
     and not problems.any(problem => {

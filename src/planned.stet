@@ -1,8 +1,9 @@
-// Which of a lot's visits are the planned ones.
+// Which of a lot's days of work are the planned ones. Each goes by its earliest visit.
 import ./causes { Evidence, is_explained }
 import ./lots { Visit }
+import ./workdays { begins_a_day, days_worked }
 
-// The order in which working visits are taken as planned. Each round takes the earliest first.
+// The order in which days are taken as planned. Each round takes the earliest first.
 type Round = first | unexplained | explained
 
 pub spec fn is_return(visits: [Visit], at: Size) -> Bool {
@@ -11,7 +12,11 @@ pub spec fn is_return(visits: [Visit], at: Size) -> Bool {
   }
 }
 
-// The position of a working visit's round.
+spec fn is_day(evidence: Evidence, at: Int) -> Bool {
+  begins_a_day(evidence.plan, evidence.lot, at)
+}
+
+// The position of a day's round.
 spec fn rank(evidence: Evidence, at: Size) -> Int {
   if not is_return(evidence.lot.visits, at) { return 0 }
   if is_explained(evidence.plan, evidence.lot, evidence.window, evidence.lot.visits[at]) {
@@ -21,16 +26,19 @@ spec fn rank(evidence: Evidence, at: Size) -> Int {
   }
 }
 
-// Whether the visit at `at` has had its turn by the time that `round` reaches `next`.
+// Whether the day at `at` has had its turn by the time that `round` reaches `next`.
 spec fn comes_before(evidence: Evidence, at: Size, round: Int, next: Int) -> Bool {
   rank(evidence, at) < round or (rank(evidence, at) == round and at < next)
 }
 
-// Each planned visit comes before all of its work's working visits that are left over.
+// Each planned day comes before all of its work's days that are left over.
 spec fn is_in_order(evidence: Evidence, is_planned: [Bool]) -> Bool {
   every at, visit in evidence.lot.visits {
     every other, extra in evidence.lot.visits {
-      if is_planned[at] and not is_planned[other] and extra.worked and extra.work == visit.work {
+      if is_planned[at]
+          and not is_planned[other]
+          and is_day(evidence, other)
+          and extra.work == visit.work {
         comes_before(evidence, at, rank(evidence, other), other)
       }
     }
@@ -44,18 +52,18 @@ pub spec fn marked(visits: [Visit], is_planned: [Bool], work: Int, end: Int) -> 
     + Int(is_planned[end - 1] and visits[end - 1].work == work)
 }
 
-// For each visit, whether it's one of those that the plan gives its work.
+// For each visit, whether it begins one of the days that the plan gives its work.
 pub fn choose_planned(evidence: Evidence) -> List<Bool> {
   spec all = evidence.lot.visits
   claim result.size == all.size and is_in_order(evidence, result)
   claim every visit in all { visit.work < evidence.plan.stages.size }
-  claim every at, visit in all {
-    if visit.worked { result[at] or is_return(all, at) } else { not result[at] }
+  claim every at in 0..all.size {
+    if is_day(evidence, at) { result[at] or is_return(all, at) } else { not result[at] }
   }
 
   claim every work, stage in evidence.plan.stages {
     marked(all, result, work, all.size)
-      == min(stage.planned_visits, all.count(visit => visit.worked and visit.work == work))
+      == min(stage.planned_visits, days_worked(evidence.plan, evidence.lot, work))
   }
 
   (visits, stages) = (evidence.lot.visits[..], evidence.plan.stages[..])
@@ -68,11 +76,11 @@ pub fn choose_planned(evidence: Evidence) -> List<Bool> {
       invariant has_reached(evidence, is_planned, taken, done, at)
 
       has_room = taken[visit.work] < stages[visit.work].planned_visits
-      if not visit.worked or is_planned[at] or not has_room { continue }
+      if not evidence.begins_day(at) or is_planned[at] or not has_room { continue }
       is_due = match round {
         :first => taken[visit.work] == 0
         :unexplained => not evidence.explains(visit)
-        :explained => true  // With room still left, every other visit has been taken.
+        :explained => true  // With room still left, every other day has been taken.
       }
 
       if is_due {
@@ -84,16 +92,15 @@ pub fn choose_planned(evidence: Evidence) -> List<Bool> {
   }
 
   prove every work, stage in stages {
-    taken[work]
-      == min(stage.planned_visits, visits.count(visit => visit.worked and visit.work == work))
+    taken[work] == min(stage.planned_visits, days_worked(evidence.plan, evidence.lot, work))
   } by {
-    marks_in_range(visits, is_planned, work, visits.size)
+    marks_in_range(evidence, is_planned, work, visits.size)
   }
 
   is_planned
 }
 
-// Only visits that have had their turn are planned, and one was only passed over for lack of room.
+// Only days that have had their turn are planned, and one was only passed over for lack of room.
 spec fn has_reached(
   evidence: Evidence,
   is_planned: [Bool],
@@ -111,7 +118,7 @@ spec fn has_reached(
       }
     })
     and every at, visit in visits {
-      if visit.worked and comes_before(evidence, at, round, next) {
+      if is_day(evidence, at) and comes_before(evidence, at, round, next) {
         is_planned[at]
           or (is_return(visits, at) and taken[visit.work] == stages[visit.work].planned_visits)
       } else {
@@ -130,16 +137,21 @@ proof fn one_more_mark(visits: [Visit], is_planned: [Bool], at: Size, end: Size)
   if end > 0 { one_more_mark(visits, is_planned, at, end - 1) }
 }
 
-// If only working visits are marked, the count runs from none of them to all of them.
-proof fn marks_in_range(visits: [Visit], is_planned: [Bool], work: Int, end: Size) {
+// If only visits that begin days are marked, the count runs from none of them to all of them.
+proof fn marks_in_range(evidence: Evidence, is_planned: [Bool], work: Int, end: Size) {
+  spec visits = evidence.lot.visits
+
   require end <= visits.size, is_planned.size == visits.size
-  require every at, visit in visits { visit.worked or not is_planned[at] }
+  require every at in 0..visits.size { is_day(evidence, at) or not is_planned[at] }
 
   spec count = marked(visits, is_planned, work, end)
-  spec working = visits[..end].count(visit => visit.worked and visit.work == work)
-  claim count <= working
+  spec days = range_list(0, end)
+    .count(at => begins_a_day(evidence.plan, evidence.lot, at) and visits[at].work == work)
+  claim count <= days
   claim count == 0 or any at, visit in visits { visit.work == work and is_planned[at] }
-  claim count == working
-    or any at, visit in visits { visit.worked and visit.work == work and not is_planned[at] }
-  if end > 0 { marks_in_range(visits, is_planned, work, end - 1) }
+  claim count == days or any at, visit in visits {
+    is_day(evidence, at) and visit.work == work and not is_planned[at]
+  }
+
+  if end > 0 { marks_in_range(evidence, is_planned, work, end - 1) }
 }

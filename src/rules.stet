@@ -18,13 +18,10 @@ pub spec fn is_called_planned(finding: Finding) -> Bool {
   finding.verdict is :first_work | :planned_return
 }
 
-// How many days of `work` that began before the visit at `end` are called planned.
-pub spec fn planned_days(plan: Plan, lot: Lot, judged: [Finding], work: Int, end: Int) -> Int {
-  range_list(0, end).count(at => {
-    begins_a_day(plan, lot, at)
-      and judged.get(at) is some(finding)
-      and finding.visit.work == work
-      and is_called_planned(finding)
+// How many days of `work` are called planned, among the lot's visits that are judged so far.
+pub spec fn planned_days(plan: Plan, lot: Lot, judged: [Finding], work: Int) -> Int {
+  range_list(0, judged.size).count(at => {
+    begins_a_day(plan, lot, at) and judged[at].visit.work == work and is_called_planned(judged[at])
   })
 }
 
@@ -92,8 +89,7 @@ pub spec fn counts_each_visit(lot: Lot, judged: [Finding]) -> Bool {
 // Work has as many planned days as its plan gives, or all its days of work if it had fewer.
 pub spec fn fills_the_plan(plan: Plan, lot: Lot, judged: [Finding]) -> Bool {
   every work, stage in plan.stages {
-    planned_days(plan, lot, judged, work, judged.size)
-      == min(stage.planned_visits, days_worked(plan, lot, work))
+    planned_days(plan, lot, judged, work) == min(stage.planned_visits, days_worked(plan, lot, work))
   }
 }
 
@@ -146,7 +142,7 @@ pub spec fn awaits_planned_visits(plan: Plan, lot: Lot, judged: [Finding]) -> Bo
     work = finding.visit.work
     if finding.verdict is :wasted_trip(:already_finished, _) {
       plan.stages.get(work) is some(stage)
-        and planned_days(plan, lot, judged, work, at) >= stage.planned_visits
+        and planned_days(plan, lot, judged[..at], work) >= stage.planned_visits
         and was_finished(lot, judged[..at], work, finding.visit.arrived)
     }
   }

@@ -28,3 +28,33 @@ pub spec fn days_worked(plan: Plan, lot: Lot, work: Int) -> Int {
   range_list(0, lot.visits.size)
     .count(at => begins_a_day(plan, lot, at) and lot.visits[at].work == work)
 }
+
+// Whether `starts` gives, for each working visit, the position of the one that began its day.
+pub spec fn are_day_starts(plan: Plan, lot: Lot, starts: [Size]) -> Bool {
+  starts.size <= lot.visits.size and every at, start in starts {
+    start <= at
+      and if lot.visits[at].worked {
+        begins_a_day(plan, lot, start) and share_a_day(plan, lot, lot.visits[start], lot.visits[at])
+      } else {
+        start == at
+      }
+  }
+}
+
+pub fn find_day_starts(plan: Plan, lot: Lot) -> List<Size> {
+  claim result.size == lot.visits.size and are_day_starts(plan, lot, result)
+
+  var starts = List<Size>()
+  for at, visit in lot.visits {
+    invariant starts.size == at and are_day_starts(plan, lot, starts)
+
+    latest = lot.visits[..at].find_last_where(other => other.worked and other.work == visit.work)
+    if latest is some(before) and lots.is_same_day(plan, lot.problems, lot.visits[before], visit) {
+      starts.push(starts[before])
+    } else {
+      starts.push(at)
+    }
+  }
+
+  starts
+}
