@@ -81,6 +81,12 @@ test "a visit beyond the plan continues unfinished work, and redoes finished wor
     == [:first_work, :overrun, :rework(none)]
 }
 
+test "a redo is rework until it ends, from the very time of any sign-off" {
+  sign_off = each("2 12 done", "2 12 pass", "3 8 done")
+  expect verdicts("2 8 work pipes; {sign_off} pipes; 3 8 work pipes; 4 8 work pipes")
+    == [:first_work, :rework(none), :rework(none)]
+}
+
 test "a trip is premature by what was finished when the crew arrived" {
   expect verdicts("2 8 trip wall") == [:wasted_trip(:premature([pipes, wires]), none)]
   expect verdicts("2 8 done pipes; 2 9 done wires; 2 8 trip wall")

@@ -455,6 +455,47 @@ test "damage between two crews' arrivals splits their day" with scenarios {
   expect_output("site --csv", "paint,2,,", sheets, output)
 }
 
+test "every day of a long redo is rework" with scenarios {
+  sheets = sheets_of(
+    check_ins: [
+      "7,drywall,Flat Walls,2026-03-02 08:00,2026-03-02 16:00,3,yes",
+      "7,drywall,Flat Walls,2026-03-03 08:00,2026-03-03 12:00,3,yes",
+      "7,paint,True Coat,2026-03-04 08:00,2026-03-04 16:00,2,yes",
+      "7,paint,True Coat,2026-03-09 08:00,2026-03-09 16:00,2,yes",
+      "7,paint,True Coat,2026-03-10 08:00,2026-03-10 16:00,2,yes",
+      "7,paint,True Coat,2026-03-11 08:00,2026-03-11 16:00,2,yes",
+    ],
+    completions: [
+      "7,drywall,2026-03-03 12:00",
+      "7,paint,2026-03-04 16:00",
+      "7,paint,2026-03-11 16:00",
+    ],
+  )
+  output = """
+    6 visits to 1 lot
+
+      Kind          Visits  Crew hours
+      first work         2       40.00
+      continuation       1       12.00
+      wasted trip        0        0.00
+      rework             3       48.00
+
+    What started the wasted trips and rework
+
+      Cause                        Visits  Crew hours  Idle days  Times
+      no recorded problem: rework       3       48.00
+
+    Lot 7: first work 2, continuation 1, wasted trip 0, rework 3
+
+      No recorded problem: 3 visits, 48.00 crew hours
+        2026-03-09 08:00  16.00 h  paint, True Coat: rework (no recorded cause)
+        2026-03-10 08:00  16.00 h  paint, True Coat: rework (no recorded cause)
+        2026-03-11 08:00  16.00 h  paint, True Coat: rework (no recorded cause)
+
+    """
+  expect_output("site", "drywall,1,,\npaint,1,,drywall", sheets, output)
+}
+
 const example = embed "../example/"
 const readme: [u8] = embed "../README.md"
 
