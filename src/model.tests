@@ -171,7 +171,8 @@ fn Model.verdict(self, at: Size) -> Verdict {
   if not @visits[at].worked { return @trip_verdict(at, cause) }
   if at == @working(work)[0] { return :first_work }
   if @planned(work).any(day => day.has(at)) { return :planned_return }
-  if cause is not none or @is_finished(work, now) { :rework(cause) } else { :overrun }
+  is_redo = @signed_off(work).any(signed => signed <= now)
+  if cause is not none or is_redo { :rework(cause) } else { :overrun }
 }
 
 fn Model.trip_verdict(self, at: Size, cause: ProblemId?) -> Verdict {

@@ -121,17 +121,32 @@ pub spec fn plans_in_order(plan: Plan, lot: Lot, window: Duration, judged: [Find
 }
 
 // A visit beyond the plan is charged to a problem exactly when one explains it. If none does, it's
-// rework exactly when its work was finished.
+// rework exactly when its work had ever been signed off.
 pub spec fn sorts_extra_visits(plan: Plan, lot: Lot, window: Duration, judged: [Finding]) -> Bool {
-  every at, finding in judged {
+  every finding in judged {
     visit = finding.visit
     has_cause = is_explained(plan, lot, window, visit)
-    is_redone = was_finished(lot, judged[..at], visit.work, visit.arrived)
+    is_redone = any sign_off in lot.sign_offs {
+      sign_off.work == visit.work and sign_off.at <= visit.arrived
+    }
+
     match finding.verdict {
       :rework(some(_)) => has_cause
       :rework(none) => not has_cause and is_redone
       :overrun => not has_cause and not is_redone
       else => true
+    }
+  }
+}
+
+// Once work has been signed off, every later working visit to it is planned or rework.
+pub spec fn hides_no_redo(lot: Lot, judged: [Finding]) -> Bool {
+  every sign_off in lot.sign_offs {
+    every finding in judged {
+      visit = finding.visit
+      if visit.worked and visit.work == sign_off.work and visit.arrived >= sign_off.at {
+        is_called_planned(finding) or finding.verdict is :rework(_)
+      }
     }
   }
 }
