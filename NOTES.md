@@ -4,7 +4,6 @@
 Each gives what the program does today, and then the alternative.
 
 2. **Should the limit on planned visits stay?** If a repair's notice is missing, a planned second visit weeks later is called the repair. A column in checkins.csv that marks planned visits would settle it.
-3. **Is every day of an unexplained redo rework?** Only the first is. It leaves the work unfinished, so the rest are continuation, and their hours are left out of the causes. They could be rework until the next sign-off.
 4. **Does an inspection that fails on unmended damage follow from that damage?** It starts its own chain and pays for the repair, and the damage shows no hours. It could join the damage's chain.
 5. **Is a trip premature if the rework that blocked it began at the same moment?** No: if both crews arrive at 08:00, it's "no work done", and isn't charged for the wait. Had the rework begun at 07:59, it would be premature. A tie could count too.
 6. **Who pays when two problems have the same time?** If nothing else separates them, the one whose work is lower in plan.csv. So sorting that file can move hours between causes. Their names could decide.
@@ -20,6 +19,7 @@ Each gives what the program does today, and then the alternative.
 5. A problem is never charged for planned work, or for a visit that began before it was reported.
 6. An idle day is charged to at most one problem, and a day when a crew worked on the lot isn't idle.
 7. Work has exactly as many planned days as its plan gives, or all its days of work if it had fewer.
+8. Once work has been signed off, every later working visit to it is planned or rework.
 
 ## Other rules
 - One plan serves every lot.

@@ -40,9 +40,9 @@ A visit is one crew's day at one piece of work. Its crew hours are its time on s
 A *day of work* is all the working visits to one piece of work on a lot that arrive on one date, whoever came. A problem with that work, or with what it covers, splits the day between arrivals. Each crew keeps its own visit and hours.
 
 - **First work** is the earliest working visit for a piece of work.
-- **Continuation** is a later visit that was planned, or an extra one on unfinished work that no problem explains.
+- **Continuation** is a later visit that was planned, or an extra one that no problem explains, on work that had never been signed off.
 - **A wasted trip** is one with no work done. It's *premature* if work that it comes after, or covers, wasn't finished when the crew arrived. It's never *already finished* while a planned day of its work is still to come.
-- **Rework** is a visit beyond the plan that a problem explains, or that's on finished work.
+- **Rework** is a visit beyond the plan that a problem explains. If none does, it's *rework (no recorded cause)* if its work had any sign-off at or before its arrival, so every day of a long redo counts. The limit is that a notice sent too early makes the remaining extra visits rework, and a redo of work that was never signed off is continuation.
 
 The records can't always say which days were the planned ones. So for each piece of work on a lot, days of work are taken as planned in this order, each going by its earliest visit, until the plan's number is reached:
 
@@ -70,7 +70,8 @@ Proved of a lot's records:
 Proved of its visits:
 - Every visit gets one verdict, and it's a wasted trip exactly when no work was done.
 - Work has exactly as many planned days as its plan gives, or all its days of work if it had fewer, and they're chosen in the order above. No visit in one is rework, or is charged to a problem, however many crews came.
-- A working visit beyond the plan is charged exactly when a problem explains it, and then to one that does. If none does, it's rework exactly when its work was finished. `needs_return` in src/causes.stet says what "explains" means, from the records and the plan.
+- A working visit beyond the plan is charged exactly when a problem explains it, and then to one that does. If none does, it's rework exactly when its work had a sign-off at or before its arrival. `needs_return` in src/causes.stet says what "explains" means, from the records and the plan.
+- Once work has been signed off, every later working visit to it is planned or rework.
 - A wasted trip is called premature exactly when the records show required work unfinished on arrival. It's said to be waiting for all of that work, and for no other.
 - A trip is only charged to a problem that explains a return to its work, or to work that it was waiting for. If any problem held it up, it's charged to one that did.
 - No trip is called already finished unless its work was, and all of that work's planned days had begun.

@@ -72,7 +72,8 @@ fn judge_visit(evidence: Evidence, earlier: [Finding], visit: Visit, is_planned:
 
   if is_planned { return :planned_return }
   if evidence.cause_of_return(earlier, work, now) is some(cause) { return :rework(cause) }
-  if progress.is_finished(evidence.lot, earlier, work, now) { :rework(none) } else { :overrun }
+  is_redo = evidence.lot.sign_offs.any(sign_off => sign_off.work == work and sign_off.at <= now)
+  if is_redo { :rework(none) } else { :overrun }
 }
 
 fn judge_wasted_trip(evidence: Evidence, earlier: [Finding], visit: Visit) -> Verdict {
