@@ -42,3 +42,26 @@ test "work that had passed, and fails after rework, belongs to that rework's cha
   expect chains_after("6 8 pass wall;" + story) == ["[0, 1] [10, 12]"]
   expect chains_after(story) == ["[0] [10]", "[1] [12]"]
 }
+
+test "a failure joins damage that wasn't mended yet, however old" {
+  damage = each("2 12 damage pipes", "11 7 damage pipes", "9 8 damage pipes; 11 9 done pipes")
+  expect chains_after("{damage}; 11 8 fail pipes; 12 8 work pipes") == ["[0, 1] [12]"]
+}
+
+test "a failure doesn't join damage that's mended or reported at its own time, or to other work" {
+  expect chains_after("9 8 damage pipes; 11 8 {each("done", "pass")} pipes; 11 8 fail pipes")
+    == ["[0] []", "[1] []"]
+  expect chains_after("{each("11 8 damage pipes", "9 8 damage wall")}; 11 8 fail pipes")
+    == ["[0] []", "[1] []"]
+}
+
+test "a repeated failure joins the earlier one, ahead of unmended damage" {
+  expect chains_after("9 8 fail pipes; 10 8 damage pipes; 11 8 fail pipes")
+    == ["[0, 2] []", "[1] []"]
+}
+
+test "unmended damage comes ahead of rework on work that had passed" {
+  expect chains_after(
+    "6 8 pass wall; 9 8 damage pipes; 10 8 work wall; 10 12 damage wall; 11 8 fail wall"
+  ) == ["[0] [10]", "[1, 2] []"]
+}

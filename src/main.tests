@@ -496,6 +496,88 @@ test "every day of a long redo is rework" with scenarios {
   expect_output("site", "drywall,1,,\npaint,1,,drywall", sheets, output)
 }
 
+test "a failure on unmended damage is one chain, started by the damage" with scenarios {
+  sheets = sheets_of(
+    check_ins: [
+      "7,wiring,Bright Electric,2026-03-02 08:00,2026-03-02 16:00,2,yes",
+      "7,drywall,Flat Walls,2026-03-03 08:00,2026-03-03 16:00,3,yes",
+      "7,wiring,Bright Electric,2026-03-09 08:00,2026-03-09 11:00,1,yes",
+      "7,drywall,Flat Walls,2026-03-11 08:00,2026-03-11 10:00,2,yes",
+    ],
+    completions: [
+      "7,wiring,2026-03-02 16:00",
+      "7,drywall,2026-03-03 16:00",
+      "7,wiring,2026-03-09 11:00",
+      "7,drywall,2026-03-11 10:00",
+    ],
+    inspections: ["7,wiring,2026-03-05 10:00,fail,", "7,wiring,2026-03-10 10:00,pass,"],
+    damage: ["7,wiring,2026-03-04 09:00,drywall,"],
+  )
+  output = """
+    4 visits to 1 lot
+
+      Kind          Visits  Crew hours
+      first work         2       40.00
+      continuation       0        0.00
+      wasted trip        0        0.00
+      rework             2        7.00
+
+    What started the wasted trips and rework
+
+      Cause                          Visits  Crew hours  Idle days  Times
+      wiring damaged during drywall       2        7.00          3      1
+
+    Lot 7: first work 2, continuation 0, wasted trip 0, rework 2
+
+      Problem 1: wiring damaged during drywall -> wiring -> drywall
+      2 visits, 7.00 crew hours, 3 idle days
+        2026-03-04 09:00          wiring damaged during drywall
+        2026-03-05 10:00          wiring failed inspection
+        2026-03-09 08:00  3.00 h  wiring, Bright Electric: rework (repair)
+        2026-03-11 08:00  4.00 h  drywall, Flat Walls: rework (covers wiring)
+
+    """
+  expect_output("site", "wiring,1,,\ndrywall,1,,wiring", sheets, output)
+}
+
+test "a failure joins the latest unmended damage, and none that was mended" with scenarios {
+  sheets = sheets_of(
+    check_ins: [
+      "7,wiring,Bright Electric,2026-03-02 08:00,2026-03-02 16:00,2,yes",
+      "7,wiring,Bright Electric,2026-03-06 08:00,2026-03-06 11:00,1,yes",
+      "7,plumbing,Reyes Plumbing,2026-03-10 08:00,2026-03-10 16:00,2,yes",
+      "7,plumbing,Reyes Plumbing,2026-03-12 08:00,2026-03-12 09:00,1,yes",
+      "7,plumbing,Reyes Plumbing,2026-03-16 08:00,2026-03-16 10:00,1,yes",
+    ],
+    completions: [
+      "7,wiring,2026-03-02 16:00",
+      "7,wiring,2026-03-06 11:00",
+      "7,plumbing,2026-03-10 16:00",
+      "7,plumbing,2026-03-12 09:00",
+    ],
+    inspections: [
+      "7,wiring,2026-03-05 10:00,fail,",
+      "7,wiring,2026-03-09 10:00,pass,",
+      "7,plumbing,2026-03-13 10:00,fail,",
+    ],
+    damage: [
+      "7,wiring,2026-03-03 09:00,plumbing,",
+      "7,wiring,2026-03-04 09:00,drywall,",
+      "7,plumbing,2026-03-11 09:00,,",
+    ],
+  )
+  output = """
+    lot,arrived,work,crew,crew_hours,kind,reason,problem_number,problem
+    7,2026-03-02 08:00,wiring,Bright Electric,16.00,first work,planned,,
+    7,2026-03-06 08:00,wiring,Bright Electric,3.00,rework,repair,2,wiring damaged during drywall
+    7,2026-03-10 08:00,plumbing,Reyes Plumbing,16.00,first work,planned,,
+    7,2026-03-12 08:00,plumbing,Reyes Plumbing,1.00,rework,repair,3,plumbing damaged
+    7,2026-03-16 08:00,plumbing,Reyes Plumbing,2.00,rework,repair,4,plumbing failed inspection
+
+    """
+  expect_output("site --csv", "plumbing,1,,\nwiring,1,,\ndrywall,1,,", sheets, output)
+}
+
 const example = embed "../example/"
 const readme: [u8] = embed "../README.md"
 
