@@ -41,17 +41,32 @@ pub spec fn has_cause_in(chain: Chain, finding: Finding) -> Bool {
   finding.verdict is :rework(some(cause)) | :wasted_trip(_, some(cause)) and is_in(chain, cause)
 }
 
+// Whether `failure` repeats a failed inspection that hadn't passed.
+spec fn repeats(lot: Lot, earlier: Problem, failure: Problem) -> Bool {
+  earlier.work == failure.work
+    and earlier.kind is :failed_inspection
+    and failure.kind is :failed_inspection
+    and not any pass in lot.sign_offs { settles(pass, earlier) and pass.at <= failure.at }
+}
+
+// Whether `failure` is of work with damage that was reported before it, and wasn't yet mended.
+spec fn fails_on(lot: Lot, damage: Problem, failure: Problem) -> Bool {
+  damage.work == failure.work
+    and damage.kind is :damage(_)
+    and failure.kind is :failed_inspection
+    and damage.at < failure.at
+    and not any sign_off in lot.sign_offs {
+      settles(sign_off, damage) and sign_off.at <= failure.at
+    }
+}
+
 // Whether the records give a reason to blame `problem` on the one at `parent`. It may repeat a
-// failed inspection that hadn't passed. Or the parent brought a crew back beforehand, for the work
-// that then failed or did the damage.
+// failed inspection, or fail on unmended damage. Or the parent brought a crew back beforehand, for
+// the work that then failed or did the damage.
 spec fn could_lead_to(lot: Lot, judged: [Finding], parent: Int, problem: Problem) -> Bool {
   opaque
   earlier = lot.problems.get(parent) else return false
-  is_repeat = earlier.work == problem.work
-    and earlier.kind is :failed_inspection
-    and problem.kind is :failed_inspection
-    and not any pass in lot.sign_offs { settles(pass, earlier) and pass.at <= problem.at }
-  is_repeat or any finding in judged {
+  repeats(lot, earlier, problem) or fails_on(lot, earlier, problem) or any finding in judged {
     finding.visit.worked
       and finding.visit.arrived < problem.at
       and finding.verdict.cause() is some(cause)
@@ -72,6 +87,38 @@ pub spec fn is_well_linked(lot: Lot, judged: [Finding], chain: Chain) -> Bool {
   }
 }
 
+// Whether the problem at `id` repeats a failure, or fails on unmended damage.
+spec fn was_foreseeable(lot: Lot, id: Size) -> Bool {
+  problem = lot.problems.get(id) else return false
+  (any before in 0..id { repeats(lot, lot.problems[before], problem) })
+    or any damage in lot.problems { fails_on(lot, damage, problem) }
+}
+
+// Whether the problem at `parent` is a failure that the one at `id` repeats, or if there's none,
+// the latest damage that it fails on.
+spec fn foretold(lot: Lot, parent: Int, id: Size) -> Bool {
+  opaque
+  earlier = lot.problems.get(parent) else return false
+  problem = lot.problems.get(id) else return false
+  if any before in 0..id { repeats(lot, lot.problems[before], problem) } {
+    return repeats(lot, earlier, problem)
+  }
+
+  fails_on(lot, earlier, problem) and every later in parent + 1..lot.problems.size {
+    not fails_on(lot, lot.problems[later], problem)
+  }
+}
+
+// Work that was already known to be faulty starts no new chain by failing an inspection. The
+// failure is in the chain of the problem that foretold it.
+pub spec fn keeps_known_faults(lot: Lot, chain: Chain) -> Bool {
+  not was_foreseeable(lot, chain.origin) and every id in chain.follow_ons {
+    if was_foreseeable(lot, id) {
+      any parent in 0..id { is_in(chain, parent) and foretold(lot, parent, id) }
+    }
+  }
+}
+
 spec fn causes_came_first(lot: Lot, judged: [Finding]) -> Bool {
   every finding in judged {
     if finding.verdict.cause() is some(cause) { was_reported(lot, cause, finding.visit.arrived) }
@@ -82,6 +129,7 @@ pub fn trace_chains(evidence: Evidence, judged: [Finding]) -> List<Chain> {
   proved require causes_came_first(evidence.lot, judged)
   claim share_out_problems(result, evidence.lot.problems.size)
   claim every chain in result { is_well_linked(evidence.lot, judged, chain) }
+  claim every chain in result { keeps_known_faults(evidence.lot, chain) }
 
   // A chain has the visits that its own problems caused, in order, and no others.
   claim every chain in result {
@@ -143,6 +191,7 @@ fn link_problems(evidence: Evidence, judged: [Finding]) -> (List<Chain>, List<Si
   claim every chain in result.0 { chain.visits.is_empty() }
   claim result.1.size == evidence.lot.problems.size and is_index_of(result.0, result.1)
   claim every chain in result.0 { is_well_linked(evidence.lot, judged, chain) }
+  claim every chain in result.0 { keeps_known_faults(evidence.lot, chain) }
 
   var linked = List<Chain>(), chain_of = List<Size>()
   for id in 0..evidence.lot.problems.size {
@@ -175,6 +224,10 @@ fn parent_of(evidence: Evidence, judged: [Finding], id: ProblemId) -> ProblemId?
   proved require causes_came_first(evidence.lot, judged)
   claim if result is some(parent) {
     parent < id and could_lead_to(evidence.lot, judged, parent, evidence.lot.problems[id])
+  }
+
+  claim if was_foreseeable(evidence.lot, id) {
+    result is some(parent) and foretold(evidence.lot, parent, id)
   }
 
   problem = evidence.lot.problems[id]

@@ -75,6 +75,8 @@ pub fn rebuild(plan: Plan, lot: Lot, window: Duration) -> House {
         == result.visits.filter(finding => has_cause_in(setback.chain, finding))
   }
 
+  claim every setback in result.setbacks { chains.keeps_known_faults(lot, setback.chain) }
+
   // No visit is charged to two original problems, and no hours are lost or made up.
   claim every at, setback in result.setbacks {
     every other in result.setbacks[..at] {

@@ -220,6 +220,16 @@ fn Model.parent(self, id: ProblemId) -> ProblemId? {
 
   if repeated is some(first) { return first }
 
+  unmended = positions(@problems.size).filter(report => {
+    other = @problems[report]
+    other.work == problem.work
+      and other.kind is :damage(_)
+      and other.at < problem.at
+      and not @signed_off(other.work).any(at => other.at < at <= problem.at)
+  })
+
+  if unmended.max() is some(latest) { return latest }
+
   passed = try @signed_off(problem.work, needs_pass: true).filter(at => at <= problem.at).max()
   (began, cause) = try @last_repair(problem.work, problem.at)
   if passed <= began { cause } else { none }
