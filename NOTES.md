@@ -4,7 +4,6 @@
 Each gives what the program does today, and then the alternative.
 
 2. **Should the limit on planned visits stay?** If a repair's notice is missing, a planned second visit weeks later is called the repair. A column in checkins.csv that marks planned visits would settle it.
-4. **Does an inspection that fails on unmended damage follow from that damage?** It starts its own chain and pays for the repair, and the damage shows no hours. It could join the damage's chain.
 5. **Is a trip premature if the rework that blocked it began at the same moment?** No: if both crews arrive at 08:00, it's "no work done", and isn't charged for the wait. Had the rework begun at 07:59, it would be premature. A tie could count too.
 6. **Who pays when two problems have the same time?** If nothing else separates them, the one whose work is lower in plan.csv. So sorting that file can move hours between causes. Their names could decide.
 7. **Should unlikely times be refused?** They're believed. A crew's overlapping check-ins are added up, so a corrected row beside its original doubles the hours. A check-out a year late is a year of work with no idle days, and a pass dated 9999 gives two million idle days. Refusing them needs limits from the owner.

@@ -59,6 +59,8 @@ A problem is a failed inspection or a damage report. It explains returns to the 
 
 A repeated failure, damage done during a repair, and work that had passed but fails after a repair all join the original problem's chain. Extra visits that no problem explains are listed separately.
 
+A failed inspection also joins the chain of damage to that same work, if the damage was reported strictly earlier and wasn't yet mended. Damage that's mended at the very time of the inspection counts as mended, and of several reports it's the latest. A repeated failure joins the earlier failure's chain first, and unmended damage comes ahead of a repair to work that had passed. The limit is that an unrelated failure can join the damage's chain.
+
 A chain's idle days are the weekdays between the days of its first and last records on which no crew worked on the lot. Its records are its problems, its visits, the pass that follows a failed inspection, and the sign-off that mends damage.
 
 ## What's proved and what's tested
@@ -78,7 +80,8 @@ Proved of its visits:
 
 Proved of its chains:
 - Every problem is in exactly one chain, and a chain has just the visits that its own problems caused.
-- A problem only joins a chain if it repeats one of that chain's failed inspections, or if the chain had brought a crew back for the work that then failed or did the damage.
+- A problem only joins a chain if it repeats one of that chain's failed inspections, if it's a failure of work with that chain's damage still unmended, or if the chain had brought a crew back for the work that then failed or did the damage.
+- A failed inspection is always in the chain of a failure that it repeats, or if there's none, of the latest damage to its work that was reported earlier and not yet mended.
 - No visit is charged to two original problems, or twice to one, and the problems' hours add up to the hours of the visits that have a cause.
 - A chain has only wasted trips and rework, and none that began before its direct cause or the original problem was reported.
 - A chain's idle days are exactly the weekdays between its first and last records on which no crew worked, apart from those inside an earlier chain. So none is charged twice or missed.
@@ -86,7 +89,7 @@ Proved of its chains:
 
 These are only tested:
 - Reading the files, by examples and damaged files.
-- The plan's layers, which check-ins are joined, which of several problems pays, that a problem is charged for the trips that it called for, that no "already finished" is missed, and just when problems are linked. The tests compare these with a plain model (src/model.tests), on drawn plans and records.
+- The plan's layers, which check-ins are joined, which of several problems pays, that a problem is charged for the trips that it called for, that no "already finished" is missed, and just when a repair links two problems. The tests compare these with a plain model (src/model.tests), on drawn plans and records.
 - That outside plan.csv the order and case of the rows change only how names are spelled, and that later days' records change a verdict only through the choice of planned days.
 - That adding a second crew beside one that's working changes no other crew's verdict.
 - All that's printed. On drawn records, the summary, the stories, the timelines and `--csv` are read back, and have to agree on visits, hours, original problems and idle days.

@@ -238,14 +238,20 @@ fn parent_of(evidence: Evidence, judged: [Finding], id: ProblemId) -> ProblemId?
   }
 }
 
-// A failure follows from the last one if the work hasn't passed since. If it has, it follows from
-// any rework that disturbed it afterward. Work that fails its first inspection is a new problem.
+// A failure follows from the last one if the work hasn't passed since, or else from the latest
+// damage to that work if it isn't mended yet. Otherwise, if the work had passed, it follows from
+// any rework that disturbed it afterward.
 fn parent_of_failure(evidence: Evidence, judged: [Finding], id: ProblemId) -> ProblemId? {
   problem = evidence.lot.problems[id]
   previous = evidence.lot.problems[..id].find_last_where(
     other => other.work == problem.work and other.kind is :failed_inspection
   )
   if previous is some(failure) and not evidence.is_settled(failure, problem.at) { return failure }
+
+  damage = evidence.lot.problems[..id].find_last_where(
+    other => other.work == problem.work and other.kind is :damage(_) and other.at < problem.at
+  )
+  if damage is some(report) and not evidence.is_settled(report, problem.at) { return report }
 
   pass = try evidence.lot.sign_offs.last_where(
     sign_off => sign_off.is_pass_of(problem.work) and sign_off.at <= problem.at
