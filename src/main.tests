@@ -224,6 +224,12 @@ fn expect_output(command: Str, plan_rows: Str, sheets: Sheets, stdout: Str) {
   })
 }
 
+fn expect_mistake(plan_rows: Str, sheets: Sheets, message: Str) {
+  with_files("work,visits,after,covers\n" + plan_rows, sheets, () => {
+    expect run_command("site") == CommandResult { exit_code: 1, stderr: "comeback: {message}\n" }
+  })
+}
+
 test "a repair between two planned visits is the rework, and its problem pays" with scenarios {
   sheets = sheets_of(
     check_ins: [
@@ -576,6 +582,40 @@ test "a failure joins the latest unmended damage, and none that was mended" with
 
     """
   expect_output("site --csv", "plumbing,1,,\nwiring,1,,\ndrywall,1,,", sheets, output)
+}
+
+test "a check-in beside its correction is refused" with scenarios {
+  sheets = sheets_of(check_ins: [
+    "7,paint,True Coat,2026-03-02 08:00,2026-03-02 16:00,2,yes",
+    "7,paint,True Coat,2026-03-03 08:00,2026-03-03 16:00,2,yes",
+    "7,Paint,true coat,2026-03-02 08:01,2026-03-02 16:00,2,yes",
+  ])
+  expect_mistake("paint,1,,", sheets, "checkins.csv, line 4: this check-in overlaps line 2")
+}
+
+test "a check-out that was forgotten over a weekend is refused" with scenarios {
+  sheets = sheets_of(
+    check_ins: ["7,paint,True Coat,2026-03-06 08:00,2026-03-09 08:00,2,yes"],
+    completions: ["7,paint,2026-03-02 16:00"],
+  )
+  expect_mistake("paint,1,,", sheets, "checkins.csv, line 2: the stay is longer than 24 hours")
+}
+
+test "stays that only touch, or are for other work, or last just 24 hours are fine" with scenarios {
+  sheets = sheets_of(check_ins: [
+    "7,paint,True Coat,2026-03-02 08:00,2026-03-02 12:00,2,yes",
+    "7,paint,True Coat,2026-03-02 12:00,2026-03-02 16:00,2,yes",
+    "7,drywall,True Coat,2026-03-02 09:00,2026-03-02 10:00,1,yes",
+    "8,paint,True Coat,2026-03-02 08:00,2026-03-03 08:00,1,yes",
+  ])
+  output = """
+    lot,arrived,work,crew,crew_hours,kind,reason,problem_number,problem
+    7,2026-03-02 08:00,paint,True Coat,16.00,first work,planned,,
+    7,2026-03-02 09:00,drywall,True Coat,1.00,first work,planned,,
+    8,2026-03-02 08:00,paint,True Coat,24.00,first work,planned,,
+
+    """
+  expect_output("site --csv", "drywall,1,,\npaint,1,,", sheets, output)
 }
 
 const example = embed "../example/"

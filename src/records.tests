@@ -88,6 +88,17 @@ test "a record that makes no sense is refused, with its file and line" {
     == `damage.csv, line 2: "roof" isn't in the plan`
 }
 
+test "a stay is refused from a second over 24 hours, worked or not" {
+  expect refusal("1,pipes,Pat,2026-03-02 08:00,2026-03-03 08:00:01,1,{each("yes", "no")}")
+    == "checkins.csv, line 2: the stay is longer than 24 hours"
+}
+
+test "an exact repeat keeps its message, even below an overlap" {
+  stay = "1,pipes,Pat,2026-03-02 08:00,2026-03-02 09:00"
+  expect refusal("{stay},1,yes\n{stay},2,yes\n{stay},1,yes")
+    == "checkins.csv, line 4: this check-in repeats line 2"
+}
+
 test "a file's only record isn't mistaken for its headings" {
   sheets = Sheets { ..blank, completions: "1,pipes,2026-03-02 16:00" }
   expect read_lots(Plan.read("work,visits,after,covers\npipes,1,,"), sheets) fails sheet.Mistake {
