@@ -1,3 +1,6 @@
+import random
+import ./history
+
 const blank = Sheets {
   check_ins: "lot,work,crew,arrived,left,workers,worked\n",
   completions: "lot,work,finished\n",
@@ -97,6 +100,51 @@ test "an exact repeat keeps its message, even below an overlap" {
   stay = "1,pipes,Pat,2026-03-02 08:00,2026-03-02 09:00"
   expect refusal("{stay},1,yes\n{stay},2,yes\n{stay},1,yes")
     == "checkins.csv, line 4: this check-in repeats line 2"
+}
+
+// A check-in whose times are in hours. Its names are in small letters.
+data Stay { lot: Text, work: Text, crew: Text, from: Int, to: Int, worked: Bool }
+
+fn draw_stay(edit rng: random.Rng) -> Stay {
+  from = rng.below(8) * 4
+  Stay {
+    lot: if rng.chance(0.8) { "a" } else { "b" },
+    work: if rng.chance(0.8) { "pipes" } else { "wall" },
+    crew: if rng.chance(0.8) { "pat" } else { "dee" },
+    from,
+    to: from + if rng.chance(0.03) { 25 } else { [0, 0, 1, 4, 4, 5, 8, 24][rng.below(8)] },
+    worked: rng.chance(0.7),
+  }
+}
+
+fn Stay.row(self) -> Text {
+  times = [@from, @to].map(hour => "{SiteTime { moment: history.start_of(0) + hour * 1h }}")
+  "{@lot},{@work},{@crew},{times.join(",")},1,{if @worked { "yes" } else { "no" }}"
+}
+
+test "check-ins are refused exactly when they're impossible, at lines that show it" (seed: u64) {
+  var rng = random.new(seed)
+  for round in 0..60 {
+    stays = List.filled_by(2 + round % 6, _ => draw_stay(edit rng))
+    var rows = List<Text>(), faults = List<Text>()
+    for at, stay in stays {
+      rows.push(if rng.chance(0.5) { stay.row().upper_ascii() } else { stay.row() })
+      place = "checkins.csv, line {at + 2}:"
+      if stay.to - stay.from > 24 { faults.push("{place} the stay is longer than 24 hours") }
+      for before, other in stays[..at] {
+        if other == stay {
+          faults.push("{place} this check-in repeats line {before + 2}")
+        } else if (other.lot, other.work, other.crew) == (stay.lot, stay.work, stay.crew)
+            and other.from < stay.to
+            and stay.from < other.to {
+          faults.push("{place} this check-in overlaps line {before + 2}")
+        }
+      }
+    }
+
+    answer = refusal(rows.join("\n"))
+    expect if faults.is_empty() { answer == "accepted" } else { faults.has(answer) }
+  }
 }
 
 test "a file's only record isn't mistaken for its headings" {
