@@ -6,7 +6,6 @@ Each gives what the program does today, and then the alternative.
 2. **Should the limit on planned visits stay?** If a repair's notice is missing, a planned second visit weeks later is called the repair. A column in checkins.csv that marks planned visits would settle it.
 5. **Is a trip premature if the rework that blocked it began at the same moment?** No: if both crews arrive at 08:00, it's "no work done", and isn't charged for the wait. Had the rework begun at 07:59, it would be premature. A tie could count too.
 6. **Who pays when two problems have the same time?** If nothing else separates them, the one whose work is lower in plan.csv. So sorting that file can move hours between causes. Their names could decide.
-7. **Should unlikely times be refused?** They're believed. A crew's overlapping check-ins are added up, so a corrected row beside its original doubles the hours. A check-out a year late is a year of work with no idle days, and a pass dated 9999 gives two million idle days. Refusing them needs limits from the owner.
 8. **Does a sign-off split a crew's day?** No, only a problem does. So a return in the afternoon is part of the morning's visit, and doesn't reopen work that was signed off at noon. It could be a new visit.
 9. **Can a problem pay for a covering that was first begun after the repair?** Yes, if the repair wasn't signed off until later. Only coverings begun before the repair could count.
 
@@ -26,7 +25,8 @@ Each gives what the program does today, and then the alternative.
 - A check-in has to say whether the crew worked. A wasted trip is never guessed from a short stay.
 - Names of lots, crews and work match whatever their case. Lots are listed with shorter names first, so that 9 is before 10.
 - Times have no zone, and clock changes are ignored. A date with no time is refused, since the order within a day matters.
-- A repeated check-in is refused. A repeated notice, inspection or damage report counts once. A row of empty cells is skipped, even above the headings. A heading may be repeated only if its column isn't read.
+- A repeated check-in is refused as a repeat, and overlaps are looked for only once the rest of checkins.csv is right. One overlap is reported at a time, at the later of its two lines.
+- A repeated notice, inspection or damage report counts once. A row of empty cells is skipped, even above the headings. A heading may be repeated only if its column isn't read.
 - A crew's working check-ins for the same work on one day are one visit, unless a problem with that work, or with what it covers, came between their arrivals. A sign-off splits neither a visit nor a day of work. Each check-in with no work is its own trip, and is in no day of work.
 - A sign-off or a problem with the same time as an arrival was known on arrival. Another crew's rework that began then was not. A problem with the same time as a sign-off came after it.
 - Rework that begins at the time of a sign-off leaves the work unfinished, unless the crew checked out at that time too.

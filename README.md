@@ -34,6 +34,12 @@ The folder has five CSV files in UTF-8, as example/ does. A file with nothing to
 
 Give each of a trade's stages its own row in the plan, such as rough plumbing and plumbing trim.
 
+Two kinds of check-in are refused as mistakes, whether the crew worked or not:
+- Two with the same lot, work and crew, where each arrives before the other leaves. Leaving at noon and arriving at noon is fine. So two teams from one firm need different crew names.
+- A stay longer than 24 hours. Exactly 24 is fine.
+
+Other unlikely records are believed, such as a far-off date, or one crew at two lots or two pieces of work at once.
+
 ## How visits are judged
 A visit is one crew's day at one piece of work. Its crew hours are its time on site times its workers. Work is *finished* from a sign-off (a completion notice or a passed inspection) until it fails an inspection, is damaged or is reworked.
 
@@ -67,6 +73,7 @@ A chain's idle days are the weekdays between the days of its first and last reco
 The proofs start from the plan and a lot's rows, as they were read. They stop at the house that `houses.rebuild` returns, from which every report is printed. They cover calls that return, so they don't rule out a crash.
 
 Proved of a lot's records:
+- The search for overlapping check-ins finds two that do, and misses no two different ones that do. No row is read as a stay longer than 24 hours.
 - Its visits, sign-offs and problems are in time order. Sorting them and joining a day's check-ins loses no hours, sign-offs or problems, and adds none. No hours move to other work or another crew, or between working visits and wasted trips.
 
 Proved of its visits:
@@ -88,7 +95,7 @@ Proved of its chains:
 - A chain is not signed off exactly while one of its failed inspections hasn't passed, or some of its damage isn't mended.
 
 These are only tested:
-- Reading the files, by examples and damaged files.
+- Reading the files, by examples and damaged files. That a file is refused for an overlap or a long stay, at the right lines, and accepted if it has no mistake, is tested on drawn check-ins.
 - The plan's layers, which check-ins are joined, which of several problems pays, that a problem is charged for the trips that it called for, that no "already finished" is missed, and just when a repair links two problems. The tests compare these with a plain model (src/model.tests), on drawn plans and records.
 - That outside plan.csv the order and case of the rows change only how names are spelled, and that later days' records change a verdict only through the choice of planned days.
 - That adding a second crew beside one that's working changes no other crew's verdict.

@@ -56,16 +56,26 @@ fn draw_lot(edit rng: Rng, name: Str, trades: Size, records: Size) -> Rows {
         culprit = if rng.chance(0.7) { some(Work(rng.below(trades))) } else { none }
         rows.problems.push(Problem { work, at, kind: :damage(culprit), note: "" })
       }
-      else => _ = rows.check_ins.push_unique(draw_check_in(edit rng, work, at))
+      else => {
+        // A crew that's already there can't check in again, so another one comes.
+        var stay = draw_check_in(edit rng, work, at)
+        while rows.check_ins.any(other => clash(other, stay)) { stay.crew += " Jr" }
+        rows.check_ins.push(stay)
+      }
     }
   }
 
   rows
 }
 
+fn clash(one: Visit, other: Visit) -> Bool {
+  is_at_once = one.arrived < other.left and other.arrived < one.left
+  one == other or (one.work == other.work and one.crew == other.crew and is_at_once)
+}
+
 // Stays are whole quarters of an hour, so their hours are printed exactly.
 fn draw_check_in(edit rng: Rng, work: Work, arrived: Moment) -> Visit {
-  stay = [0m, 45m, 2h, 8h, 25h][rng.below(5)]
+  stay = [0m, 45m, 2h, 8h, 24h][rng.below(5)]
   Visit {
     work,
     crew: if rng.chance(0.8) { "Ames" } else { "Boyd" },

@@ -58,8 +58,13 @@ fn Record.hour(self) -> Int {
 }
 
 fn Record.entry(self) -> Text {
-  culprit = if @event == :damage { @culprit?.name else "" } else { "" }
-  "{@day} {@hour()} {@event.name} {@trade.name} {culprit}"
+  detail = match @event {
+    :damage => @culprit?.name else ""
+    :trip => "other"  // The usual crew may be at work just then.
+    else => ""
+  }
+
+  "{@day} {@hour()} {@event.name} {@trade.name} {detail}"
 }
 
 fn Record.at(self) -> Moment {

@@ -21,6 +21,45 @@ pub fn Visit.comes_after(self, signed_off: Moment) -> Bool {
   signed_off <= @arrived and signed_off < @left
 }
 
+// One crew can't be at the same work twice at once. Leaving as the other stay begins is fine.
+spec fn overlap(one: Visit, other: Visit) -> Bool {
+  one.work == other.work
+    and one.crew == other.crew
+    and one.arrived < other.left
+    and other.arrived < one.left
+}
+
+// Two of a lot's check-ins that overlap, if any do.
+pub fn find_overlap(check_ins: [Visit]) -> (Visit, Visit)? {
+  require check_ins.all(stay => stay.arrived <= stay.left)
+  claim if result is some((one, other)) {
+    check_ins.has(one) and check_ins.has(other) and overlap(one, other)
+  } else {
+    every one in check_ins {
+      every other in check_ins { one == other or not overlap(one, other) }
+    }
+  }
+
+  // In this order, if any two overlap then two neighbors do.
+  stays = check_ins.sorted_by(stay => (stay.work, stay.crew[..], stay.arrived, stay.left))
+  for at in 1..stays.size {
+    invariant every later in 0..min(at, stays.size) {
+      every before in 0..later {
+        if stays[before].work == stays[later].work and stays[before].crew == stays[later].crew {
+          stays[before].left <= stays[later].arrived
+        }
+      }
+    }
+
+    (last, next) = (stays[at - 1], stays[at])
+    if last.work == next.work and last.crew == next.crew and next.arrived < last.left {
+      return (last, next)
+    }
+  }
+
+  none
+}
+
 pub type SignOffKind = notice | passed_inspection
 
 // A record that says that a piece of work is finished.

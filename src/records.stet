@@ -1,9 +1,9 @@
 // Reads check-ins, completion notices, inspections and damage reports, and sorts them by lot.
 import csv
 import unicode
-import ./lots { Labor, Lot, Problem, Rows, SignOff, Visit }
+import ./lots { Labor, Lot, Problem, Rows, SignOff, Visit, find_overlap }
 import ./plan { Plan }
-import ./sheet { Name, Row, SiteTime }
+import ./sheet { Mistake, Name, Row, SiteTime }
 
 // The text of each file.
 pub data Sheets { check_ins: Text, completions: Text, inspections: Text, damage: Text }
@@ -70,13 +70,27 @@ fn Site.read_check_ins(edit self, plan: Plan, text: Str) {
     total = total.checked_add(visit.labor) else fail row.mistake(too_many_hours)
     @lot(row.cells.lot).check_ins.push(visit)
   }
+
+  // So would a row that was left beside its correction.
+  for lot, rows in @lots {
+    (one, other) = find_overlap(rows.check_ins) else continue
+    (a, b) = (lines[(lot, one)], lines[(lot, other)])
+    fail Mistake {
+      sheet: :check_ins,
+      line: max(a, b),
+      message: "this check-in overlaps line {min(a, b)}",
+    }
+  }
 }
 
 const too_many_hours = "there are too many crew hours to add up"
 
 fn read_visit(plan: Plan, row: Row<CheckInCells>, crew: Str) -> Visit {
+  claim if succeeds { 0s <= result.left - result.arrived <= 24h }
+
   (arrived, left) = (row.cells.arrived.moment, row.cells.left.moment)
   if left < arrived { fail row.mistake("the crew left before it arrived") }
+  if left - arrived > 24h { fail row.mistake("the stay is longer than 24 hours") }
   labor =
     (left - arrived).seconds().checked_mul(row.cells.workers) else fail row.mistake(too_many_hours)
   worked = match row.cells.worked.lower_ascii() {
