@@ -1,13 +1,7 @@
 # Notes
 
 ## Open questions
-Each gives what the program does today, and then the alternative.
-
-2. **Should the limit on planned visits stay?** If a repair's notice is missing, a planned second visit weeks later is called the repair. A column in checkins.csv that marks planned visits would settle it.
-5. **Is a trip premature if the rework that blocked it began at the same moment?** No: if both crews arrive at 08:00, it's "no work done", and isn't charged for the wait. Had the rework begun at 07:59, it would be premature. A tie could count too.
-6. **Who pays when two problems have the same time?** If nothing else separates them, the one whose work is lower in plan.csv. So sorting that file can move hours between causes. Their names could decide.
-8. **Does a sign-off split a crew's day?** No, only a problem does. So a return in the afternoon is part of the morning's visit, and doesn't reopen work that was signed off at noon. It could be a new visit.
-9. **Can a problem pay for a covering that was first begun after the repair?** Yes, if the repair wasn't signed off until later. Only coverings begun before the repair could count.
+None.
 
 ## Rules that must always hold
 1. No visit on a planned day of work, as README.md says they're chosen, is rework or is charged to a problem, however many crews came.
@@ -21,21 +15,21 @@ Each gives what the program does today, and then the alternative.
 
 ## Other rules
 - One plan serves every lot.
-- The records are taken as complete. Work with no sign-off is unfinished, a problem with none can explain visits for good, and the first working check-in on record is first work.
+- The records are taken as complete. Work with no sign-off is unfinished, a problem with none can explain visits for good, even a planned one weeks later, and the first working check-in on record is first work.
 - A check-in has to say whether the crew worked. A wasted trip is never guessed from a short stay.
 - Names of lots, crews and work match whatever their case. Lots are listed with shorter names first, so that 9 is before 10.
 - Times have no zone, and clock changes are ignored. A date with no time is refused, since the order within a day matters.
 - A repeated check-in is refused as a repeat, and overlaps are looked for only once the rest of checkins.csv is right. One overlap is reported at a time, at the later of its two lines.
 - A repeated notice, inspection or damage report counts once. A row of empty cells is skipped, even above the headings. A heading may be repeated only if its column isn't read.
-- A crew's working check-ins for the same work on one day are one visit, unless a problem with that work, or with what it covers, came between their arrivals. A sign-off splits neither a visit nor a day of work. Each check-in with no work is its own trip, and is in no day of work.
-- A sign-off or a problem with the same time as an arrival was known on arrival. Another crew's rework that began then was not. A problem with the same time as a sign-off came after it.
+- A crew's working check-ins for the same work on one day are one visit, unless a problem with that work, or with what it covers, came between their arrivals. A sign-off splits neither a visit nor a day of work, so a crew that resumes its visit doesn't reopen work that was signed off at noon. Each check-in with no work is its own trip, and is in no day of work.
+- A sign-off or a problem with the same time as an arrival was known on arrival. Another crew's rework that began then was not, so it doesn't make a trip premature. A problem with the same time as a sign-off came after it.
 - Rework that begins at the time of a sign-off leaves the work unfinished, unless the crew checked out at that time too.
 - `covers` reaches through any number of layers, but `after` is only the work that it lists.
 - A crew that came early and worked anyway made no wasted trip.
 - A problem is mended at its work's next sign-off. A failed inspection is still shown as not signed off, and explains returns to that work within the window, until it passes.
-- A mended problem explains a covering layer only if a crew worked on the repair, and the layer was begun before it was mended.
+- A mended problem explains a covering layer only if a crew worked on the repair, and the layer was begun before it was mended, even if that was after the repair.
 - When two problems need the same visit, one of them takes all of its hours. They aren't split.
-- Problems with the same time are taken in the order of their work in plan.csv. So are check-ins with the same arrival and check-out, and then by the crew's name.
+- Problems with the same time are taken in the order of their work in plan.csv, which can decide who pays. So are check-ins with the same arrival and check-out, and then by the crew's name.
 - If several problems could explain a return, one with that work itself pays, or else one for which the covering was already opened, or else any. Among equals it's the latest.
 - A planned day is still to come, so that a trip isn't "already finished", even if the records end before it.
 - A problem is charged for a trip that it called for only once the work has had as many days of work as its plan gives, repairs included. One that held a trip up is charged either way.
