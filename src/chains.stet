@@ -149,7 +149,10 @@ pub fn trace_chains(evidence: Evidence, judged: [Finding]) -> List<Chain> {
   var (traced, chain_of) = link_problems(evidence, judged)
   spec linked = traced
   for done, finding in judged {
+    // Charging leaves each chain's problems alone.
     invariant traced.size == linked.size
+
+    // It only adds the visits that those problems caused.
     invariant every at, chain in traced {
       chain.origin == linked[at].origin
         and chain.follow_ons == linked[at].follow_ons

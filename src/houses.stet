@@ -111,6 +111,12 @@ pub fn rebuild(plan: Plan, lot: Lot, window: Duration) -> House {
   evidence = Evidence(plan, lot, window)
   visits = judge.judge_visits(evidence)
   traced = chains.trace_chains(evidence, visits)
+
+  // A chain's original problem is its earliest. The proof is much slower without this.
+  prove every chain in traced {
+    every finding in chain.visits { was_reported(lot, chain.origin, finding.visit.arrived) }
+  }
+
   spans = traced.map(chain => span_of(evidence, chain))
   idle_days = idle.idle_days(lot.visits, spans)
   setbacks = List.filled_by(traced.size, at => Setback {

@@ -99,8 +99,6 @@ fn days_begun(evidence: Evidence, earlier: [Finding], work: Work) -> (Int, Int) 
 
   var made = 0, planned = 0
   for at, finding in earlier {
-    invariant planned == rules.planned_days(evidence.plan, evidence.lot, earlier[..at], work)
-
     if finding.visit.work == work and evidence.begins_day(at) {
       made += 1
       if finding.is_planned_for(work) { planned += 1 }
