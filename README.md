@@ -26,7 +26,7 @@ The folder has five CSV files in UTF-8, as example/ does. A file with nothing to
 
 | File | Columns | |
 |-|-|-|
-| plan.csv | work, visits, after, covers | `visits` is how many days of work it is planned to take. `after` lists work that has to be finished first, and `covers` the work that this one hides, with `;` between names. |
+| plan.csv | work, visits, after, covers | `visits` is how many days of work are planned. `after` lists work that has to be finished first, and `covers` the work that this one hides, with `;` between names. |
 | checkins.csv | lot, work, crew, arrived, left, workers, worked | `worked` is yes, or no if the crew left without working. |
 | completions.csv | lot, work, finished | Repairs need a notice too. |
 | inspections.csv | lot, work, inspected, result, note | `result` is pass or fail. `note` is optional. |
@@ -88,7 +88,7 @@ Proved of its visits:
 Proved of its chains:
 - Every problem is in exactly one chain, and a chain has just the visits that its own problems caused.
 - A problem only joins a chain if it repeats one of that chain's failed inspections, if it's a failure of work with that chain's damage still unmended, or if the chain had brought a crew back for the work that then failed or did the damage.
-- A failed inspection is always in the chain of a failure that it repeats, or if there's none, of the latest damage to its work that was reported earlier and not yet mended.
+- A failed inspection that repeats another is in that one's chain. Any other, if its work had earlier damage that wasn't yet mended, is in the chain of the latest such report.
 - No visit is charged to two original problems, or twice to one, and the problems' hours add up to the hours of the visits that have a cause.
 - A chain has only wasted trips and rework, and none that began before its direct cause or the original problem was reported.
 - A chain's idle days are exactly the weekdays between its first and last records on which no crew worked, apart from those inside an earlier chain. So none is charged twice or missed.
@@ -96,8 +96,8 @@ Proved of its chains:
 
 These are only tested:
 - Reading the files, by examples and damaged files. That a file is refused for an overlap or a long stay, at the right lines, and accepted if it has no mistake, is tested on drawn check-ins.
-- The plan's layers, which check-ins are joined, which of several problems pays, that a problem is charged for the trips that it called for, that no "already finished" is missed, and just when a repair links two problems. The tests compare these with a plain model (src/model.tests), on drawn plans and records.
+- The plan's layers, which check-ins are joined, which of several problems pays, just when a problem is charged for a trip that it called for, that no "already finished" is missed, and just when a repair links two problems. The tests compare these with a plain model (src/model.tests), on drawn plans and records.
 - That outside plan.csv the order and case of the rows change only how names are spelled, and that later days' records change a verdict only through the choice of planned days.
-- That adding a second crew beside one that's working changes no other crew's verdict.
+- That giving each working crew a helper crew, with the same times, changes none of the other verdicts.
 - All that's printed. On drawn records, the summary, the stories, the timelines and `--csv` are read back, and have to agree on visits, hours, original problems and idle days.
 - Size: 300,000 visits to 5,000 lots take about two seconds, and dates that are far apart take no longer. Within one lot, time grows much faster than the records do, which shows at thousands of problems.
