@@ -12,6 +12,9 @@ None.
 6. An idle day is charged to at most one problem, and a day when a crew worked on the lot isn't idle.
 7. Work has exactly as many planned days as its plan gives, or all its days of work if it had fewer.
 8. Once work has been signed off, every later working visit to it is planned or rework.
+9. Each priced visit's shares add up to its cost exactly, so the crews' Net figures add up to what the builder bears.
+10. No crew bears anything unless it did the work at fault on that lot before the original problem.
+11. On the same records, splitting a period in two changes no share, and loses or repeats none.
 
 ## Other rules
 - One plan serves every lot.
@@ -39,3 +42,8 @@ None.
 - Only Monday to Friday can be idle. Holidays and weather make no difference.
 - An idle day in several chains goes to the one that began first. A day with only an inspection or a wasted trip is idle.
 - Hours are added in seconds and shown to the nearest hundredth, so rounded rows may not add up exactly.
+- An amount has a digit on each side of its point, if it has one, so `.5` and `55.` are mistakes. So is `55.500`.
+- `--charges` checks all of rates.csv, even the rows of crews that need no rate or never checked in.
+- A visit of no length still needs a rate, and costs the minimum. One missing rate is reported at a time, for the first visit that needs it.
+- The largest amount is 92233720368547758.07. That holds for a rate, a visit's cost and the total, but `--charges --csv` has no total to refuse.
+- A crew whose earlier visits to the work at fault had no length bears nothing. A joined visit that arrived before the problem counts in full, even its check-ins that came after.
