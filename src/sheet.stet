@@ -9,6 +9,7 @@ pub table Sheet | file_name: Str {
   completions   | "completions.csv"
   inspections   | "inspections.csv"
   damage        | "damage.csv"
+  rates         | "rates.csv"
 }
 
 pub data Mistake { sheet: Sheet, line: Int, message: Text }
