@@ -1,8 +1,7 @@
 // One row for each visit, for a spreadsheet.
 import csv
 import printf
-import ./findings { Finding }
-import ./houses { House }
+import ./houses { House, Origin }
 import ./plan { Plan }
 import ./sheet { SiteTime }
 import ./wording
@@ -15,7 +14,7 @@ pub fn visits_csv(plan: Plan, built: [House]) -> Text {
   for house in built {
     for finding in house.visits {
       visit = finding.visit
-      (number, title) = charged_to(plan, house, finding) else ("", "")
+      (number, title) = problem_cells(plan, house.origin_of(finding))
       cells: List<Text> = [
         house.lot.name,
         "{SiteTime { moment: visit.arrived }}",
@@ -34,10 +33,8 @@ pub fn visits_csv(plan: Plan, built: [House]) -> Text {
   out.take_text()
 }
 
-// The original problem's number in the report, and its title.
-fn charged_to(plan: Plan, house: House, finding: Finding) -> (Text, Text)? {
-  cause = try finding.verdict.cause()
-  at = house.setbacks.find_where(setback => setback.chain.problems().has(cause))
-    else panic("every problem is in a chain")
-  ("{at + 1}", wording.problem_title(plan, house.lot.problems[house.setbacks[at].chain.origin]))
+// The original problem's number in the report and its title, or two blanks.
+fn problem_cells(plan: Plan, traced_to: Origin?) -> (Text, Text) {
+  origin = traced_to else return ("", "")
+  ("{origin.chain + 1}", wording.problem_title(plan, origin.problem))
 }

@@ -133,6 +133,29 @@ pub fn History.sheets(self) -> Sheets {
   files
 }
 
+// A row of rates.csv, in cents.
+pub data Pay { crew: Text, hourly: Int, minimum: Int }
+
+// Some rates are so low that most shares round to nothing.
+pub fn History.draw_pay(self, seed: u64) -> List<Pay> {
+  var rng = random.new(seed), pay = List<Pay>()
+  for crew in Set.of(@lots.flat_map(lot => lot.check_ins.map(stay => stay.crew))) {
+    hourly = [0, 2, 4801, 5550][rng.below(4)]
+    pay.push(Pay { crew, hourly, minimum: [0, 1, 10_003][rng.below(3)] })
+  }
+
+  pay
+}
+
+pub fn rates_text(pay: [Pay]) -> Text {
+  rows = pay.map(row => "{row.crew.upper_ascii()},{amount(row.hourly)},{amount(row.minimum)}\n")
+  "crew,hourly,minimum\n" + rows.join("")
+}
+
+pub fn amount(cents: Int) -> Text {
+  "{if cents < 0 { "-" } else { "" }}{cents.abs() / 100}.{(cents.abs() % 100).zero_pad(2)}"
+}
+
 fn names(works: [Work]) -> Text { works.map(work => "w{work}").join(";") }
 fn row_start(lot: Rows, work: Work, at: Moment) -> Text { "{lot.name},w{work},{stamp(at)}" }
 fn stamp(at: Moment) -> Text { "{at}".first_bytes(16) }

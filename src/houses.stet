@@ -24,6 +24,17 @@ pub fn House.untraced(self) -> List<Finding> {
   @visits.filter(finding => finding.verdict is :rework(none) | :wasted_trip(_, none))
 }
 
+// An original problem, and the position of its chain among the house's setbacks.
+pub data Origin { chain: Size, problem: Problem }
+
+// This is none for a visit that's in no chain.
+pub fn House.origin_of(self, finding: Finding) -> Origin? {
+  cause = try finding.verdict.cause()
+  chain = @setbacks.find_where(setback => setback.chain.problems().has(cause))
+    else panic("every problem is in a chain")
+  Origin { chain, problem: @lot.problems[@setbacks[chain].chain.origin] }
+}
+
 // The last that was heard of a problem: the sign-off that settled it, or else its report.
 spec fn last_heard(lot: Lot, problem: Problem) -> Moment {
   first_settled(lot, problem) else problem.at

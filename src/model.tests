@@ -2,11 +2,14 @@
 // functions.
 import time
 import ./chains { Chain }
+import ./charges
+import ./fault { Bearer }
 import ./findings { Finding, Verdict }
-import ./history { History, Trade }
+import ./history { History, Pay, Trade }
 import ./houses
 import ./lots { Problem, ProblemId, SignOff, Visit }
 import ./plan { Plan, Work }
+import ./rates { Rates }
 import ./records
 
 test "verdicts, chains and idle days match the model's" (seed: u64) {
@@ -22,6 +25,26 @@ test "verdicts, chains and idle days match the model's" (seed: u64) {
       chains = model.chains()
       expect house.setbacks.map(setback => setback.chain) == chains
       expect house.setbacks.map(setback => setback.idle_days) == model.idle_days(chains)
+    }
+  }
+}
+
+test "costs and shares match the model's" (seed: u64) {
+  for count in 20..=60 by 20 {
+    drawn = history.draw(seed, count)
+    (plan, pay, model) = (Plan.read(drawn.plan_text()), drawn.draw_pay(seed), Model(drawn))
+    lot = records.read_lots(plan, drawn.sheets())[0]
+    house = houses.rebuild(plan, lot, drawn.window_days * 24h)
+    priced = charges.price(house, Rates.read(history.rates_text(pay)))
+    expect priced.map(charge => charge.finding)
+      == model.judged.filter(finding => finding.verdict is :wasted_trip(_, _) | :rework(_))
+    chains = model.chains()
+    for charge in priced {
+      cost = cents_for(charge.finding.visit, pay)
+      expect charge.cost.units == cost
+      expect charge.shares.map(share => (share.bearer, share.amount.units))
+        == shares_of(cost, model.visits_at_fault(chains, charge.finding))
+          .filter(share => share.1 > 0)
     }
   }
 }
@@ -279,4 +302,30 @@ fn Model.idle_days(self, chains: [Chain]) -> List<Int> {
   }
 
   counts
+}
+
+fn cents_for(visit: Visit, pay: [Pay]) -> Int {
+  rate = pay.first_where(row => row.crew == visit.crew) else panic("every drawn crew has a rate")
+  max((visit.labor * rate.hourly + 1800) / 3600, rate.minimum)
+}
+
+fn Model.visits_at_fault(self, chains: [Chain], finding: Finding) -> List<Visit> {
+  chain = chains.first_where(each => each.visits.has(finding)) else return []
+  problem = @problems[chain.origin]
+  work = if problem.kind is :damage(culprit) { culprit } else { some(problem.work) }
+  @visits.filter(visit => visit.worked and work == visit.work and visit.arrived < problem.at)
+}
+
+fn shares_of(cents: Int, at_fault: [Visit]) -> List<(Bearer, Int)> {
+  whole = at_fault.sum(visit => visit.labor)
+  if whole == 0 { return [(:builder, cents)] }
+
+  crews = Set.of(at_fault.map(visit => visit.crew)).keys().sorted_by(crew => crew.lower_ascii())
+  exact = crews.map(
+    crew => cents * at_fault.filter(visit => visit.crew == crew).sum(visit => visit.labor)
+  )
+  spare = cents - exact.sum(part => part / whole)
+  rounded_up = positions(crews.size).sorted_by(at => (-(exact[at] % whole), at)).first_items(spare)
+  positions(crews.size)
+    .map(at => (Bearer.crew(crews[at]), exact[at] / whole + Int(rounded_up.has(at))))
 }

@@ -1,0 +1,42 @@
+import ./diary
+import ./rates { NoRate }
+
+const all_rates = "pipes crew,10,0\nwires crew,20,0\nwall crew,30,0\npaint crew,40,0"
+
+// Each share, as who bears how much of whose visit.
+fn shares(entries: Str, rate_rows: Str = all_rates) -> List<Text> {
+  house = houses.rebuild(diary.small_plan(), diary.lot(entries), 30 * 24h)
+  price(house, Rates.read("crew,hourly,minimum\n" + rate_rows)).flat_map(charge => {
+    charge.shares.map(share => {
+      bearer = if share.bearer is :crew(name) { name } else { "builder" }
+      "{bearer} {share.amount} for {charge.finding.visit.crew}"
+    })
+  })
+}
+
+test "whoever started a chain bears damage done during its repair, though it's still open" {
+  entries = "9 8 fail pipes; 10 8 work wall; 10 9 damage wires wall; 11 8 work wires"
+  expect shares(diary.built + entries)
+    == ["pipes crew 60.00 for wall crew", "pipes crew 40.00 for wires crew"]
+}
+
+test "a crew that made a repair shares the fault for a later problem" {
+  entries =
+    "9 8 fail pipes; 10 8 work pipes wires; 11 8 pass pipes; 16 8 fail pipes; 17 8 work pipes"
+  expect shares(diary.built + entries) == [
+    "pipes crew 40.00 for wires crew",
+    "pipes crew 10.00 for pipes crew",
+    "wires crew 10.00 for pipes crew",
+  ]
+}
+
+test "the builder bears a visit that's in no chain" {
+  expect shares(diary.built + "9 8 trip paint; 10 8 work wall")
+    == ["builder 40.00 for paint crew", "builder 60.00 for wall crew"]
+}
+
+test "only a crew with a visit to be priced needs a rate" {
+  entries = diary.built + "9 8 fail pipes; 10 8 work wall"
+  expect shares(entries, "wall crew,30,0") == ["pipes crew 60.00 for wall crew"]
+  expect shares(entries, "pipes crew,10,0") fails NoRate { crew: "wall crew" }
+}
