@@ -1,15 +1,18 @@
 // comeback FOLDER
 //
-// Reads a builder's records, and reports what started each return visit.
+// Reads a builder's records, and reports what started each return visit, or who pays for it.
 import cli
 import io
 import system
 import unicode
+import ./charges
 import ./export
 import ./houses
 import ./plan { Plan }
+import ./rates { NoRate, Rates, TooLarge }
 import ./records { Sheets }
 import ./sheet { Mistake, Sheet }
+import ./statements
 import ./story
 import ./summary
 
@@ -19,11 +22,14 @@ type Days = Int where it >= 0, "can't be negative"
 // completions.csv, inspections.csv and damage.csv.
 data Options {
   folder: cli.File,
-  lot: Text?,         // report on this lot alone
-  timeline: Bool,     // also list all that happened on each lot
-  csv: Bool,          // print a row for each visit in place of the report
+  lot: Text?,  // report on this lot alone
+  timeline: Bool,  // also list all that happened on each lot
+  csv: Bool,  // print a row for each visit, or with --charges each share, in place of the report
+  charges: Bool,  // print who bears the cost of wasted trips and rework, by FOLDER's rates.csv
   window: Days = 30,  // how many days after it's mended a problem can still explain a visit
-} where not (csv and timeline), "choose --csv or --timeline, not both"
+}
+  where not (csv and timeline), "choose --csv or --timeline, not both",
+    not (charges and timeline), "choose --charges or --timeline, not both"
 
 Options is cli.Cli {
   folder as "FOLDER", lot as "--lot LOT", window as "--window DAYS"
@@ -43,12 +49,22 @@ fn run(options: Options) -> Text {
     damage: read_sheet(folder, :damage),
   })
 
+  pay = if options.charges { some(Rates.read(read_sheet(folder, :rates))) } else { none }
   if options.lot is some(name) {
     lots.retain(lot => unicode.name_key(lot.name) == unicode.name_key(name))
     if lots.is_empty() { fail NoSuchLot { name } }
   }
 
   built = lots.map(lot => houses.rebuild(plan, lot, options.window * 24h))
+  if pay is some(by_crew) {
+    priced = built.flat_map(house => charges.price(house, by_crew))
+    return if options.csv {
+      export.shares_csv(plan, priced)
+    } else {
+      statements.report(plan, priced)
+    }
+  }
+
   if options.csv { export.visits_csv(plan, built) } else { report(plan, built, options.timeline) }
 }
 
@@ -72,6 +88,9 @@ fn main() -> u8 {
   output = run(options) catch failure {
     return match failure {
       Mistake(mistake) => report_error(1, "{mistake}")
+      NoRate(missing) =>
+        report_error(1, "{Sheet.rates.file_name}: there's no rate for \"{missing.crew}\"")
+      TooLarge(_) => report_error(1, "the amounts are too large to work out exactly")
       NoSuchLot(lot) => report_error(2, "there are no records for lot {lot.name}")
       io.Error(unreadable) => report_error(2, "{unreadable}")
     }

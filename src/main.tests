@@ -618,6 +618,252 @@ test "stays that only touch, or are for other work, or last just 24 hours are fi
   expect_output("site --csv", "drywall,1,,\npaint,1,,", sheets, output)
 }
 
+const four_trades = "plumbing,1,,\nwiring,1,,\ndrywall,1,,plumbing;wiring\npaint,1,,drywall"
+
+const four_rates =
+  "Reyes Plumbing,85,150\nflat walls,55.5,0\nTrue Coat,48.00,75\nBright Electric,90,120"
+
+fn failed_pipes() -> Sheets {
+  sheets_of(
+    check_ins: [
+      "14,plumbing,Reyes Plumbing,2026-03-02 08:00,2026-03-02 16:00,2,yes",
+      "14,wiring,Bright Electric,2026-03-03 08:00,2026-03-03 16:00,2,yes",
+      "14,drywall,Flat Walls,2026-03-04 08:00,2026-03-04 16:00,3,yes",
+      "14,paint,True Coat,2026-03-05 08:00,2026-03-05 16:00,2,yes",
+      "14,drywall,Flat Walls,2026-03-03 09:00,2026-03-03 10:00,2,no",
+      "14,drywall,Flat Walls,2026-03-09 08:00,2026-03-09 09:00,2,yes",
+      "14,plumbing,Reyes Plumbing,2026-03-10 08:00,2026-03-10 11:00,2,yes",
+      "14,paint,True Coat,2026-03-12 08:00,2026-03-12 09:00,1,no",
+      "14,drywall,Flat Walls,2026-03-13 08:00,2026-03-13 12:00,2,yes",
+      "14,paint,True Coat,2026-03-16 08:00,2026-03-16 11:00,2,yes",
+    ],
+    completions: [
+      "14,plumbing,2026-03-02 16:00",
+      "14,wiring,2026-03-03 16:00",
+      "14,drywall,2026-03-04 16:00",
+      "14,paint,2026-03-05 16:00",
+      "14,plumbing,2026-03-10 11:00",
+      "14,drywall,2026-03-13 12:00",
+      "14,paint,2026-03-16 11:00",
+    ],
+    inspections: ["14,plumbing,2026-03-06 10:00,fail,", "14,plumbing,2026-03-11 10:00,pass,"],
+  )
+}
+
+fn damaged_wiring() -> Sheets {
+  sheets_of(
+    check_ins: [
+      "9,plumbing,Reyes Plumbing,2026-03-02 08:00,2026-03-02 16:00,2,yes",
+      "9,wiring,Bright Electric,2026-03-03 08:00,2026-03-03 16:00,2,yes",
+      "9,drywall,Flat Walls,2026-03-04 08:00,2026-03-04 16:00,3,yes",
+      "9,wiring,Bright Electric,2026-03-09 08:00,2026-03-09 11:00,1,yes",
+      "9,drywall,Flat Walls,2026-03-11 08:00,2026-03-11 10:00,2,yes",
+    ],
+    completions: [
+      "9,plumbing,2026-03-02 16:00",
+      "9,wiring,2026-03-03 16:00",
+      "9,drywall,2026-03-04 16:00",
+      "9,wiring,2026-03-09 11:00",
+      "9,drywall,2026-03-11 10:00",
+    ],
+    inspections: ["9,wiring,2026-03-06 10:00,fail,", "9,wiring,2026-03-10 10:00,pass,"],
+    damage: ["9,wiring,2026-03-05 09:00,drywall,"],
+  )
+}
+
+// Adds the rows of `more` below those of `first`.
+fn combined(first: Sheets, more: Sheets) -> Sheets {
+  Sheets {
+    check_ins: first.check_ins + below_headings(more.check_ins),
+    completions: first.completions + below_headings(more.completions),
+    inspections: first.inspections + below_headings(more.inspections),
+    damage: first.damage + below_headings(more.damage),
+  }
+}
+
+fn below_headings(file: Str) -> Str { file[file.find_or_end('\n')..] }
+
+fn with_rates(plan_rows: Str, sheets: Sheets, rate_rows: Str, scene: fn()) {
+  with_files("work,visits,after,covers\n" + plan_rows, sheets, () => {
+    write_file("site/rates.csv", "crew,hourly,minimum\n" + rate_rows)
+    scene()
+  })
+}
+
+fn success(stdout: Str) -> CommandResult { CommandResult { exit_code: 0, stdout } }
+
+fn refusal(exit_code: u8, message: Str) -> CommandResult {
+  CommandResult { exit_code, stderr: "comeback: {message}\n" }
+}
+
+test "--charges has the crew whose work failed bear its whole chain" with scenarios {
+  output = """
+    Wasted trips and rework cost 1539.00, of which the builder bears 111.00
+
+      Crew              Owed  Charged      Net  Absorbed
+      Flat Walls      666.00     0.00   666.00      0.00
+      Reyes Plumbing    0.00   918.00  -918.00    510.00
+      True Coat       363.00     0.00   363.00      0.00
+
+    Borne by Reyes Plumbing: 1428.00
+      lot 14  2026-03-09 08:00  111.00  of  111.00  drywall, Flat Walls: rework (plumbing failed inspection)
+      lot 14  2026-03-10 08:00  510.00  of  510.00  plumbing, Reyes Plumbing: rework (plumbing failed inspection)
+      lot 14  2026-03-12 08:00   75.00  of   75.00  paint, True Coat: wasted trip (plumbing failed inspection)
+      lot 14  2026-03-13 08:00  444.00  of  444.00  drywall, Flat Walls: rework (plumbing failed inspection)
+      lot 14  2026-03-16 08:00  288.00  of  288.00  paint, True Coat: rework (plumbing failed inspection)
+
+    Borne by the builder: 111.00
+      lot 14  2026-03-03 09:00  111.00  of  111.00  drywall, Flat Walls: wasted trip (no recorded problem)
+
+    """
+  with_rates(four_trades, failed_pipes(), four_rates, () => {
+    expect run_command("site --charges") == success(output)
+  })
+}
+
+test "damage is borne by whoever had done the work that caused it, or else the builder"
+    with scenarios {
+  unexplained = sheets_of(
+    check_ins: [
+      "10,plumbing,Reyes Plumbing,2026-03-02 08:00,2026-03-02 16:00,2,yes",
+      "10,wiring,Bright Electric,2026-03-03 08:00,2026-03-03 16:00,2,yes",
+      "10,drywall,Flat Walls,2026-03-04 08:00,2026-03-04 16:00,3,yes",
+      "10,drywall,Flat Walls,2026-03-06 08:00,2026-03-06 09:00,1,yes",
+      "10,paint,True Coat,2026-03-09 08:00,2026-03-09 16:00,2,yes",
+      "10,drywall,Flat Walls,2026-03-10 08:00,2026-03-10 10:00,1,yes",
+    ],
+    completions: [
+      "10,plumbing,2026-03-02 16:00",
+      "10,wiring,2026-03-03 16:00",
+      "10,drywall,2026-03-04 16:00",
+      "10,drywall,2026-03-06 09:00",
+    ],
+    damage: ["10,drywall,2026-03-05 09:00,,", "10,drywall,2026-03-09 08:00,paint,"],
+  )
+  output = """
+    Wasted trips and rework cost 658.50, of which the builder bears 166.50
+
+      Crew               Owed  Charged      Net  Absorbed
+      Bright Electric  270.00     0.00   270.00      0.00
+      Flat Walls       166.50   270.00  -103.50    222.00
+
+    Borne by Flat Walls: 492.00
+      lot 9  2026-03-09 08:00  270.00  of  270.00  wiring, Bright Electric: rework (wiring damaged during drywall)
+      lot 9  2026-03-11 08:00  222.00  of  222.00  drywall, Flat Walls: rework (wiring damaged during drywall)
+
+    Borne by the builder: 166.50
+      lot 10  2026-03-06 08:00   55.50  of   55.50  drywall, Flat Walls: rework (drywall damaged)
+      lot 10  2026-03-10 08:00  111.00  of  111.00  drywall, Flat Walls: rework (drywall damaged during paint)
+
+    """
+  with_rates(four_trades, combined(unexplained, damaged_wiring()), four_rates, () => {
+    expect run_command("site --charges") == success(output)
+  })
+}
+
+test "--charges --csv has a row for each share, by visit and then by name" with scenarios {
+  sheets = sheets_of(
+    check_ins: [
+      "7,plumbing,Cole,2026-03-02 08:00,2026-03-02 12:00,1,yes",
+      "7,plumbing,Boyd,2026-03-02 09:00,2026-03-02 11:00,1,yes",
+      "7,plumbing,ames,2026-03-03 08:00,2026-03-03 10:00,1,yes",
+      "7,plumbing,Dunn,2026-03-03 08:00,2026-03-03 08:30,1,no",
+      "7,drywall,Flat Walls,2026-03-04 08:00,2026-03-04 16:00,2,yes",
+      "7,plumbing,Dunn,2026-03-05 10:00,2026-03-05 10:20,1,yes",
+      "7,plumbing,Dunn,2026-03-05 13:00,2026-03-05 13:20,1,yes",
+      "7,plumbing,Cole,2026-03-06 08:00,2026-03-06 08:20,1,yes",
+      "7,drywall,Flat Walls,2026-03-09 08:00,2026-03-09 09:00,1,yes",
+    ],
+    completions: ["7,plumbing,2026-03-03 10:00", "7,drywall,2026-03-04 16:00"],
+    inspections: ["7,plumbing,2026-03-05 10:00,fail,"],
+  )
+  output = """
+    lot,arrived,work,crew,crew_hours,kind,cost,borne_by,share,problem_number,problem
+    7,2026-03-03 08:00,plumbing,Dunn,0.50,wasted trip,100.02,,100.02,,
+    7,2026-03-05 10:00,plumbing,Dunn,0.67,rework,100.02,ames,25.01,1,plumbing failed inspection
+    7,2026-03-05 10:00,plumbing,Dunn,0.67,rework,100.02,Boyd,25.00,1,plumbing failed inspection
+    7,2026-03-05 10:00,plumbing,Dunn,0.67,rework,100.02,Cole,50.01,1,plumbing failed inspection
+    7,2026-03-06 08:00,plumbing,Cole,0.33,rework,33.33,ames,8.33,1,plumbing failed inspection
+    7,2026-03-06 08:00,plumbing,Cole,0.33,rework,33.33,Boyd,8.33,1,plumbing failed inspection
+    7,2026-03-06 08:00,plumbing,Cole,0.33,rework,33.33,Cole,16.67,1,plumbing failed inspection
+    7,2026-03-09 08:00,drywall,Flat Walls,1.00,rework,0.01,Cole,0.01,1,plumbing failed inspection
+
+    """
+  rate_rows = "Cole,100,0\nDunn,60,100.02\nFlat Walls,0.01,0"
+  with_rates("plumbing,2,,\ndrywall,1,,plumbing", sheets, rate_rows, () => {
+    expect run_command("site --charges --csv") == success(output)
+  })
+}
+
+const no_charges = "Wasted trips and rework cost 0.00, of which the builder bears 0.00\n"
+
+test "with no shares, --charges prints only its first line" with scenarios {
+  overrun = sheets_of(
+    check_ins: [
+      "7,paint,True Coat,2026-03-02 08:00,2026-03-02 16:00,2,yes",
+      "7,paint,True Coat,2026-03-03 08:00,2026-03-03 16:00,2,yes",
+      "7,paint,True Coat,2026-03-04 08:00,2026-03-04 16:00,2,yes",
+    ],
+    completions: ["7,paint,2026-03-04 16:00"],
+  )
+  with_rates("paint,2,,", overrun, "", () => {
+    expect run_command("site --charges") == success(no_charges)
+  })
+}
+
+test "visits that cost nothing have no shares" with scenarios {
+  with_rates(
+    four_trades,
+    failed_pipes(),
+    "Reyes Plumbing,0,0\nFlat Walls,0,0\nTrue Coat,0,0",
+    () => {
+      expect run_command("site --charges") == success(no_charges)
+      expect run_command("site --charges --csv").stdout.lines().size == 1
+    },
+  )
+}
+
+test "a missing rate, a bad amount or one that's too large exits with 1" with scenarios {
+  too_large = "the amounts are too large to work out exactly"
+  (good, bad, message) = each(
+    ("True Coat,48.00,75\n", "", "rates.csv: there's no rate for \"True Coat\""),
+    (
+      "90,",
+      "90.005,",
+      "rates.csv, line 5: hourly: must be digits with at most two decimals, such as 55.50",
+    ),
+    ("85,", "90000000000000000,", too_large),
+    (",75", ",90000000000000000", too_large),
+  )
+  with_rates(four_trades, failed_pipes(), four_rates.replace(good, bad), () => {
+    expect run_command("site --charges") == refusal(1, message)
+  })
+}
+
+test "only --charges reads rates.csv" with scenarios {
+  output = """
+    lot,arrived,work,crew,crew_hours,kind,reason,problem_number,problem
+    9,2026-03-02 08:00,plumbing,Reyes Plumbing,16.00,first work,planned,,
+    9,2026-03-03 08:00,wiring,Bright Electric,16.00,first work,planned,,
+    9,2026-03-04 08:00,drywall,Flat Walls,24.00,first work,planned,,
+    9,2026-03-09 08:00,wiring,Bright Electric,3.00,rework,repair,1,wiring damaged during drywall
+    9,2026-03-11 08:00,drywall,Flat Walls,4.00,rework,covers wiring,1,wiring damaged during drywall
+
+    """
+  with_files("work,visits,after,covers\n" + four_trades, damaged_wiring(), () => {
+    expect run_command("site --charges") == refusal(2, "\"site/rates.csv\": no such file or folder")
+    write_file("site/rates.csv", "not,the\nright,headings,at all\n")
+    expect run_command("site --csv") == success(output)
+  })
+}
+
+test "--charges doesn't go with --timeline" with scenarios {
+  with_rates(four_trades, failed_pipes(), four_rates, () => {
+    expect run_command("site --charges --timeline")
+      == refusal(2, "choose --charges or --timeline, not both (see --help)")
+  })
+}
+
 const example = embed "../example/"
 const readme: [u8] = embed "../README.md"
 

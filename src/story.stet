@@ -1,11 +1,10 @@
 // One lot's part of the report.
-import printf
 import ./findings { Finding, Kind, labor_of }
 import ./houses { House, Setback }
 import ./lots { Problem, SignOff }
 import ./plan { Plan }
 import ./sheet { SiteTime }
-import ./wording { hours }
+import ./wording { hours, line }
 
 // A line of a story. Only a visit has hours.
 type Entry { at: Moment, hours: Text = "", what: Text }
@@ -88,5 +87,3 @@ fn in_time_order(entries: [Entry]) -> Text {
 
   wording.indented_table(4, rows, [:left, :right])
 }
-
-fn line(text: Str) -> Text { printf.replace_control_chars(text) + "\n" }

@@ -1,4 +1,5 @@
 // How problems, visits and amounts are put into words.
+import printf
 import unicode
 import ./findings { Finding }
 import ./lots { Lot, Problem }
@@ -38,6 +39,8 @@ pub fn reason(plan: Plan, lot: Lot, finding: Finding) -> Text {
     }
   }
 }
+
+pub fn line(text: Str) -> Text { printf.replace_control_chars(text) + "\n" }
 
 // Lines up columns. Control characters from the records are replaced.
 pub fn indented_table(indent: Size, rows: [List<Text>], alignments: [unicode.Align]) -> Text {
