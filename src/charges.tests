@@ -6,7 +6,7 @@ const all_rates = "pipes crew,10,0\nwires crew,20,0\nwall crew,30,0\npaint crew,
 // Each share, as who bears how much of whose visit.
 fn shares(entries: Str, rate_rows: Str = all_rates) -> List<Text> {
   house = houses.rebuild(diary.small_plan(), diary.lot(entries), 30 * 24h)
-  price(house, Rates.read("crew,hourly,minimum\n" + rate_rows)).flat_map(charge => {
+  price(house, Rates.read("crew,hourly,minimum\n" + rate_rows), Period {}).flat_map(charge => {
     charge.shares.map(share => {
       bearer = if share.bearer is :crew(name) { name } else { "builder" }
       "{bearer} {share.amount} for {charge.finding.visit.crew}"

@@ -4,7 +4,7 @@ import ./rates { Rates }
 
 fn ledger_of(entries: Str, rate_rows: Str) -> Ledger {
   house = houses.rebuild(diary.small_plan(), diary.lot(diary.built + entries), 30 * 24h)
-  Ledger(charges.price(house, Rates.read("crew,hourly,minimum\n" + rate_rows)))
+  Ledger(charges.price(house, Rates.read("crew,hourly,minimum\n" + rate_rows), charges.Period {}))
 }
 
 test "a crew is owed what others bear of its visits, and absorbs the rest" {

@@ -4,6 +4,7 @@
 import cli
 import io
 import system
+import time
 import unicode
 import ./charges
 import ./export
@@ -19,20 +20,28 @@ import ./summary
 type Days = Int where it >= 0, "can't be negative"
 
 // Reports why crews came back to each new house. FOLDER has plan.csv, checkins.csv,
-// completions.csv, inspections.csv and damage.csv.
+// completions.csv, inspections.csv and damage.csv, and for --charges, rates.csv.
 data Options {
   folder: cli.File,
-  lot: Text?,  // report on this lot alone
-  timeline: Bool,  // also list all that happened on each lot
-  csv: Bool,  // print a row for each visit, or with --charges each share, in place of the report
-  charges: Bool,  // print who bears the cost of wasted trips and rework, by FOLDER's rates.csv
+  lot: Text?,         // report on this lot alone
+  timeline: Bool,     // also list all that happened on each lot
+  csv: Bool,          // print a row for each visit, or each share of a cost, in place of the report
+  charges: Bool,      // print who bears the cost of wasted trips and rework in place of the report
+  from: time.Date?,   // price only visits that arrived on or after this date, such as 2026-03-02
+  to: time.Date?,     // price only visits that arrived on or before this date
   window: Days = 30,  // how many days after it's mended a problem can still explain a visit
 }
   where not (csv and timeline), "choose --csv or --timeline, not both",
-    not (charges and timeline), "choose --charges or --timeline, not both"
+    not (charges and timeline), "choose --charges or --timeline, not both",
+    charges or (from is none and to is none), "--from and --to need --charges",
+    not (from is some(first) and to is some(last) and first > last), "--from is after --to"
 
 Options is cli.Cli {
-  folder as "FOLDER", lot as "--lot LOT", window as "--window DAYS"
+  folder as "FOLDER",
+  lot as "--lot LOT",
+  from as "--from DATE",
+  to as "--to DATE",
+  window as "--window DAYS"
 }
 
 type NoSuchLot { name: Text }
@@ -57,7 +66,8 @@ fn run(options: Options) -> Text {
 
   built = lots.map(lot => houses.rebuild(plan, lot, options.window * 24h))
   if pay is some(by_crew) {
-    priced = built.flat_map(house => charges.price(house, by_crew))
+    period = charges.Period { from: options.from, to: options.to }
+    priced = built.flat_map(house => charges.price(house, by_crew, period))
     return if options.csv {
       export.shares_csv(plan, priced)
     } else {

@@ -35,7 +35,7 @@ test "costs and shares match the model's" (seed: u64) {
     (plan, pay, model) = (Plan.read(drawn.plan_text()), drawn.draw_pay(seed), Model(drawn))
     lot = records.read_lots(plan, drawn.sheets())[0]
     house = houses.rebuild(plan, lot, drawn.window_days * 24h)
-    priced = charges.price(house, Rates.read(history.rates_text(pay)))
+    priced = charges.price(house, Rates.read(history.rates_text(pay)), charges.Period {})
     expect priced.map(charge => charge.finding)
       == model.judged.filter(finding => finding.verdict is :wasted_trip(_, _) | :rework(_))
     chains = model.chains()
