@@ -929,6 +929,53 @@ fn share_rows(options: Str) -> List<Text> {
   run_command("site --charges --csv {options}").stdout.lines()[1..].map(row => "{row}")
 }
 
+test "the totals, the table, the statements and --charges --csv agree" (seed: u64) with scenarios {
+  var drawn = history.draw(seed, each(2, 40), lot_count: 3)
+  for edit lot in drawn.lots {
+    for edit stay in lot.check_ins { stay.crew = stay.crew.replace("Ames", "ames") }
+  }
+
+  with_files(drawn.plan_text(), drawn.sheets(), () => {
+    write_file("site/rates.csv", history.rates_text(drawn.draw_pay(seed)))
+    command = "site --charges --window {drawn.window_days}"
+    rows = run_command("{command} --csv").stdout
+    printed.expect_charges_agree(run_command(command).stdout, rows)
+    expect run_command("{command} --csv --lot 2").stdout.lines()[1..]
+      == rows.lines().filter(row => row.starts_with("2,"))
+  })
+}
+
+test "--window decides which visits a problem's crews bear" with scenarios {
+  with_site(
+    diary.built + "9 8 fail pipes; 10 8 work pipes; 11 8 pass pipes; 20 8 work wall",
+    () => {
+      write_file("site/rates.csv", "crew,hourly,minimum\npipes crew,1,0\nwall crew,5,0")
+      expect run_command("site --charges --window 9").stdout.contains("builder bears 0.00")
+      expect run_command("site --charges --window 8").stdout.contains("builder bears 10.00")
+    },
+  )
+}
+
+test "a bearer's name can't pass for the builder, run as a formula or control a terminal"
+    with scenarios {
+  (name, heading, cell) = each(
+    ("the builder", "the builder", "the builder"),
+    ("=1+1", "=1+1", "'=1+1"),
+    ("z\u{1b}[2J", "z\u{fffd}[2J", "z\u{fffd}[2J"),
+  )
+  var sheets = diary.sheets(diary.built + "6 8 trip wall; 9 8 fail pipes; 10 8 work wall")
+  sheets.check_ins = sheets.check_ins.replace("pipes crew", name)
+  with_files(diary.plan_text, sheets, () => {
+    write_file("site/rates.csv", "crew,hourly,minimum\nwall crew,5,0")
+    expect run_command("site --charges").stdout
+        .lines()
+        .filter(line => line.starts_with("Borne"))
+        .join("\n")
+      == "Borne by {heading}: 10.00\nBorne by the builder: 5.00"
+    expect share_rows("")[1].contains(cell)
+  })
+}
+
 const example = embed "../example/"
 const readme: [u8] = embed "../README.md"
 

@@ -1,5 +1,5 @@
 // Reads the program's output back as text, and checks each part of it against the rows of --csv.
-import ./history { History }
+import ./history { History, amount }
 
 // A row of --csv. Hours are in hundredths. No drawn name has a comma, but a reason may.
 type Row {
@@ -94,6 +94,45 @@ fn read_row(text: Str) -> Row {
   line = "{arrived} {hours} h {work}, {crew}: {kind} ({reason.replace(";", ",")})"
   Row { lot, hours: number_in(hours.replace(".", "")), kind, number, problem, cause, line }
 }
+
+// A row of --charges --csv. `bearer` is blank for the builder.
+type ShareRow { crew: Text, bearer: Text, cents: Int, line: Text }
+
+pub fn expect_charges_agree(report: Str, csv: Str) {
+  rows = csv.lines()[1..].map(read_share)
+  builders = rows.filter(row => row.bearer == "")
+  var figures: List<Text> = ["Crew Owed Charged Net Absorbed"], statements = List<List<Text>>()
+  names = Set.of(rows.map(row => row.crew) + rows.map(row => row.bearer)).keys()
+  for crew in names.filter(name => name != "").sorted_by(name => name.lower_ascii()) {
+    borne = rows.filter(row => row.bearer == crew)
+    owed = cents_of(rows.filter(row => row.crew == crew and row.bearer != crew))
+    charged = cents_of(borne.filter(row => row.crew != crew))
+    absorbed = cents_of(borne.filter(row => row.crew == crew))
+    figures.push("{crew} {[owed, charged, owed - charged, absorbed].map(amount).join(" ")}")
+    if not borne.is_empty() { statements.push(statement(crew, borne)) }
+  }
+
+  if not builders.is_empty() { statements.push(statement("the builder", builders)) }
+  first_line = "Wasted trips and rework cost {amount(cents_of(rows))}, "
+    + "of which the builder bears {amount(cents_of(builders))}"
+  parts = paragraphs(report)
+  expect parts[0] == [first_line]
+  if rows.is_empty() { expect parts.size == 1 } else { expect parts[1..] == [figures] + statements }
+}
+
+fn read_share(text: Str) -> ShareRow {
+  [lot, arrived, work, crew, _, kind, cost, bearer, share, _, problem] =
+    text.split(',').list() else panic("a row has eleven cells")
+  why = if problem == "" { "no recorded problem" } else { problem }
+  line = "lot {lot} {arrived} {share} of {cost} {work}, {crew}: {kind} ({why})"
+  ShareRow { crew, bearer, cents: number_in(share.replace(".", "")), line }
+}
+
+fn statement(bearer: Str, rows: [ShareRow]) -> List<Text> {
+  ["Borne by {bearer}: {amount(cents_of(rows))}"] + rows.map(row => row.line)
+}
+
+fn cents_of(rows: [ShareRow]) -> Int { rows.sum(row => row.cents) }
 
 // The lines of each paragraph, with single spaces between their words.
 fn paragraphs(text: Str) -> List<List<Text>> {

@@ -6,6 +6,7 @@ set -eu
 make_records() {
   printf 'work,visits,after,covers\npipes,1,,\nwall,1,,pipes\npaint,1,,wall\n' > plan.csv
   echo 'lot,work,found,caused_by' > damage.csv
+  printf 'crew,hourly,minimum\ncrew,25,0\n' > rates.csv
   awk -v lots="$1" -v failures="$2" 'BEGIN {
     print "lot,work,crew,arrived,left,workers,worked" > "checkins.csv"
     print "lot,work,finished" > "completions.csv"
@@ -26,7 +27,7 @@ make_records() {
   }'
 }
 
-# Each failure costs three visits of four crew hours.
+# Each failure costs three visits of four crew hours, at 100.00 each.
 check() {
   make_records "$1" "$2"
   "$PROGRAM" . --timeline > out
@@ -35,6 +36,10 @@ check() {
     || { head -20 out; exit 1; }
   "$PROGRAM" . --csv > out
   [ "$(grep -c ',rework,' out)" = $((times * 3)) ]
+  "$PROGRAM" . --charges > out
+  grep -qx "Borne by crew: $((times * 300))\.00" out || { head -20 out; exit 1; }
+  "$PROGRAM" . --charges --csv > out
+  [ "$(grep -c ',rework,100\.00,crew,100\.00,' out)" = $((times * 3)) ]
 }
 
 check 5000 19
