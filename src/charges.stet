@@ -1,8 +1,9 @@
 // Prices a house's wasted trips and rework, and says who bears each.
 import time
-import ./fault { Share, Stake }
+import ./fault { Share, Stake, crews_labor_at_fault, is_at_fault, labor_at_fault }
 import ./findings { Finding }
 import ./houses { House, Origin }
+import ./lots { Lot }
 import ./rates { Money, Rates }
 
 // Both dates are included, and an end that's none is open.
@@ -16,7 +17,48 @@ fn Period.has(self, moment: Moment) -> Bool {
 // A priced visit.
 pub data Charge { lot: Text, finding: Finding, origin: Origin?, cost: Money, shares: List<Share> }
 
+spec fn is_to_be_priced(finding: Finding, period: Period) -> Bool {
+  date = time.date(finding.visit.arrived)
+  finding.verdict is :wasted_trip(_, _) | :rework(_)
+    and not (period.from is some(first) and date < first)
+    and not (period.to is some(last) and last < date)
+}
+
+spec fn adds_up(charge: Charge) -> Bool {
+  charge.shares.sum(share => share.amount.units) == charge.cost.units
+    and every share in charge.shares { share.amount > 0 }
+}
+
+// A crew bears only what its own work started, in proportion to its hours. The builder bears
+// nothing for which there are hours to go by.
+spec fn is_deserved(lot: Lot, charge: Charge, share: Share) -> Bool {
+  origin = charge.origin else return share.bearer is :builder
+  whole = labor_at_fault(lot.visits, origin.problem)
+  :crew(name) = share.bearer else return whole == 0
+  part = crews_labor_at_fault(lot.visits, origin.problem, name)
+  fault.is_in_proportion(share.amount, charge.cost, part, whole)
+    and any visit in lot.visits { visit.crew == name and is_at_fault(visit, origin.problem) }
+}
+
+spec fn is_fair(house: House, pay: Rates, charge: Charge) -> Bool {
+  charge.lot == house.lot.name
+    and pay.cents_for(charge.finding.visit) == charge.cost.units
+    and houses.is_origin_of(house, charge.finding, charge.origin)
+    and adds_up(charge)
+    and every share in charge.shares { is_deserved(house.lot, charge, share) }
+}
+
 pub fn price(house: House, pay: Rates, period: Period) -> List<Charge> {
+  spec due = house.visits.filter(finding => is_to_be_priced(finding, period))
+  claim succeeds == every finding in due {
+    pay.cents_for(finding.visit) is some(cents) and cents <= Int.max_value()
+  }
+
+  claim if succeeds { result.map(charge => charge.finding) == due }
+  claim if succeeds {
+    every charge in result { is_fair(house, pay, charge) }
+  }
+
   stakes_by_chain = house.setbacks.map(
     setback => fault.stakes_in(house.lot, house.lot.problems[setback.chain.origin])
   )
@@ -34,6 +76,14 @@ fn price_visit(
   stakes_by_chain: [List<Stake>],
   finding: Finding,
 ) -> Charge {
+  proved require stakes_by_chain.size == house.setbacks.size
+    and every at, setback in house.setbacks {
+      house.lot.problems.get(setback.chain.origin) is some(problem)
+        and fault.are_stakes_in(house.lot.visits, problem, stakes_by_chain[at])
+    }
+
+  claim if succeeds { result.finding == finding and is_fair(house, pay, result) }
+
   cost = pay.cost_of(finding.visit)
   origin = house.origin_of(finding)
   shares = match origin {

@@ -1,11 +1,11 @@
 // Whose work started a problem, and how they share a cost.
 import unicode
-import ./lots { Lot, Problem }
+import ./lots { Labor, Lot, Problem, Visit }
 import ./plan { Work }
 import ./rates { Money }
 
-// A crew's time on the work at fault, in seconds.
-pub data Stake { crew: Text, labor: Int }
+// A crew's time on the work at fault.
+pub data Stake { crew: Text, labor: Labor }
 
 pub type Bearer = builder | crew(name: Text)
 pub data Share { bearer: Bearer, amount: Money }
@@ -17,11 +17,49 @@ fn work_at_fault(problem: Problem) -> Work? {
   }
 }
 
+// Whether a visit did the work at fault, before the problem.
+pub spec fn is_at_fault(visit: Visit, problem: Problem) -> Bool {
+  visit.worked and visit.arrived < problem.at and match problem.kind {
+    :failed_inspection => problem.work == visit.work
+    :damage(caused_by) => caused_by == visit.work
+  }
+}
+
+pub spec fn labor_at_fault(visits: [Visit], problem: Problem) -> Int {
+  visits.sum(visit => if is_at_fault(visit, problem) { visit.labor } else { 0 })
+}
+
+pub spec fn crews_labor_at_fault(visits: [Visit], problem: Problem, crew: Str) -> Int {
+  visits.sum(visit => if is_at_fault(visit, problem) and visit.crew == crew {
+    visit.labor
+  } else {
+    0
+  })
+}
+
+// The stakes have all the hours at fault, and each has its own crew's.
+pub spec fn are_stakes_in(visits: [Visit], problem: Problem, stakes: [Stake]) -> Bool {
+  stakes.sum(stake => stake.labor) == labor_at_fault(visits, problem) and every stake in stakes {
+    stake.labor == crews_labor_at_fault(visits, problem, stake.crew)
+      and any visit in visits { visit.crew == stake.crew and is_at_fault(visit, problem) }
+  }
+}
+
 // The crews that did the work at fault before the problem, in order of name.
 pub fn stakes_in(lot: Lot, problem: Problem) -> List<Stake> {
+  claim are_stakes_in(lot.visits, problem, result)
+
   work = work_at_fault(problem) else return []
-  var labor_by_crew = Map<Text, Int>()
-  for visit in lot.visits {
+  var labor_by_crew = Map<Text, Labor>()
+  for done, visit in lot.visits {
+    invariant every crew: Text {
+      (labor_by_crew.get(crew) else 0) == crews_labor_at_fault(lot.visits[..done], problem, crew)
+    }
+
+    invariant every crew, _ in labor_by_crew {
+      any seen in lot.visits { seen.crew == crew and is_at_fault(seen, problem) }
+    }
+
     if visit.worked and visit.work == work and visit.arrived < problem.at {
       labor_by_crew.get_or_insert(visit.crew, 0) += visit.labor
     }
@@ -32,9 +70,27 @@ pub fn stakes_in(lot: Lot, problem: Problem) -> List<Stake> {
     .sorted_by(stake => unicode.name_key(stake.crew))
 }
 
+// Whether `amount` is less than a cent from `part` out of `whole` of the cost.
+pub spec fn is_in_proportion(amount: Money, cost: Money, part: Int, whole: Int) -> Bool {
+  (amount.units - 1) * whole < cost.units * part < (amount.units + 1) * whole
+}
+
 // Spare cents go to the largest remainders, and among equals to the earliest stakes. With no hours
 // to go by, the builder bears it all.
 pub fn share_out(cost: Money, stakes: [Stake]) -> List<Share> {
+  require cost >= 0
+  spec whole = stakes.sum(stake => stake.labor)
+  claim result.sum(share => share.amount.units) == cost.units
+  claim every share in result { share.amount > 0 }
+  claim every share in result {
+    match share.bearer {
+      :builder => whole == 0
+      :crew(name) => any stake in stakes {
+        stake.crew == name and is_in_proportion(share.amount, cost, stake.labor, whole)
+      }
+    }
+  }
+
   shares: List<Share> = match cost.split_by_weights(stakes.map(stake => stake.labor)) {
     some(amounts) => List.filled_by(stakes.size, at => Share {
       bearer: :crew(stakes[at].crew),

@@ -27,8 +27,17 @@ pub fn House.untraced(self) -> List<Finding> {
 // An original problem, and the position of its chain among the house's setbacks.
 pub data Origin { chain: Size, problem: Problem }
 
+pub spec fn is_origin_of(house: House, finding: Finding, traced_to: Origin?) -> Bool {
+  origin = traced_to else return not finding.is_traced()
+  setback = house.setbacks.get(origin.chain) else return false
+  has_cause_in(setback.chain, finding)
+    and house.lot.problems.get(setback.chain.origin) == origin.problem
+}
+
 // This is none for a visit that's in no chain.
 pub fn House.origin_of(self, finding: Finding) -> Origin? {
+  claim is_origin_of(self, finding, result)
+
   cause = try finding.verdict.cause()
   chain = @setbacks.find_where(setback => setback.chain.problems().has(cause))
     else panic("every problem is in a chain")

@@ -50,7 +50,19 @@ fn is_digits(text: Str) -> Bool {
   not text.is_empty() and text.bytes.all(byte => byte.is_digit())
 }
 
+// What a visit costs in cents, however large that is, or none if its crew has no rate.
+pub spec fn Rates.cents_for(self, visit: Visit) -> Int? {
+  rate = try @by_crew.get(unicode.name_key(visit.crew))
+  max((rate.hourly.units * visit.labor + 1800) / 3600, rate.minimum.units)
+}
+
 pub fn Rates.cost_of(self, visit: Visit) -> Money {
+  claim match @cents_for(visit) {
+    none => fails NoRate
+    some(cents) if cents > Int.max_value() => fails TooLarge
+    some(cents) => succeeds and result.units == cents and result >= 0
+  }
+
   rate = @by_crew.get(unicode.name_key(visit.crew)) else fail NoRate { crew: visit.crew }
   earned = Money(rate.hourly).mul_div(visit.labor, 1h.seconds(), :half_up) else fail TooLarge {}
   max(earned, rate.minimum)
