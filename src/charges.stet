@@ -40,9 +40,8 @@ spec fn is_deserved(lot: Lot, charge: Charge, share: Share) -> Bool {
     and any visit in lot.visits { visit.crew == name and is_at_fault(visit, origin.problem) }
 }
 
-spec fn is_fair(house: House, pay: Rates, charge: Charge) -> Bool {
+spec fn is_fair(house: House, charge: Charge) -> Bool {
   charge.lot == house.lot.name
-    and pay.cents_for(charge.finding.visit) == charge.cost.units
     and houses.is_origin_of(house, charge.finding, charge.origin)
     and adds_up(charge)
     and every share in charge.shares { is_deserved(house.lot, charge, share) }
@@ -56,35 +55,51 @@ pub fn price(house: House, pay: Rates, period: Period) -> List<Charge> {
 
   claim if succeeds { result.map(charge => charge.finding) == due }
   claim if succeeds {
-    every charge in result { is_fair(house, pay, charge) }
+    every charge in result {
+      pay.cents_for(charge.finding.visit) == charge.cost.units and is_fair(house, charge)
+    }
   }
 
-  stakes_by_chain = house.setbacks.map(
-    setback => fault.stakes_in(house.lot, house.lot.problems[setback.chain.origin])
-  )
+  // The period makes no difference to a visit's charge.
+  claim if succeeds {
+    every charge in result {
+      charge == charge_for(house, stakes_of(house), charge.finding, charge.cost)
+    }
+  }
+
+  stakes_by_chain = stakes_of(house)
   house.visits
     .filter(
       finding => finding.verdict is :wasted_trip(_, _) | :rework(_)
         and period.has(finding.visit.arrived)
     )
-    .map(finding => price_visit(house, pay, stakes_by_chain, finding))
+    .map(finding => charge_for(house, stakes_by_chain, finding, pay.cost_of(finding.visit)))
 }
 
-fn price_visit(
+spec fn are_stakes_of(house: House, stakes_by_chain: [List<Stake>]) -> Bool {
+  stakes_by_chain.size == house.setbacks.size and every at, setback in house.setbacks {
+    house.lot.problems.get(setback.chain.origin) is some(problem)
+      and fault.are_stakes_in(house.lot.visits, problem, stakes_by_chain[at])
+  }
+}
+
+fn stakes_of(house: House) -> List<List<Stake>> {
+  claim are_stakes_of(house, result)
+
+  house.setbacks.map(
+    setback => fault.stakes_in(house.lot, house.lot.problems[setback.chain.origin])
+  )
+}
+
+fn charge_for(
   house: House,
-  pay: Rates,
   stakes_by_chain: [List<Stake>],
   finding: Finding,
+  cost: Money,
 ) -> Charge {
-  proved require stakes_by_chain.size == house.setbacks.size
-    and every at, setback in house.setbacks {
-      house.lot.problems.get(setback.chain.origin) is some(problem)
-        and fault.are_stakes_in(house.lot.visits, problem, stakes_by_chain[at])
-    }
+  proved require are_stakes_of(house, stakes_by_chain)
+  claim result.finding == finding and result.cost == cost and is_fair(house, result)
 
-  claim if succeeds { result.finding == finding and is_fair(house, pay, result) }
-
-  cost = pay.cost_of(finding.visit)
   origin = house.origin_of(finding)
   shares = match origin {
     some(Origin { chain, .. }) => fault.share_out(cost, stakes_by_chain[chain])
@@ -92,4 +107,57 @@ fn price_visit(
   }
 
   Charge { lot: house.lot.name, finding, origin, cost, shares }
+}
+
+proof fn narrowing_keeps_visits(visits: [Finding], whole: Period, part: Period) {
+  require every finding in visits {
+    whole.has(finding.visit.arrived) or not part.has(finding.visit.arrived)
+  }
+
+  claim visits
+      .filter(finding => is_to_be_priced(finding, whole))
+      .filter(finding => part.has(finding.visit.arrived))
+    == visits.filter(finding => is_to_be_priced(finding, part))
+
+  if visits.size > 0 {
+    narrowing_keeps_visits(visits[..visits.size - 1], whole, part)
+  }
+}
+
+// Only the prover uses this. A part of a period has just the whole period's charges from its own
+// dates, unchanged and in order.
+pub fn narrowing_changes_nothing(house: House, pay: Rates, whole: Period, part: Period) -> Bool {
+  require house.visits.all(
+    finding => whole.has(finding.visit.arrived) or not part.has(finding.visit.arrived)
+  )
+  claim if succeeds { result }
+
+  all = price(house, pay, whole)
+  kept = all.filter(charge => part.has(charge.finding.visit.arrived))
+  narrowed = price(house, pay, part)
+  prove kept.map(charge => charge.finding)
+    == all.map(charge => charge.finding).filter(finding => part.has(finding.visit.arrived))
+  proof narrowing_keeps_visits(house.visits, whole, part)
+  prove kept.map(charge => charge.finding) == narrowed.map(charge => charge.finding)
+  prove every one in kept {
+    every other in narrowed {
+      if one.finding == other.finding { one == other }
+    }
+  }
+
+  narrowed == kept
+}
+
+// So splitting a period after `last` loses and repeats none, as each visit is in just one part.
+pub proof fn splitting_shares_out_visits(
+  whole: Period,
+  last: time.Date,
+  next: time.Date,
+  arrived: Moment,
+) {
+  require last.plus_days(1) == next
+  require (whole.from else last) <= last and next <= (whole.to else next)
+  claim Int(Period { ..whole, to: last }.has(arrived))
+      + Int(Period { ..whole, from: next }.has(arrived))
+    == Int(whole.has(arrived))
 }
