@@ -1,12 +1,13 @@
 # Why the Plumber Came Back
 
-`comeback` reads a homebuilder's crew check-ins, completion notices, inspections and damage reports. It sorts each visit into first work, continuation, a wasted trip or rework, and traces the extra visits back to the problem that started them, with their crew hours and idle days.
+`comeback` reads a homebuilder's crew check-ins, completion notices, inspections and damage reports. It sorts each visit into first work, continuation, a wasted trip or rework, and traces the extra visits back to the problem that started them, with their crew hours and idle days. Given the crews' rates, it also works out the back-charges for a pay period.
 
     stet build -o tmp/comeback
     tmp/comeback example                       # totals, the costliest causes, and each lot's chains
     tmp/comeback example --lot 14 --timeline   # one lot, with its whole construction
     tmp/comeback example --csv                 # a row for each visit
     tmp/comeback example --window 10           # see "Chains" below
+    tmp/comeback example --charges             # who bears what: see "Back-charges" below
 
 The first report ends:
 
@@ -19,10 +20,10 @@ The first report ends:
       2026-03-25 08:00  8.00 h  drywall, Flat Walls: rework (covers rough plumbing)
       2026-03-27 08:00  6.00 h  paint, True Coat: rework (covers rough plumbing)
 
-It exits with 1 for a mistake in the records, naming the file and line, with 2 for a wrong option or a file that can't be read, with 3 if output was lost, and quietly with 141 if its reader went away, as `head` does.
+It exits with 1 for a mistake in the records, naming the file and line, and for a missing rate or an amount that's too large. It exits with 2 for a wrong option or a file that can't be read, with 3 if output was lost, and quietly with 141 if its reader went away, as `head` does.
 
 ## The records
-The folder has five CSV files in UTF-8, as example/ does. A file with nothing to report has just its headings. Rows and columns can be in any order, and other columns are ignored. The order of plan.csv breaks ties between records with the same time. Times are the site's own, written as `2026-03-02 07:30`.
+The folder has five CSV files in UTF-8, and a sixth, rates.csv, that only `--charges` reads. example/ has them all. A file with nothing to report has just its headings. Rows and columns can be in any order, and other columns are ignored. The order of plan.csv breaks ties between records with the same time. Times are the site's own, written as `2026-03-02 07:30`.
 
 | File | Columns | |
 |-|-|-|
@@ -31,6 +32,7 @@ The folder has five CSV files in UTF-8, as example/ does. A file with nothing to
 | completions.csv | lot, work, finished | Repairs need a notice too. |
 | inspections.csv | lot, work, inspected, result, note | `result` is pass or fail. `note` is optional. |
 | damage.csv | lot, work, found, caused_by, note | `work` is what was damaged. `caused_by` is the work that did it, or blank. `note` is optional. |
+| rates.csv | crew, hourly, minimum | `hourly` is for one crew hour, and `minimum` for one visit. Amounts are digits with at most two decimals, such as 55, 55.5 or 0.00. A crew is listed once, ignoring case, and keeps its spelling from the check-ins. |
 
 Give each of a trade's stages its own row in the plan, such as rough plumbing and plumbing trim.
 
@@ -69,8 +71,42 @@ A failed inspection also joins the chain of damage to that same work, if the dam
 
 A chain's idle days are the weekdays between the days of its first and last records on which no crew worked on the lot. Its records are its problems, its visits, the pass that follows a failed inspection, and the sign-off that mends damage.
 
+## Back-charges
+`--charges` prints who bears the cost of each wasted trip and each visit of rework, in place of the report. `tmp/comeback example --charges --from 2026-03-26` prints:
+
+    Wasted trips and rework cost 438.00, of which the builder bears 150.00
+
+      Crew              Owed  Charged      Net  Absorbed
+      Reyes Plumbing  150.00   288.00  -138.00      0.00
+      True Coat       288.00     0.00   288.00      0.00
+
+    Borne by Reyes Plumbing: 288.00
+      lot 14  2026-03-27 08:00  288.00  of  288.00  paint, True Coat: rework (rough plumbing failed inspection)
+
+    Borne by the builder: 150.00
+      lot 9  2026-03-31 08:00  150.00  of  150.00  plumbing trim, Reyes Plumbing: rework (no recorded problem)
+
+**Cost.** A visit costs its exact crew hours times its own crew's hourly rate, to the nearest cent with halves going up, or that crew's minimum if that's more. Joined check-ins are one visit. Only a crew with a visit to be priced needs a rate. First work, continuation and idle days aren't priced.
+
+**Who bears it.** A chain's original problem decides for all of its visits, whether or not it's signed off yet. The work at fault is the work that failed inspection, or for damage, its `caused_by`. Take that lot's working visits to that work, planned or not, that arrived strictly before the original problem. Their crews share each cost in proportion to those visits' full crew hours. Each share is rounded down to a cent, and the cents left over go one each to the largest remainders, with ties in order of name. The builder bears the whole cost if the visit is in no chain, `caused_by` is blank, or there are no such hours.
+
+**Period.** `--from DATE` and `--to DATE`, written as 2026-03-02, price only the visits that arrived on those dates or between them. Either may be left out. Verdicts, chains and fault still come from all the records, and `--lot` and `--window` work as they do for the report. A bad date, `--from` after `--to`, either without `--charges`, and `--charges` with `--timeline` all exit with 2.
+
+**Output.** Shares of 0.00 are dropped, and if there are no others, only the first line is printed. Crews are in order of name, ignoring case, and visits are in the order of `--csv`. The table has each crew with a figure that isn't zero:
+- *Owed* is what other crews and the builder bear of its visits.
+- *Charged* is what it bears of other crews' visits.
+- *Net* is Owed less Charged.
+- *Absorbed* is what it bears of its own visits.
+
+`--charges --csv` prints a row for each share instead, by visit and then by name. `borne_by` is blank for the builder.
+
+The rules have three limits:
+- The records can't say which of several crews made the mistake, so they share by their hours.
+- Damage done during a repair is borne by whoever started the chain.
+- Later records can change an earlier period's charges, as when a repair that showed as planned turns out to be rework.
+
 ## What's proved and what's tested
-The proofs start from the plan and a lot's rows, as they were read. They stop at the house that `houses.rebuild` returns, from which every report is printed. They cover calls that return, so they don't rule out a crash.
+The proofs start from the plan, the rates and a lot's rows, as they were read. They stop at what the reports are printed from: the house that `houses.rebuild` returns, its charges from `charges.price`, and the `Ledger` that adds those up. They cover calls that return, so they don't rule out a crash.
 
 Proved of a lot's records:
 - The search for overlapping check-ins finds two that do, and misses no two different ones that do. No row is read as a stay longer than 24 hours.
@@ -94,10 +130,18 @@ Proved of its chains:
 - A chain's idle days are exactly the weekdays between its first and last records on which no crew worked, apart from those inside an earlier chain. So none is charged twice or missed.
 - A chain is not signed off exactly while one of its failed inspections hasn't passed, or some of its damage isn't mended.
 
+Proved of its back-charges:
+- Exactly the wasted trips and rework that arrived in the period are priced, once each, at the cost given above. Pricing a lot is refused exactly when one of them has no rate, or costs too much to work out exactly.
+- Each priced visit's shares add up to its cost exactly, and each is above 0.00.
+- No crew bears anything unless it did the work at fault on that lot before the chain's original problem. Each crew's share is less than a cent from its exact proportion of those hours. The builder has a share only if the visit is in no chain, or there are no such hours.
+- The total is the sum of the costs. The builder's part and each crew's Owed, Charged and Absorbed are the sums of the shares that they stand for, and the crews' Net figures add up to the builder's part.
+- On the same records, splitting a period in two changes no share, and loses or repeats none.
+
 These are only tested:
 - Reading the files, by examples and damaged files. That a file is refused for an overlap or a long stay, at the right lines, and accepted if it has no mistake, is tested on drawn check-ins.
 - The plan's layers, which check-ins are joined, which of several problems pays, just when a problem is charged for a trip that it called for, that no "already finished" is missed, and just when a repair links two problems. The tests compare these with a plain model (src/model.tests), on drawn plans and records.
+- Which crews get the cents left over, and the order of a visit's shares, against the same model. Reading rates.csv, and refusing a total that's too large, by examples.
 - That outside plan.csv the order and case of the rows change only how names are spelled, and that later days' records change a verdict only through the choice of planned days.
 - That giving each working crew a helper crew, with the same times, changes none of the other verdicts.
-- All that's printed. On drawn records, the summary, the stories, the timelines and `--csv` are read back, and have to agree on visits, hours, original problems and idle days.
+- All that's printed. On drawn records, the summary, the stories, the timelines and `--csv` are read back, and have to agree on visits, hours, original problems and idle days. The totals, the table and the statements of `--charges` have to agree with its `--csv`.
 - Size: 300,000 visits to 5,000 lots take about two seconds, and dates that are far apart take no longer. Within one lot, time grows much faster than the records do, which shows at thousands of problems.

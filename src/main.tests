@@ -141,9 +141,13 @@ fn jumbled(edit rng: Rng, file: Str) -> Text {
   rows.join("\n")
 }
 
-fn all_output(plan: Plan, sheets: Sheets) -> Text {
+fn all_output(plan: Plan, sheets: Sheets, rates_text: Str) -> Text {
   built = records.read_lots(plan, sheets).map(lot => houses.rebuild(plan, lot, 30 * 24h))
-  report(plan, built, true) + export.visits_csv(plan, built)
+  priced = built.flat_map(house => charges.price(house, Rates.read(rates_text), charges.Period {}))
+  report(plan, built, true)
+    + export.visits_csv(plan, built)
+    + statements.report(plan, priced)
+    + export.shares_csv(plan, priced)
 }
 
 test "the records' order and case change nothing but the case of what's printed" (seed: u64) {
@@ -157,7 +161,9 @@ test "the records' order and case change nothing but the case of what's printed"
     damage: jumbled(edit rng, tidy.damage),
   }
 
-  expect all_output(plan, untidy).lower_ascii() == all_output(plan, tidy).lower_ascii()
+  pay = history.rates_text(drawn.draw_pay(seed))
+  expect all_output(plan, untidy, jumbled(edit rng, pay)).lower_ascii()
+    == all_output(plan, tidy, pay).lower_ascii()
 }
 
 test "a crew's name can't run as a formula" with scenarios {
@@ -984,5 +990,18 @@ test "the example's report ends as the README shows" with scenarios {
     for (name, contents) in example { write_file("site/{name}", contents) }
     ending = run_command("site").stdout.lines().last_items(8).map(line => "  {line}\n").join("")
     expect ending.contains("5 visits, 24.00 crew hours, 6 idle days") and readme.contains(ending)
+  })
+}
+
+test "the example has the rates that it needs, and its charges are as the README shows"
+    with scenarios {
+  with_site("", () => {
+    for (name, contents) in example { write_file("site/{name}", contents) }
+    expect run_command("site --charges").stdout.contains(" cost 2119.50,")
+    shown = run_command("site --charges --from 2026-03-26").stdout
+      .lines()
+      .map(line => if line == "" { "\n" } else { "    {line}\n" })
+      .join("")
+    expect shown.contains(" cost 438.00,") and readme.contains(shown)
   })
 }
