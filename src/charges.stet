@@ -138,12 +138,6 @@ pub fn narrowing_changes_nothing(house: House, pay: Rates, whole: Period, part: 
   prove kept.map(charge => charge.finding)
     == all.map(charge => charge.finding).filter(finding => part.has(finding.visit.arrived))
   proof narrowing_keeps_visits(house.visits, whole, part)
-  prove kept.map(charge => charge.finding) == narrowed.map(charge => charge.finding)
-  prove every one in kept {
-    every other in narrowed {
-      if one.finding == other.finding { one == other }
-    }
-  }
 
   narrowed == kept
 }
