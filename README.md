@@ -133,15 +133,15 @@ Proved of its chains:
 Proved of its back-charges:
 - Exactly the wasted trips and rework that arrived in the period are priced, once each, at the cost given above. Pricing a lot is refused exactly when one of them has no rate, or costs too much to work out exactly.
 - Each priced visit's shares add up to its cost exactly, and each is above 0.00.
-- No crew bears anything unless it did the work at fault on that lot before the chain's original problem. Each crew's share is less than a cent from its exact proportion of those hours. The builder has a share only if the visit is in no chain, or there are no such hours.
+- No crew bears anything unless it did the work at fault on that lot before the chain's original problem. A share that it bears is less than a cent from its exact proportion of the cost, by those hours. The builder has a share only if the visit is in no chain, or there are no such hours.
 - The total is the sum of the costs. The builder's part and each crew's Owed, Charged and Absorbed are the sums of the shares that they stand for, and the crews' Net figures add up to the builder's part.
 - On the same records, splitting a period in two changes no share, and loses or repeats none.
 
 These are only tested:
 - Reading the files, by examples and damaged files. That a file is refused for an overlap or a long stay, at the right lines, and accepted if it has no mistake, is tested on drawn check-ins.
 - The plan's layers, which check-ins are joined, which of several problems pays, just when a problem is charged for a trip that it called for, that no "already finished" is missed, and just when a repair links two problems. The tests compare these with a plain model (src/model.tests), on drawn plans and records.
-- Which crews get the cents left over, and the order of a visit's shares, against the same model. Reading rates.csv, and refusing a total that's too large, by examples.
+- Which crews get the cents left over, that no crew's share is left out or given twice, and the order of a visit's shares, against the same model. Reading rates.csv, and refusing a total that's too large, by examples.
 - That outside plan.csv the order and case of the rows change only how names are spelled, and that later days' records change a verdict only through the choice of planned days.
 - That giving each working crew a helper crew, with the same times, changes none of the other verdicts.
 - All that's printed. On drawn records, the summary, the stories, the timelines and `--csv` are read back, and have to agree on visits, hours, original problems and idle days. The totals, the table and the statements of `--charges` have to agree with its `--csv`.
-- Size: 300,000 visits to 5,000 lots take about two seconds, and dates that are far apart take no longer. Within one lot, time grows much faster than the records do, which shows at thousands of problems.
+- Size: 300,000 visits to 5,000 lots take about two seconds, with or without `--charges`, and dates that are far apart take no longer. Within one lot, time grows much faster than the records do, which shows at thousands of problems.
