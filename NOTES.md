@@ -1,7 +1,7 @@
 # Notes
 
 ## Open questions
-None.
+- Should a crew named in `crew_at_fault` bear a chain even if it hadn't done the work at fault on that lot before the problem? The ticket that added the column says that a named crew bears it all, but doesn't lift rule 10, which forbids that. So rule 10 is kept: such a name is accepted but set aside, and the costs are borne as if the cell were blank. That includes any name on damage with a blank `caused_by`, which has no work at fault, so the builder still bears it.
 
 ## Rules that must always hold
 1. No visit on a planned day of work, as README.md says they're chosen, is rework or is charged to a problem, however many crews came.
@@ -15,6 +15,8 @@ None.
 9. Each priced visit's shares add up to its cost exactly, so the crews' Net figures add up to what the builder bears.
 10. No crew bears anything unless it did the work at fault on that lot before the original problem.
 11. On the same records, splitting a period in two changes no share, and loses or repeats none.
+12. Naming a crew changes no verdict, chain or cost, only who bears the cost.
+13. A name changes no share outside its own chain.
 
 ## Other rules
 - One plan serves every lot.
@@ -46,4 +48,6 @@ None.
 - `--charges` checks all of rates.csv, even the rows of crews that need no rate or never checked in.
 - A visit of no length still needs a rate, and costs the minimum. One missing rate is reported at a time, for the first visit that needs it.
 - The largest amount is 92233720368547758.07. That holds for a rate, a visit's cost and the total, but `--charges --csv` has no total to refuse.
-- A crew whose earlier visits to the work at fault had no length bears nothing. A joined visit that arrived before the problem counts in full, even its check-ins that came after.
+- A crew whose earlier visits to the work at fault had no length bears nothing, unless it's named in `crew_at_fault`. A joined visit that arrived before the problem counts in full, even its check-ins that came after.
+- A name in `crew_at_fault` is no typing mistake if any check-in has it, on any lot, worked or not. Names on later problems in a chain, and on lots that `--lot` leaves out, are checked too.
+- Rows with different notes are different problems, so they may name different crews. If nothing else tells them apart, the one whose note sorts first is the earlier.
