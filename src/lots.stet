@@ -81,6 +81,7 @@ pub data Rows {
   check_ins: List<Visit> = [],
   sign_offs: List<SignOff> = [],
   problems: List<Problem> = [],
+  named_crews: Map<Problem, Text> = Map(),  // The crew that any of a problem's rows puts at fault.
 }
 
 pub type Lot {
@@ -88,6 +89,7 @@ pub type Lot {
   pub readonly visits: List<Visit>,
   pub readonly sign_offs: List<SignOff>,
   pub readonly problems: List<Problem>,
+  named_crews: Map<Problem, Text>,
 }
   // Each list is in order of time.
   claim is_in_order_of_arrival(@visits)
@@ -97,6 +99,9 @@ pub type Lot {
   claim every later, problem in @problems {
     every before in 0..later { @problems[before].at <= problem.at }
   }
+
+// The crew that the records name as at fault, as the check-ins spell it.
+pub fn Lot.crew_named_for(self, problem: Problem) -> Text? { @named_crews.get(problem) }
 
 pub spec fn is_in_order_of_arrival(visits: [Visit]) -> Bool {
   every later, visit in visits {
@@ -118,7 +123,7 @@ spec fn labor_like(visits: [Visit], sample: Visit) -> Int {
 }
 
 pub fn Lot.new(plan: Plan, take rows: Rows) -> Lot {
-  // No hours, sign-offs or problems are lost or added.
+  // No hours, sign-offs, problems or names are lost or added.
   claim result.visits.sum(visit => visit.labor) == (old rows).check_ins.sum(visit => visit.labor)
   claim keeps_hours_apart(result.visits, (old rows).check_ins)
   claim every sign_off: SignOff {
@@ -127,6 +132,10 @@ pub fn Lot.new(plan: Plan, take rows: Rows) -> Lot {
 
   claim every problem: Problem {
     result.problems.has(problem) == (old rows).problems.has(problem)
+  }
+
+  claim every problem: Problem {
+    result.crew_named_for(problem) == (old rows).named_crews.get(problem)
   }
 
   // Sorts by time, and then by every other field, so that ties don't depend on the rows' order.
@@ -142,9 +151,9 @@ pub fn Lot.new(plan: Plan, take rows: Rows) -> Lot {
   rows.sign_offs.dedup()
   rows.problems.dedup()
 
-  Rows { name, check_ins, sign_offs, problems } = take rows
+  Rows { name, check_ins, sign_offs, problems, named_crews } = take rows
   visits = join_same_day(plan, check_ins, problems)
-  Lot { name, visits, sign_offs, problems }
+  Lot { name, visits, sign_offs, problems, named_crews }
 }
 
 fn kind_order(problem: Problem) -> Int {

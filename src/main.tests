@@ -982,6 +982,103 @@ test "a bearer's name can't pass for the builder, run as a formula or control a 
   })
 }
 
+const three_trades = "plumbing,2,,\ndrywall,1,,plumbing\npaint,1,,drywall"
+
+const five_rates =
+  "Reyes Plumbing,85,150\nAce Pipe,80,100\nFlat Walls,55.50,0\nBoard Bros,50,0\nTrue Coat,48,75"
+
+// Two crews did the plumbing, which then had these inspections.
+fn two_plumbers(inspections: [Str]) -> Sheets {
+  var sheets = sheets_of(
+    check_ins: [
+      "7,plumbing,Reyes Plumbing,2026-03-02 08:00,2026-03-02 14:00,2,yes",
+      "7,plumbing,Ace Pipe,2026-03-03 08:00,2026-03-03 12:00,1,yes",
+      "7,drywall,Flat Walls,2026-03-04 08:00,2026-03-04 16:00,1,yes",
+      "7,drywall,Flat Walls,2026-03-09 08:00,2026-03-09 10:00,1,yes",
+      "7,plumbing,Reyes Plumbing,2026-03-10 08:00,2026-03-10 11:00,1,yes",
+    ],
+    completions: ["7,plumbing,2026-03-03 16:00", "7,drywall,2026-03-04 16:00"],
+  )
+  sheets.inspections = "lot,work,inspected,result,note,crew_at_fault\n" + inspections.join("\n")
+  sheets
+}
+
+// Two crews hung the drywall, and a screw hit a pipe. Its report has a row for each of `names`.
+fn two_drywallers(names: [Str]) -> Sheets {
+  var sheets = sheets_of(
+    check_ins: [
+      "7,plumbing,Reyes Plumbing,2026-03-02 08:00,2026-03-02 16:00,1,yes",
+      "7,plumbing,Reyes Plumbing,2026-03-03 08:00,2026-03-03 16:00,1,yes",
+      "7,drywall,Flat Walls,2026-03-04 08:00,2026-03-04 16:00,3,yes",
+      "7,drywall,Board Bros,2026-03-04 08:00,2026-03-04 16:00,1,yes",
+      "7,drywall,Flat Walls,2026-03-06 08:00,2026-03-06 10:00,1,yes",
+      "7,paint,True Coat,2026-03-09 08:00,2026-03-09 09:00,1,no",
+      "7,plumbing,Reyes Plumbing,2026-03-10 08:00,2026-03-10 09:00,1,yes",
+      "7,drywall,Board Bros,2026-03-11 08:00,2026-03-11 11:00,1,yes",
+    ],
+    completions: [
+      "7,plumbing,2026-03-03 16:00",
+      "7,drywall,2026-03-04 16:00",
+      "7,plumbing,2026-03-10 16:00",
+      "7,drywall,2026-03-11 16:00",
+    ],
+  )
+  rows = names.map(name => "7,plumbing,2026-03-05 09:00,drywall,screw through a pipe,{name}")
+  sheets.damage = "lot,work,found,caused_by,note,crew_at_fault\n" + rows.join("\n")
+  sheets
+}
+
+test "rows that differ only in the crew at fault are one problem in the report" with scenarios {
+  output = """
+    8 visits to 1 lot
+
+      Kind          Visits  Crew hours
+      first work         2       16.00
+      continuation       2       32.00
+      wasted trip        1        1.00
+      rework             3        6.00
+
+    What started the wasted trips and rework
+
+      Cause                            Visits  Crew hours  Idle days  Times
+      plumbing damaged during drywall       4        7.00          1      1
+
+    Lot 7: first work 2, continuation 2, wasted trip 1, rework 3
+
+      Problem 1: plumbing damaged during drywall -> drywall -> plumbing -> drywall
+      4 visits, 7.00 crew hours, 1 idle day
+        2026-03-05 09:00          plumbing damaged during drywall: screw through a pipe
+        2026-03-06 08:00  2.00 h  drywall, Flat Walls: rework (covers plumbing)
+        2026-03-09 08:00  1.00 h  paint, True Coat: wasted trip (premature, waiting for plumbing and drywall)
+        2026-03-10 08:00  1.00 h  plumbing, Reyes Plumbing: rework (repair)
+        2026-03-11 08:00  3.00 h  drywall, Board Bros: rework (covers plumbing)
+
+    """
+  expect_output("site", three_trades, two_drywallers(["Flat Walls", ""]), output)
+}
+
+test "two names for one problem exit with 1, with or without --charges" with scenarios {
+  sheets = two_plumbers([
+    "7,plumbing,2026-03-06 10:00,fail,lost pressure,Ace Pipe",
+    "7,plumbing,2026-03-11 10:00,pass,,",
+    "7,plumbing,2026-03-06 10:00,fail,lost pressure,Reyes Plumbing",
+  ])
+  message =
+    `inspections.csv, line 4: crew_at_fault: an earlier row for this problem names "Ace Pipe"`
+  with_rates(three_trades, sheets, five_rates, () => {
+    expect run_command("site --charges") == refusal(1, message)
+    expect run_command("site") == refusal(1, message)
+  })
+}
+
+test "a mistyped crew at fault exits with 1, with or without --charges" with scenarios {
+  message = `damage.csv, line 2: crew_at_fault: "Bord Bros" isn't in the check-ins`
+  with_rates(three_trades, two_drywallers(["Bord Bros"]), five_rates, () => {
+    expect run_command("site --charges") == refusal(1, message)
+    expect run_command("site") == refusal(1, message)
+  })
+}
+
 const example = embed "../example/"
 const readme: [u8] = embed "../README.md"
 

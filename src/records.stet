@@ -21,16 +21,32 @@ data CheckInCells {
 }
 
 data CompletionCells { lot: Name, work: Name, finished: SiteTime }
-data InspectionCells { lot: Name, work: Name, inspected: SiteTime, result: Text, note: Text = "" }
-data DamageCells { lot: Name, work: Name, found: SiteTime, caused_by: Text?, note: Text = "" }
+
+data InspectionCells {
+  lot: Name,
+  work: Name,
+  inspected: SiteTime,
+  result: Text,
+  note: Text = "",
+  crew_at_fault: Text = "",
+}
+
+data DamageCells {
+  lot: Name,
+  work: Name,
+  found: SiteTime,
+  caused_by: Text?,
+  note: Text = "",
+  crew_at_fault: Text = "",
+}
 
 CheckInCells is csv.Csv
 CompletionCells is csv.Csv
 InspectionCells is csv.Csv
 DamageCells is csv.Csv
 
-// The lots so far, by the key of their name.
-type Site { lots: Map<Text, Rows> = Map() }
+// The lots so far, and the crews that checked in, each by the key of its name.
+type Site { lots: Map<Text, Rows> = Map(), crews: Map<Text, Text> = Map() }
 
 // The order of the rows makes no difference, except to how a lot's or a crew's name is spelled.
 pub fn read_lots(plan: Plan, sheets: Sheets) -> List<Lot> {
@@ -57,9 +73,9 @@ fn Site.lot(edit self, name: Str) -> edit Rows {
 }
 
 fn Site.read_check_ins(edit self, plan: Plan, text: Str) {
-  var crews = Map<Text, Text>(), lines = Map<(Text, Visit), Int>(), total = 0
+  var lines = Map<(Text, Visit), Int>(), total = 0
   for row in sheet.read_rows<CheckInCells>(:check_ins, text) {
-    crew = crews.get_or_insert(unicode.name_key(row.cells.crew), row.cells.crew)
+    crew = @crews.get_or_insert(unicode.name_key(row.cells.crew), row.cells.crew)
     visit = read_visit(plan, row, crew)
 
     // Exports that overlap would double a crew's hours.
@@ -112,11 +128,12 @@ fn Site.read_completions(edit self, plan: Plan, text: Str) {
 fn Site.read_inspections(edit self, plan: Plan, text: Str) {
   for row in sheet.read_rows<InspectionCells>(:inspections, text) {
     (work, at) = (plan.find(row.cells.work, row), row.cells.inspected.moment)
-    edit lot = @lot(row.cells.lot)
     match row.cells.result.lower_ascii() {
-      "pass" => lot.sign_offs.push(SignOff { work, at, kind: :passed_inspection })
-      "fail" =>
-        lot.problems.push(Problem { work, at, kind: :failed_inspection, note: row.cells.note })
+      "pass" => @lot(row.cells.lot).sign_offs.push(SignOff { work, at, kind: :passed_inspection })
+      "fail" => {
+        problem = Problem { work, at, kind: :failed_inspection, note: row.cells.note }
+        @add_problem(row.cells.lot, problem, row.cells.crew_at_fault, row)
+      }
       else => fail row.mistake("result: must be pass or fail")
     }
   }
@@ -127,6 +144,24 @@ fn Site.read_damage(edit self, plan: Plan, text: Str) {
     (work, at) = (plan.find(row.cells.work, row), row.cells.found.moment)
     caused_by = if row.cells.caused_by is some(name) { some(plan.find(name, row)) } else { none }
     problem = Problem { work, at, kind: :damage(caused_by), note: row.cells.note }
-    @lot(row.cells.lot).problems.push(problem)
+    @add_problem(row.cells.lot, problem, row.cells.crew_at_fault, row)
+  }
+}
+
+fn Site.add_problem<T>(
+  edit self,
+  lot_name: Str,
+  problem: Problem,
+  crew_at_fault: Str,
+  row: Row<T>,
+) {
+  @lot(lot_name).problems.push(problem)
+  if unicode.trim(crew_at_fault).is_empty() { return }
+
+  crew = @crews.get(unicode.name_key(crew_at_fault))
+    else fail row.mistake("crew_at_fault: \"{crew_at_fault}\" isn't in the check-ins")
+  first = @lot(lot_name).named_crews.get_or_insert(problem, crew)
+  if first != crew {
+    fail row.mistake("crew_at_fault: an earlier row for this problem names \"{first}\"")
   }
 }

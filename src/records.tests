@@ -1,4 +1,5 @@
 import random
+import ./diary
 import ./history
 
 const blank = Sheets {
@@ -157,3 +158,62 @@ test "a file's only record isn't mistaken for its headings" {
 }
 
 test "a row of empty cells is skipped" { expect read(damage: ",,,,\n").is_empty() }
+
+// Pat has worked on lot A, and Dée has only made a trip to lot B.
+fn with_names(inspections: Str = "", damage: Str = "") -> Sheets {
+  stay = "2026-03-02 08:00,2026-03-02 09:00,1"
+  Sheets {
+    ..blank,
+    check_ins: blank.check_ins + "A,pipes,Pat,{stay},yes\nB,wall,Dée,{stay},no",
+    inspections: "lot,work,inspected,result,note,crew_at_fault\n" + inspections,
+    damage: "lot,work,found,caused_by,note,crew_at_fault\n" + damage,
+  }
+}
+
+// The crew that's named for each problem, or else the mistake.
+fn names_in(sheets: Sheets) -> Text {
+  lots = read_lots(diary.small_plan(), sheets) catch mistake { return "{mistake}" }
+  lots
+    .flat_map(lot => lot.problems.map(problem => lot.crew_named_for(problem) else "nobody"))
+    .join(", ")
+}
+
+const failure = "A,pipes,2026-03-04 10:00,fail,leak"
+const nail = "A,pipes,2026-03-04 10:00,wall,nail"
+
+test "a named crew is spelled as in any lot's check-ins, and a blank names nobody" {
+  (cell, crew) = each((" pAT ", "Pat"), ("DÉE", "Dée"), ("", "nobody"), (" \u{a0}", "nobody"))
+  expect names_in(with_names("{failure},{cell}", "{nail},{cell}")) == "{crew}, {crew}"
+}
+
+test "a name that never checked in is a mistake, and so is a list of names" {
+  name = each("Pta", "n/a", "Pat;Dée")
+  message = "line 2: crew_at_fault: \"{name}\" isn't in the check-ins"
+  expect names_in(with_names("{failure},{name}")) == "inspections.csv, {message}"
+  expect names_in(with_names(damage: "{nail},{name}")) == "damage.csv, {message}"
+}
+
+test "a passed inspection's name is ignored" {
+  pass = failure.replace("fail", "pass")
+  expect names_in(with_names("{pass},n/a\n{pass},Pat\n{pass},Dée\n{failure},")) == "nobody"
+}
+
+test "among a problem's rows a name beats a blank, and a second name is a mistake at its line" {
+  cells = [each("", "Pat", "Dée"), each("", "Pat", "Dée"), each("", "Pat", "Dée")]
+  retyped = "a,PIPES,2026-03-04T10:00:00,Wall,nail"
+  rows = "{nail},{cells[0]}\n{retyped},{cells[1].lower_ascii()}\n{nail},{cells[2]}"
+  first = cells.first_where(cell => cell != "") else "nobody"
+  expected = match cells.find_where(cell => cell != "" and cell != first) {
+    some(at) =>
+      "damage.csv, line {at + 2}: crew_at_fault: an earlier row for this problem names \"{first}\""
+    none => "{first}"
+  }
+
+  expect names_in(with_names(damage: rows)) == expected
+}
+
+test "rows that differ in any other column may name different crews" {
+  (cell, other) =
+    each(("A,", "B,"), ("pipes", "wires"), ("10:00", "10:01"), ("wall", "paint"), ("nail", "screw"))
+  expect names_in(with_names(damage: "{nail},Pat\n{nail.replace(cell, other)},Dée")) == "Pat, Dée"
+}

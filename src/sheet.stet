@@ -25,7 +25,7 @@ pub fn Row.mistake(self, message: Str) -> Mistake {
   Mistake { sheet: @sheet, line: @line, message }
 }
 
-const optional_column = "note"
+const optional_columns = ["note", "crew_at_fault"]
 
 // Columns are found by their headings, in any order and any case. Others are ignored.
 pub fn read_rows<T: csv.Csv + Owned>(sheet: Sheet, text: Str) -> List<Row<T>> {
@@ -86,12 +86,12 @@ fn next_row(sheet: Sheet, edit reader: csv.Reader) -> Row<List<Text>>? {
   none
 }
 
-// This is none only for the optional column.
+// This is none only for an optional column.
 fn find_column(headings: Row<List<Text>>, name: Str) -> Size? {
   names = headings.cells.map(heading => heading.trim().lower_ascii())
   count = names.count(heading => heading == name)
   if count > 1 { fail headings.mistake("two columns have the same name") }
-  if count == 0 and name != optional_column {
+  if count == 0 and not optional_columns.has(name) {
     fail headings.mistake("there's no column headed {name}")
   }
 
