@@ -1,6 +1,6 @@
 // Prices a house's wasted trips and rework, and says who bears each.
 import time
-import ./fault { Share, Stake, crews_labor_at_fault, is_at_fault, labor_at_fault }
+import ./fault { Share, Stake, crews_labor_at_fault, did_work_at_fault, labor_at_fault }
 import ./findings { Finding }
 import ./houses { House, Origin }
 import ./lots { Lot }
@@ -29,15 +29,20 @@ spec fn adds_up(charge: Charge) -> Bool {
     and every share in charge.shares { share.amount > 0 }
 }
 
-// A crew bears only what its own work started, in proportion to its hours. The builder bears
-// nothing for which there are hours to go by.
+// A crew bears only what its own work started: all of it if it's named, and if no such crew is,
+// in proportion to its hours. The builder bears nothing for which there are hours to go by.
 spec fn is_deserved(lot: Lot, charge: Charge, share: Share) -> Bool {
   origin = charge.origin else return share.bearer is :builder
+  if lot.crew_named_for(origin.problem) is some(named)
+      and did_work_at_fault(lot.visits, origin.problem, named) {
+    return share.bearer == :crew(named) and share.amount == charge.cost
+  }
+
   whole = labor_at_fault(lot.visits, origin.problem)
   :crew(name) = share.bearer else return whole == 0
   part = crews_labor_at_fault(lot.visits, origin.problem, name)
   fault.is_in_proportion(share.amount, charge.cost, part, whole)
-    and any visit in lot.visits { visit.crew == name and is_at_fault(visit, origin.problem) }
+    and did_work_at_fault(lot.visits, origin.problem, name)
 }
 
 spec fn is_fair(house: House, charge: Charge) -> Bool {
@@ -102,7 +107,8 @@ fn charge_for(
 
   origin = house.origin_of(finding)
   shares = match origin {
-    some(Origin { chain, .. }) => fault.share_out(cost, stakes_by_chain[chain])
+    some(Origin { chain, problem }) =>
+      fault.assign(cost, stakes_by_chain[chain], house.lot.crew_named_for(problem))
     none => fault.share_out(cost, [])
   }
 

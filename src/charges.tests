@@ -40,3 +40,22 @@ test "only a crew with a visit to be priced needs a rate" {
   expect shares(entries, "wall crew,30,0") == ["pipes crew 60.00 for wall crew"]
   expect shares(entries, "pipes crew,10,0") fails NoRate { crew: "wall crew" }
 }
+
+test "a name puts no cost on a crew that hadn't done the work at fault before the problem" {
+  visit =
+    each("6 8 work taps Boyd", "6 8 trip pipes Boyd", "9 8 work pipes Boyd", "11 8 work pipes Boyd")
+  entries = diary.built + "{visit}; 9 8 fail pipes by Boyd; 10 8 work wall"
+  expect shares(entries, all_rates + "\nBoyd crew,0,0") == ["pipes crew 60.00 for wall crew"]
+}
+
+test "damage with no cause has no work at fault, so the builder bears it whoever is named" {
+  expect shares(diary.built + "9 8 damage pipes by {each("pipes", "wall")}; 10 8 work wall")
+    == ["builder 60.00 for wall crew"]
+}
+
+test "the original problem's name decides for the whole chain, whatever a later one says" {
+  entries = "2 9 work pipes Boyd; 9 8 fail pipes by Boyd; 10 8 work wall;"
+    + "10 9 damage wires wall by wall; 11 8 work wires"
+  expect shares(diary.built + entries)
+    == ["Boyd crew 60.00 for wall crew", "Boyd crew 40.00 for wires crew"]
+}

@@ -27,17 +27,21 @@ pub fn small_plan() -> Plan { Plan.read(plan_text) }
 //   last word names the crew, if it isn't that work's usual one
 // - `done`, a completion notice, and `pass` and `fail`, inspections
 // - `damage`, where a second piece of work is the one that caused it
+//
+// An inspection or damage may end with its crew at fault, as in "9 8 fail pipes by Boyd".
 pub fn sheets(diary: Str) -> Sheets {
   var files = Sheets {
     check_ins: "lot,work,arrived,left,crew,workers,worked\n",
     completions: "lot,work,finished\n",
-    inspections: "lot,work,inspected,result\n",
-    damage: "lot,work,found,caused_by\n",
+    inspections: "lot,work,inspected,result,crew_at_fault\n",
+    damage: "lot,work,found,caused_by,crew_at_fault\n",
   }
 
   for entry in diary.replace("\n", ";").split(';') {
     if entry.is_blank() { continue }
-    words = entry.words().list()
+    (event, named) = entry.cut_text(" by ")
+    at_fault = if named is some(name) { "{name} crew" } else { "" }
+    words = event.words().list()
     (day, hour, work) = (number(words[0]), number(words[1]), words[3])
     start = "1,{work},{stamp(day, hour)}"
     crew = "{words.get(4) else work} crew"
@@ -45,8 +49,8 @@ pub fn sheets(diary: Str) -> Sheets {
       "work" => files.check_ins.add("{start},{stamp(day, hour + 2)},{crew},1,yes\n")
       "trip" => files.check_ins.add("{start},{stamp(day, hour + 1)},{crew},1,no\n")
       "done" => files.completions.add("{start}\n")
-      "damage" => files.damage.add("{start},{words.get(4) else ""}\n")
-      else => files.inspections.add("{start},{words[2]}\n")
+      "damage" => files.damage.add("{start},{words.get(4) else ""},{at_fault}\n")
+      else => files.inspections.add("{start},{words[2]},{at_fault}\n")
     }
   }
 

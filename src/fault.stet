@@ -25,6 +25,10 @@ pub spec fn is_at_fault(visit: Visit, problem: Problem) -> Bool {
   }
 }
 
+pub spec fn did_work_at_fault(visits: [Visit], problem: Problem, crew: Str) -> Bool {
+  any visit in visits { visit.crew == crew and is_at_fault(visit, problem) }
+}
+
 pub spec fn labor_at_fault(visits: [Visit], problem: Problem) -> Int {
   visits.sum(visit => if is_at_fault(visit, problem) { visit.labor } else { 0 })
 }
@@ -37,12 +41,18 @@ pub spec fn crews_labor_at_fault(visits: [Visit], problem: Problem, crew: Str) -
   })
 }
 
-// The stakes have all the hours at fault, and each has its own crew's.
+// The stakes have all the crews and hours at fault, and each has its own crew's hours.
 pub spec fn are_stakes_in(visits: [Visit], problem: Problem, stakes: [Stake]) -> Bool {
-  stakes.sum(stake => stake.labor) == labor_at_fault(visits, problem) and every stake in stakes {
-    stake.labor == crews_labor_at_fault(visits, problem, stake.crew)
-      and any visit in visits { visit.crew == stake.crew and is_at_fault(visit, problem) }
-  }
+  stakes.sum(stake => stake.labor) == labor_at_fault(visits, problem)
+    and (every stake in stakes {
+      stake.labor == crews_labor_at_fault(visits, problem, stake.crew)
+        and did_work_at_fault(visits, problem, stake.crew)
+    })
+    and every visit in visits {
+      if is_at_fault(visit, problem) {
+        any stake in stakes { stake.crew == visit.crew }
+      }
+    }
 }
 
 // The crews that did the work at fault before the problem, in order of name.
@@ -52,6 +62,7 @@ pub fn stakes_in(lot: Lot, problem: Problem) -> List<Stake> {
   work = work_at_fault(problem) else return []
   var labor_by_crew = Map<Text, Labor>()
   for done, visit in lot.visits {
+    invariant labor_by_crew.values().sum() == labor_at_fault(lot.visits[..done], problem)
     invariant every crew: Text {
       (labor_by_crew.get(crew) else 0) == crews_labor_at_fault(lot.visits[..done], problem, crew)
     }
@@ -60,14 +71,34 @@ pub fn stakes_in(lot: Lot, problem: Problem) -> List<Stake> {
       any seen in lot.visits { seen.crew == crew and is_at_fault(seen, problem) }
     }
 
+    invariant every seen in lot.visits[..done] {
+      if is_at_fault(seen, problem) { labor_by_crew.has(seen.crew) }
+    }
+
     if visit.worked and visit.work == work and visit.arrived < problem.at {
       labor_by_crew.get_or_insert(visit.crew, 0) += visit.labor
     }
   }
 
-  labor_by_crew
-    .map((crew, labor) => Stake { crew, labor })
-    .sorted_by(stake => unicode.name_key(stake.crew))
+  stakes = labor_by_crew.map((crew, labor) => Stake { crew, labor })
+  prove stakes.sum(stake => stake.labor) == labor_by_crew.values().sum()
+  prove every crew, _ in labor_by_crew {
+    any stake in stakes { stake.crew == crew }
+  }
+
+  stakes.sorted_by(stake => unicode.name_key(stake.crew))
+}
+
+// A named crew bears the whole cost, even if its stake has no hours. But no name can put a cost on
+// a crew that has no stake, since it hadn't done the work at fault.
+pub fn assign(cost: Money, stakes: [Stake], named: Text?) -> List<Share> {
+  require cost >= 0
+
+  if named is some(crew) and stakes.any(stake => stake.crew == crew) {
+    if cost == 0 { [] } else { [Share { bearer: :crew(crew), amount: cost }] }
+  } else {
+    share_out(cost, stakes)
+  }
 }
 
 // Whether `amount` is less than a cent from `part` out of `whole` of the cost.

@@ -55,3 +55,9 @@ test "the largest cost is shared exactly among the most hours" {
   expect split(Money.units(Int.max_value()), [half, half + 1])
     == "a 46116860184273879.03, b 46116860184273879.04"
 }
+
+test "a named crew bears it all though its visits had no length, but has no share of nothing" {
+  stakes = [Stake { crew: "a", labor: each(0, 3600) }, Stake { crew: "b", labor: 0 }]
+  expect described(assign(90, stakes, "b")) == "b 90.00"
+  expect assign(0, stakes, "b").is_empty()
+}

@@ -23,7 +23,19 @@ pub fn draw(seed: u64, records: Size, lot_count: Size = 1) -> History {
     lots.push(draw_lot(edit rng, "{number}", trades.size, records))
   }
 
-  History { trades, window_days: [0, 1, 3, 30][rng.below(4)], lots }
+  window_days = [0, 1, 3, 30][rng.below(4)]
+  for edit lot in lots { lot.named_crews = draw_names(edit rng, lot) }
+  History { trades, window_days, lots }
+}
+
+// Some problems name one of the lot's crews, which may not have done the work at fault.
+fn draw_names(edit rng: Rng, lot: Rows) -> Map<Problem, Text> {
+  var named = Map<Problem, Text>()
+  for problem in lot.problems {
+    if rng.chance(0.3) and rng.choice(lot.check_ins) is some(stay) { named[problem] = stay.crew }
+  }
+
+  named
 }
 
 // The work is done in a shuffled order, so that a row may name one that's below it.
@@ -99,8 +111,8 @@ pub fn History.sheets(self) -> Sheets {
   var files = Sheets {
     check_ins: "lot,work,arrived,left,crew,workers,worked\n",
     completions: "lot,work,finished\n",
-    inspections: "lot,work,inspected,result\n",
-    damage: "lot,work,found,caused_by\n",
+    inspections: "lot,work,inspected,result,crew_at_fault\n",
+    damage: "lot,work,found,caused_by,crew_at_fault\n",
   }
 
   for lot in @lots {
@@ -116,16 +128,17 @@ pub fn History.sheets(self) -> Sheets {
       start = row_start(lot, sign_off.work, sign_off.at)
       match sign_off.kind {
         :notice => files.completions.add("{start}\n")
-        :passed_inspection => files.inspections.add("{start},pass\n")
+        :passed_inspection => files.inspections.add("{start},pass,\n")
       }
     }
 
     for problem in lot.problems {
       start = row_start(lot, problem.work, problem.at)
+      named = lot.named_crews.get(problem) else ""
       match problem.kind {
-        :failed_inspection => files.inspections.add("{start},fail\n")
-        :damage(none) => files.damage.add("{start},\n")
-        :damage(some(culprit)) => files.damage.add("{start},w{culprit}\n")
+        :failed_inspection => files.inspections.add("{start},fail,{named}\n")
+        :damage(none) => files.damage.add("{start},,{named}\n")
+        :damage(some(culprit)) => files.damage.add("{start},w{culprit},{named}\n")
       }
     }
   }

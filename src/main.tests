@@ -1079,6 +1079,115 @@ test "a mistyped crew at fault exits with 1, with or without --charges" with sce
   })
 }
 
+test "the crew that a failed inspection names bears its whole chain" with scenarios {
+  sheets = two_plumbers([
+    "7,plumbing,2026-03-06 10:00,fail,lost pressure,ACE pipe",
+    "7,plumbing,2026-03-11 10:00,pass,,n/a",
+  ])
+  output = """
+    Wasted trips and rework cost 366.00, of which the builder bears 0.00
+
+      Crew              Owed  Charged      Net  Absorbed
+      Ace Pipe          0.00   366.00  -366.00      0.00
+      Flat Walls      111.00     0.00   111.00      0.00
+      Reyes Plumbing  255.00     0.00   255.00      0.00
+
+    Borne by Ace Pipe: 366.00
+      lot 7  2026-03-09 08:00  111.00  of  111.00  drywall, Flat Walls: rework (plumbing failed inspection)
+      lot 7  2026-03-10 08:00  255.00  of  255.00  plumbing, Reyes Plumbing: rework (plumbing failed inspection)
+
+    """
+  with_rates(three_trades, sheets, five_rates, () => {
+    expect run_command("site --charges") == success(output)
+  })
+}
+
+test "a name on one lot leaves the same problem on another split by hours" with scenarios {
+  named = two_plumbers([
+    "7,plumbing,2026-03-06 10:00,fail,lost pressure,Reyes Plumbing",
+    "7,plumbing,2026-03-11 10:00,pass,,",
+  ])
+  blank = two_plumbers([
+    "8,plumbing,2026-03-06 10:00,fail,lost pressure,",
+    "8,plumbing,2026-03-11 10:00,pass,,",
+  ])
+  sheets = combined(named, Sheets {
+    ..blank,
+    check_ins: blank.check_ins.replace("\n7,", "\n8,"),
+    completions: blank.completions.replace("\n7,", "\n8,"),
+  })
+
+  output = """
+    lot,arrived,work,crew,crew_hours,kind,cost,borne_by,share,problem_number,problem
+    7,2026-03-09 08:00,drywall,Flat Walls,2.00,rework,111.00,Reyes Plumbing,111.00,1,plumbing failed inspection
+    7,2026-03-10 08:00,plumbing,Reyes Plumbing,3.00,rework,255.00,Reyes Plumbing,255.00,1,plumbing failed inspection
+    8,2026-03-09 08:00,drywall,Flat Walls,2.00,rework,111.00,Ace Pipe,27.75,1,plumbing failed inspection
+    8,2026-03-09 08:00,drywall,Flat Walls,2.00,rework,111.00,Reyes Plumbing,83.25,1,plumbing failed inspection
+    8,2026-03-10 08:00,plumbing,Reyes Plumbing,3.00,rework,255.00,Ace Pipe,63.75,1,plumbing failed inspection
+    8,2026-03-10 08:00,plumbing,Reyes Plumbing,3.00,rework,255.00,Reyes Plumbing,191.25,1,plumbing failed inspection
+
+    """
+  with_rates(three_trades, sheets, five_rates, () => {
+    expect run_command("site --charges --csv") == success(output)
+  })
+}
+
+test "the crew that a damage report names bears its chain's visits in the period" with scenarios {
+  output = """
+    Wasted trips and rework cost 375.00, of which the builder bears 0.00
+
+      Crew              Owed  Charged      Net  Absorbed
+      Board Bros        0.00   225.00  -225.00    150.00
+      Reyes Plumbing  150.00     0.00   150.00      0.00
+      True Coat        75.00     0.00    75.00      0.00
+
+    Borne by Board Bros: 375.00
+      lot 7  2026-03-09 08:00   75.00  of   75.00  paint, True Coat: wasted trip (plumbing damaged during drywall)
+      lot 7  2026-03-10 08:00  150.00  of  150.00  plumbing, Reyes Plumbing: rework (plumbing damaged during drywall)
+      lot 7  2026-03-11 08:00  150.00  of  150.00  drywall, Board Bros: rework (plumbing damaged during drywall)
+
+    """
+  with_rates(three_trades, two_drywallers(["Board Bros"]), five_rates, () => {
+    expect run_command("site --charges --from 2026-03-09") == success(output)
+  })
+}
+
+test "a name on a later problem in the chain makes no difference" with scenarios {
+  var sheets = two_plumbers([
+    "7,plumbing,2026-03-06 10:00,fail,lost pressure,",
+    "7,plumbing,2026-03-11 10:00,fail,lost pressure,Reyes Plumbing",
+    "7,plumbing,2026-03-13 10:00,pass,,",
+  ])
+  sheets.check_ins += "\n7,plumbing,Reyes Plumbing,2026-03-12 08:00,2026-03-12 10:00,1,yes"
+  output = """
+    lot,arrived,work,crew,crew_hours,kind,cost,borne_by,share,problem_number,problem
+    7,2026-03-09 08:00,drywall,Flat Walls,2.00,rework,111.00,Ace Pipe,27.75,1,plumbing failed inspection
+    7,2026-03-09 08:00,drywall,Flat Walls,2.00,rework,111.00,Reyes Plumbing,83.25,1,plumbing failed inspection
+    7,2026-03-10 08:00,plumbing,Reyes Plumbing,3.00,rework,255.00,Ace Pipe,63.75,1,plumbing failed inspection
+    7,2026-03-10 08:00,plumbing,Reyes Plumbing,3.00,rework,255.00,Reyes Plumbing,191.25,1,plumbing failed inspection
+    7,2026-03-12 08:00,plumbing,Reyes Plumbing,2.00,rework,170.00,Ace Pipe,42.50,1,plumbing failed inspection
+    7,2026-03-12 08:00,plumbing,Reyes Plumbing,2.00,rework,170.00,Reyes Plumbing,127.50,1,plumbing failed inspection
+
+    """
+  with_rates(three_trades, sheets, five_rates, () => {
+    expect run_command("site --charges --csv") == success(output)
+  })
+}
+
+test "a name beats a blank, and may be repeated in any case" with scenarios {
+  output = """
+    lot,arrived,work,crew,crew_hours,kind,cost,borne_by,share,problem_number,problem
+    7,2026-03-06 08:00,drywall,Flat Walls,2.00,rework,111.00,Flat Walls,111.00,1,plumbing damaged during drywall
+    7,2026-03-09 08:00,paint,True Coat,1.00,wasted trip,75.00,Flat Walls,75.00,1,plumbing damaged during drywall
+    7,2026-03-10 08:00,plumbing,Reyes Plumbing,1.00,rework,150.00,Flat Walls,150.00,1,plumbing damaged during drywall
+    7,2026-03-11 08:00,drywall,Board Bros,3.00,rework,150.00,Flat Walls,150.00,1,plumbing damaged during drywall
+
+    """
+  with_rates(three_trades, two_drywallers(["", "flat walls", "Flat Walls"]), five_rates, () => {
+    expect run_command("site --charges --csv") == success(output)
+  })
+}
+
 const example = embed "../example/"
 const readme: [u8] = embed "../README.md"
 

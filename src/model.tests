@@ -43,8 +43,7 @@ test "costs and shares match the model's" (seed: u64) {
       cost = cents_for(charge.finding.visit, pay)
       expect charge.cost.units == cost
       expect charge.shares.map(share => (share.bearer, share.amount.units))
-        == shares_of(cost, model.visits_at_fault(chains, charge.finding))
-          .filter(share => share.1 > 0)
+        == model.shares(chains, charge.finding, cost).filter(share => share.1 > 0)
     }
   }
 }
@@ -54,6 +53,7 @@ type Model {
   window: Duration,
   sign_offs: List<SignOff>,  // These stay in the order of the rows.
   problems: List<Problem>,
+  named_crews: Map<Problem, Text>,
   visits: List<Visit> = [],
   judged: List<Finding> = [],  // While a visit is being judged, these are the ones before it.
 }
@@ -68,6 +68,7 @@ fn Model.new(drawn: History) -> Model {
       culprit = if problem.kind is :damage(some(work)) { Int(work) } else { -1 }
       (problem.at, problem.work, problem.kind is :damage(_), culprit)
     }),
+    named_crews: rows.named_crews,
   }
 
   check_ins = rows.check_ins.sorted_by(
@@ -309,11 +310,17 @@ fn cents_for(visit: Visit, pay: [Pay]) -> Int {
   max((visit.labor * rate.hourly + 1800) / 3600, rate.minimum)
 }
 
-fn Model.visits_at_fault(self, chains: [Chain], finding: Finding) -> List<Visit> {
-  chain = chains.first_where(each => each.visits.has(finding)) else return []
+fn Model.shares(self, chains: [Chain], finding: Finding, cents: Int) -> List<(Bearer, Int)> {
+  chain = chains.first_where(each => each.visits.has(finding)) else return [(:builder, cents)]
   problem = @problems[chain.origin]
   work = if problem.kind is :damage(culprit) { culprit } else { some(problem.work) }
-  @visits.filter(visit => visit.worked and work == visit.work and visit.arrived < problem.at)
+  at_fault =
+    @visits.filter(visit => visit.worked and work == visit.work and visit.arrived < problem.at)
+  if @named_crews.get(problem) is some(crew) and at_fault.any(visit => visit.crew == crew) {
+    return [(:crew(crew), cents)]
+  }
+
+  shares_of(cents, at_fault)
 }
 
 fn shares_of(cents: Int, at_fault: [Visit]) -> List<(Bearer, Int)> {
