@@ -92,7 +92,7 @@ fn stakes_of(house: House) -> List<List<Stake>> {
   claim are_stakes_of(house, result)
 
   house.setbacks.map(
-    setback => fault.stakes_in(house.lot, house.lot.problems[setback.chain.origin])
+    setback => fault.stakes_in(house.lot.visits, house.lot.problems[setback.chain.origin])
   )
 }
 
@@ -160,4 +160,24 @@ pub proof fn splitting_shares_out_visits(
   claim Int(Period { ..whole, to: last }.has(arrived))
       + Int(Period { ..whole, from: next }.has(arrived))
     == Int(whole.has(arrived))
+}
+
+// Only the prover uses this. If two houses differ just in the crews that they name, a visit's
+// shares depend on no name but its original problem's. `price` claims that each of its charges is
+// made this way, and that the cost comes from just the visit and the rates.
+pub fn naming_moves_only_its_chain(
+  one: House,
+  other: House,
+  finding: Finding,
+  cost: Money,
+) -> Bool {
+  require one.lot.visits == other.lot.visits and one.lot.problems == other.lot.problems
+  require one.setbacks == other.setbacks
+  claim result
+
+  before = charge_for(one, stakes_of(one), finding, cost)
+  after = charge_for(other, stakes_of(other), finding, cost)
+  is_renamed = before.origin is some(Origin { problem, .. })
+    and one.lot.crew_named_for(problem) != other.lot.crew_named_for(problem)
+  is_renamed or before.shares == after.shares
 }

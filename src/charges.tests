@@ -1,5 +1,9 @@
 import ./diary
+import ./history { History }
+import ./lots { Rows }
+import ./plan { Plan }
 import ./rates { NoRate }
+import ./records
 
 const all_rates = "pipes crew,10,0\nwires crew,20,0\nwall crew,30,0\npaint crew,40,0"
 
@@ -58,4 +62,31 @@ test "the original problem's name decides for the whole chain, whatever a later 
     + "10 9 damage wires wall by wall; 11 8 work wires"
   expect shares(diary.built + entries)
     == ["Boyd crew 60.00 for wall crew", "Boyd crew 40.00 for wires crew"]
+}
+
+fn houses_of(drawn: History) -> List<House> {
+  plan = Plan.read(drawn.plan_text())
+  records.read_lots(plan, drawn.sheets())
+    .map(lot => houses.rebuild(plan, lot, drawn.window_days * 24h))
+}
+
+test "a name changes no verdict, chain or cost, and no share outside its own chain" (seed: u64) {
+  var drawn = history.draw(seed, 40)
+  drawn.lots.push(Rows { ..drawn.lots[0], name: "twin" })
+  pay = Rates.read(history.rates_text(drawn.draw_pay(seed)))
+
+  // The first lot's names are rubbed out one at a time.
+  var before = houses_of(drawn)
+  for problem in drawn.lots[0].named_crews.keys() {
+    _ = drawn.lots[0].named_crews.swap_remove(problem)
+    after = houses_of(drawn)
+    expect after[1] == before[1]
+    expect after[0].visits == before[0].visits and after[0].setbacks == before[0].setbacks
+
+    (named, blank) = (price(before[0], pay, Period {}), price(after[0], pay, Period {}))
+    expect named.map(charge => charge.cost) == blank.map(charge => charge.cost)
+    expect named.filter(charge => charge.origin?.problem != problem)
+      == blank.filter(charge => charge.origin?.problem != problem)
+    before = after
+  }
 }

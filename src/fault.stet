@@ -1,6 +1,6 @@
 // Whose work started a problem, and how they share a cost.
 import unicode
-import ./lots { Labor, Lot, Problem, Visit }
+import ./lots { Labor, Problem, Visit }
 import ./plan { Work }
 import ./rates { Money }
 
@@ -56,22 +56,22 @@ pub spec fn are_stakes_in(visits: [Visit], problem: Problem, stakes: [Stake]) ->
 }
 
 // The crews that did the work at fault before the problem, in order of name.
-pub fn stakes_in(lot: Lot, problem: Problem) -> List<Stake> {
-  claim are_stakes_in(lot.visits, problem, result)
+pub fn stakes_in(visits: [Visit], problem: Problem) -> List<Stake> {
+  claim are_stakes_in(visits, problem, result)
 
   work = work_at_fault(problem) else return []
   var labor_by_crew = Map<Text, Labor>()
-  for done, visit in lot.visits {
-    invariant labor_by_crew.values().sum() == labor_at_fault(lot.visits[..done], problem)
+  for done, visit in visits {
+    invariant labor_by_crew.values().sum() == labor_at_fault(visits[..done], problem)
     invariant every crew: Text {
-      (labor_by_crew.get(crew) else 0) == crews_labor_at_fault(lot.visits[..done], problem, crew)
+      (labor_by_crew.get(crew) else 0) == crews_labor_at_fault(visits[..done], problem, crew)
     }
 
     invariant every crew, _ in labor_by_crew {
-      any seen in lot.visits { seen.crew == crew and is_at_fault(seen, problem) }
+      any seen in visits { seen.crew == crew and is_at_fault(seen, problem) }
     }
 
-    invariant every seen in lot.visits[..done] {
+    invariant every seen in visits[..done] {
       if is_at_fault(seen, problem) { labor_by_crew.has(seen.crew) }
     }
 

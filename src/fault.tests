@@ -9,7 +9,7 @@ fn described(shares: [Share]) -> Text {
 // Who bears 90.00 for the diary's first problem.
 fn bearers(entries: Str) -> Text {
   lot = diary.lot(entries)
-  described(share_out(90, stakes_in(lot, lot.problems[0])))
+  described(share_out(90, stakes_in(lot.visits, lot.problems[0])))
 }
 
 // The crews are named a, b and so on.

@@ -67,6 +67,9 @@ spec fn is_span_of(lot: Lot, chain: Chain, span: Span) -> Bool {
 }
 
 pub fn rebuild(plan: Plan, lot: Lot, window: Duration) -> House {
+  // Naming a crew at fault has no bearing on a verdict or a chain.
+  claim Lot.crew_named_for never called
+
   claim result.lot == lot
   claim rules.counts_each_visit(lot, result.visits)
   claim rules.fills_the_plan(plan, lot, result.visits)
