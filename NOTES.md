@@ -1,7 +1,7 @@
 # Notes
 
 ## Open questions
-- Should a crew named in `crew_at_fault` bear a chain even if it hadn't done the work at fault on that lot before the problem? The ticket that added the column says that a named crew bears it all, but doesn't lift rule 10, which forbids that. So rule 10 is kept: such a name is accepted but set aside, and the costs are borne as if the cell were blank. That includes any name on damage with a blank `caused_by`, which has no work at fault, so the builder still bears it.
+- Should a crew named in `crew_at_fault` bear a chain even if it hadn't done the work at fault on that lot before the problem? The ticket that added the column says that a named crew bears it all, but doesn't lift rule 10, which forbids that. So rule 10 is kept: such a name is accepted but set aside, and the costs are borne as if the cell were blank. That includes any name on damage with a blank `caused_by`, which has no work at fault, so the builder still bears it. `--charges` says so on standard error.
 
 ## Rules that must always hold
 1. No visit on a planned day of work, as README.md says they're chosen, is rework or is charged to a problem, however many crews came.

@@ -15,7 +15,14 @@ fn Period.has(self, moment: Moment) -> Bool {
 }
 
 // A priced visit.
-pub data Charge { lot: Text, finding: Finding, origin: Origin?, cost: Money, shares: List<Share> }
+pub data Charge {
+  lot: Text,
+  finding: Finding,
+  origin: Origin?,
+  named: Text?,  // The crew that the original problem names, whether or not it bears the cost.
+  cost: Money,
+  shares: List<Share>,
+}
 
 spec fn is_to_be_priced(finding: Finding, period: Period) -> Bool {
   date = time.date(finding.visit.arrived)
@@ -106,13 +113,18 @@ fn charge_for(
   claim result.finding == finding and result.cost == cost and is_fair(house, result)
 
   origin = house.origin_of(finding)
+  named = if origin is some(Origin { problem, .. }) {
+    house.lot.crew_named_for(problem)
+  } else {
+    none
+  }
+
   shares = match origin {
-    some(Origin { chain, problem }) =>
-      fault.assign(cost, stakes_by_chain[chain], house.lot.crew_named_for(problem))
+    some(Origin { chain, .. }) => fault.assign(cost, stakes_by_chain[chain], named)
     none => fault.share_out(cost, [])
   }
 
-  Charge { lot: house.lot.name, finding, origin, cost, shares }
+  Charge { lot: house.lot.name, finding, origin, named, cost, shares }
 }
 
 proof fn narrowing_keeps_visits(visits: [Finding], whole: Period, part: Period) {

@@ -68,6 +68,7 @@ fn run(options: Options) -> Text {
   if pay is some(by_crew) {
     period = charges.Period { from: options.from, to: options.to }
     priced = built.flat_map(house => charges.price(house, by_crew, period))
+    for message in statements.names_set_aside(plan, priced) { warn(message) }
     return if options.csv {
       export.shares_csv(plan, priced)
     } else {
@@ -88,9 +89,12 @@ fn report(plan: Plan, built: [houses.House], has_timeline: Bool) -> Text {
   text
 }
 
-// Prints the message on standard error, with any control characters escaped, and returns the code.
+// Prints the message on standard error, with any control characters escaped.
+fn warn(message: Str) { Log.line("comeback: {system.unquoted_line(message)}") }
+
 fn report_error(exit_code: u8, message: Str) -> u8 {
-  io.report(exit_code, "comeback: {system.unquoted_line(message)}")
+  warn(message)
+  exit_code
 }
 
 fn main() -> u8 {

@@ -1188,6 +1188,29 @@ test "a name beats a blank, and may be repeated in any case" with scenarios {
   })
 }
 
+test "a name that's set aside changes no output, and is reported once if its chain has shares"
+    with scenarios {
+  var (named, blank) = (two_drywallers(["true coat"]), two_drywallers([""]))
+  (caused_by, why) =
+    each(("drywall", "it hadn't done the work at fault on that lot"), ("", "caused_by is blank"))
+  named.damage = named.damage.replace("drywall", caused_by)
+  blank.damage = blank.damage.replace("drywall", caused_by)
+  title = if caused_by == "" { "plumbing damaged" } else { "plumbing damaged during drywall" }
+  warning = "comeback: lot 7, 2026-03-05 09:00, {title}: \"True Coat\" is named but not charged, since {why}\n"
+  (options, is_reported) = each(
+    ("--charges", true),
+    ("--charges --csv", true),
+    ("--charges --from 2026-03-12", false),
+    ("", false),
+  )
+  with_rates(three_trades, blank, five_rates, () => {
+    stdout = run_command("site {options}").stdout
+    write_file("site/damage.csv", named.damage)
+    stderr = if is_reported { warning } else { "" }
+    expect run_command("site {options}") == CommandResult { exit_code: 0, stdout, stderr }
+  })
+}
+
 const example = embed "../example/"
 const readme: [u8] = embed "../README.md"
 

@@ -75,3 +75,24 @@ fn share_row(plan: Plan, charge: Charge, amount: Money) -> List<Text> {
     "{plan.name(visit.work)}, {visit.crew}: {charge.finding.verdict.kind().title} ({why})",
   ]
 }
+
+// A line for each problem whose costs aren't borne by the crew that it names.
+pub fn names_set_aside(plan: Plan, priced: [Charge]) -> List<Text> {
+  var lines = Set<Text>()
+  for charge in priced {
+    (some(origin), some(crew)) = (charge.origin, charge.named) else continue
+    if charge.shares.all(share => share.bearer == :crew(crew)) { continue }
+
+    (when, what) =
+      (SiteTime { moment: origin.problem.at }, wording.problem_title(plan, origin.problem))
+    why = if origin.problem.kind is :damage(none) {
+      "caused_by is blank"
+    } else {
+      "it hadn't done the work at fault on that lot"
+    }
+
+    lines.add("lot {charge.lot}, {when}, {what}: \"{crew}\" is named but not charged, since {why}")
+  }
+
+  lines.keys()
+}
