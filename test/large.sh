@@ -43,6 +43,14 @@ check() {
 }
 
 check 5000 19
+
+# A second crew helps with each lot's first pipes, and every failure names it.
+seq 5000 | sed 's/$/,pipes,helper,2000-01-11 08:00,2000-01-11 09:00,1,yes/' >> checkins.csv
+sed '1s/$/,crew_at_fault/; 2,$s/$/,HELPER/' inspections.csv > named.csv
+mv named.csv inspections.csv
+"$PROGRAM" . --charges > out
+[ "$(grep '^Borne by' out)" = 'Borne by helper: 28500000.00' ] || { head -20 out; exit 1; }
+
 check 1 3000
 
 # With no sign-offs, every failure stays open, and is a suspect for each later visit.
