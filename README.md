@@ -30,11 +30,13 @@ The folder has five CSV files in UTF-8, and a sixth, rates.csv, that only `--cha
 | plan.csv | work, visits, after, covers | `visits` is how many days of work are planned. `after` lists work that has to be finished first, and `covers` the work that this one hides, with `;` between names. |
 | checkins.csv | lot, work, crew, arrived, left, workers, worked | `worked` is yes, or no if the crew left without working. |
 | completions.csv | lot, work, finished | Repairs need a notice too. |
-| inspections.csv | lot, work, inspected, result, note | `result` is pass or fail. `note` is optional. |
-| damage.csv | lot, work, found, caused_by, note | `work` is what was damaged. `caused_by` is the work that did it, or blank. `note` is optional. |
+| inspections.csv | lot, work, inspected, result, note, crew_at_fault | `result` is pass or fail. `note` and `crew_at_fault` are optional. |
+| damage.csv | lot, work, found, caused_by, note, crew_at_fault | `work` is what was damaged. `caused_by` is the work that did it, or blank. `note` and `crew_at_fault` are optional. |
 | rates.csv | crew, hourly, minimum | `hourly` is for one crew hour, and `minimum` for one visit. Amounts are digits with at most two decimals, such as 55, 55.5 or 0.00. A crew is listed once, ignoring case, and keeps its spelling from the check-ins. |
 
 Give each of a trade's stages its own row in the plan, such as rough plumbing and plumbing trim.
+
+`crew_at_fault` is blank, or names the one crew that should bear a problem's cost (see "Back-charges"). It matches whatever its case, and the crew keeps its spelling from the check-ins. On a passed inspection it's ignored. Anywhere else, a name that's nowhere in the check-ins is a mistake, with or without `--charges`. Rows that are the same apart from this column are one problem: a name beats a blank, and two different names are a mistake at the later line.
 
 Two kinds of check-in are refused as mistakes, whether the crew worked or not:
 - Two with the same lot, work and crew, where each arrives before the other leaves. Leaving at noon and arriving at noon is fine. So two teams from one firm need different crew names.
@@ -88,7 +90,11 @@ A chain's idle days are the weekdays between the days of its first and last reco
 
 **Cost.** A visit costs its exact crew hours times its own crew's hourly rate, to the nearest cent with halves going up, or that crew's minimum if that's more. Joined check-ins are one visit. Only a crew with a visit to be priced needs a rate. First work, continuation and idle days aren't priced.
 
-**Who bears it.** A chain's original problem decides for all of its visits, whether or not it's signed off yet. The work at fault is the work that failed inspection, or for damage, its `caused_by`. Take that lot's working visits to that work, planned or not, that arrived strictly before the original problem. Their crews share each cost in proportion to those visits' full crew hours. Each share is rounded down to a cent, and the cents left over go one each to the largest remainders, with ties in order of name. The builder bears the whole cost if the visit is in no chain, `caused_by` is blank, or there are no such hours.
+**Who bears it.** A chain's original problem decides for all of its visits, whether or not it's signed off yet. The work at fault is the work that failed inspection, or for damage, its `caused_by`. Take that lot's working visits to that work, planned or not, that arrived strictly before the original problem. Unless one of them is named, their crews share each cost in proportion to those visits' full crew hours. Each share is rounded down to a cent, and the cents left over go one each to the largest remainders, with ties in order of name. The builder bears the whole cost if the visit is in no chain, `caused_by` is blank, or there are no such hours.
+
+**Naming a crew.** If the original problem's `crew_at_fault` names one of those crews, that crew bears the whole cost of each priced visit in the chain, even if its own visits had no length. A name on a later problem in the chain makes no difference.
+
+No crew bears anything unless it did the work at fault on that lot before the original problem, even if it's named. So any other crew's name is set aside, as is any name on damage with a blank `caused_by`, and the costs are borne as if the cell were blank. If that chain has shares in the period, `--charges` says so on standard error, and still exits with 0.
 
 **Period.** `--from DATE` and `--to DATE`, written as 2026-03-02, price only the visits that arrived on those dates or between them. Either may be left out. Verdicts, chains and fault still come from all the records, and `--lot` and `--window` work as they do for the report. A bad date, `--from` after `--to`, either without `--charges`, and `--charges` with `--timeline` all exit with 2.
 
@@ -101,7 +107,7 @@ A chain's idle days are the weekdays between the days of its first and last reco
 `--charges --csv` prints a row for each share instead, by visit and then by name. `borne_by` is blank for the builder.
 
 The rules have three limits:
-- The records can't say which of several crews made the mistake, so they share by their hours.
+- If several crews did the work at fault, one can be named in `crew_at_fault`. Otherwise the records can't say which made the mistake, so they share by their hours.
 - Damage done during a repair is borne by whoever started the chain.
 - Later records can change an earlier period's charges, as when a repair that showed as planned turns out to be rework.
 
@@ -110,7 +116,7 @@ The proofs start from the plan, the rates and a lot's rows, as they were read. T
 
 Proved of a lot's records:
 - The search for overlapping check-ins finds two that do, and misses no two different ones that do. No row is read as a stay longer than 24 hours.
-- Its visits, sign-offs and problems are in time order. Sorting them and joining a day's check-ins loses no hours, sign-offs or problems, and adds none. No hours move to other work or another crew, or between working visits and wasted trips.
+- Its visits, sign-offs and problems are in time order. Sorting them and joining a day's check-ins loses no hours, sign-offs, problems or names of crews at fault, and adds none. No hours move to other work or another crew, or between working visits and wasted trips.
 
 Proved of its visits:
 - Every visit gets one verdict, and it's a wasted trip exactly when no work was done.
@@ -133,12 +139,14 @@ Proved of its chains:
 Proved of its back-charges:
 - Exactly the wasted trips and rework that arrived in the period are priced, once each, at the cost given above. Pricing a lot is refused exactly when one of them has no rate, or costs too much to work out exactly.
 - Each priced visit's shares add up to its cost exactly, and each is above 0.00.
-- No crew bears anything unless it did the work at fault on that lot before the chain's original problem. A share that it bears is less than a cent from its exact proportion of the cost, by those hours. The builder has a share only if the visit is in no chain, or there are no such hours.
+- No crew bears anything unless it did the work at fault on that lot before the chain's original problem, named or not. If that problem names a crew that did, it bears each cost alone. Otherwise a crew's share is less than a cent from its exact proportion of the cost, by those hours. The builder has a share only if the visit is in no chain, or there are no such hours.
 - The total is the sum of the costs. The builder's part and each crew's Owed, Charged and Absorbed are the sums of the shares that they stand for, and the crews' Net figures add up to the builder's part.
 - On the same records, splitting a period in two changes no share, and loses or repeats none.
+- Verdicts and chains are worked out without looking up any named crew. Given the same visits, problems and chains, a name changes no cost, and no share outside the chain that its problem started.
 
 These are only tested:
 - Reading the files, by examples and damaged files. That a file is refused for an overlap or a long stay, at the right lines, and accepted if it has no mistake, is tested on drawn check-ins.
+- Reading `crew_at_fault`, merging a problem's rows and reporting a name that's set aside, by examples. That taking a name out of the files changes no verdict, chain or cost, and no share outside its chain, on drawn records.
 - The plan's layers, which check-ins are joined, which of several problems pays, just when a problem is charged for a trip that it called for, that no "already finished" is missed, and just when a repair links two problems. The tests compare these with a plain model (src/model.tests), on drawn plans and records.
 - Which crews get the cents left over, that no crew's share is left out or given twice, and the order of a visit's shares, against the same model. Reading rates.csv, and refusing a total that's too large, by examples.
 - That outside plan.csv the order and case of the rows change only how names are spelled, and that later days' records change a verdict only through the choice of planned days.
