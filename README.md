@@ -112,10 +112,12 @@ The rules have three limits:
 - Later records can change an earlier period's charges, as when a repair that showed as planned turns out to be rework.
 
 ## What's proved and what's tested
-The proofs start from the plan, the rates and a lot's rows, as they were read. They stop at what the reports are printed from: the house that `houses.rebuild` returns, its charges from `charges.price`, and the `Ledger` that adds those up. They cover calls that return, so they don't rule out a crash.
+The proofs start once the files and options have been read, and stop before anything is printed. They don't rule out a crash. Two gaps apply to several of the rules below:
+- A crew's joined check-ins are one visit, timed by the first arrival. So afternoon work can count as coming before a sign-off or a problem at noon.
+- If several problems could be charged for a visit, the choice among them is only tested, though it can decide which crews pay.
 
 Proved of a lot's records:
-- The search for overlapping check-ins finds two that do, and misses no two different ones that do. No row is read as a stay longer than 24 hours.
+- If two different check-ins overlap, an overlap is found, and any that's found is real. No stay longer than 24 hours is accepted.
 - Its visits, sign-offs and problems are in time order. Sorting them and joining a day's check-ins loses no hours, sign-offs, problems or names of crews at fault, and adds none. No hours move to other work or another crew, or between working visits and wasted trips.
 
 Proved of its visits:
@@ -139,17 +141,19 @@ Proved of its chains:
 Proved of its back-charges:
 - Exactly the wasted trips and rework that arrived in the period are priced, once each, at the cost given above. Pricing a lot is refused exactly when one of them has no rate, or costs too much to work out exactly.
 - Each priced visit's shares add up to its cost exactly, and each is above 0.00.
-- No crew bears anything unless it did the work at fault on that lot before the chain's original problem, named or not. If that problem names a crew that did, it bears each cost alone. Otherwise a crew's share is less than a cent from its exact proportion of the cost, by those hours. The builder has a share only if the visit is in no chain, or there are no such hours.
+- No crew bears anything unless it did the work at fault on that lot before the chain's original problem, named or not. If that problem names a crew that did, it bears each cost alone. Otherwise a crew's share is less than a cent from its exact proportion of the cost, by its hours on that work before the problem. The builder has a share only if the visit is in no chain, or there are no such hours.
 - The total is the sum of the costs. The builder's part and each crew's Owed, Charged and Absorbed are the sums of the shares that they stand for, and the crews' Net figures add up to the builder's part.
-- On the same records, splitting a period in two changes no share, and loses or repeats none.
+- On the same records, splitting a period in two changes no share, and loses or repeats none. If records are added between two pay runs, a share can still be changed or missed.
 - Verdicts and chains are worked out without looking up any named crew. Given the same visits, problems and chains, a name changes no cost, and no share outside the chain that its problem started.
 
 These are only tested:
-- Reading the files, by examples and damaged files. That a file is refused for an overlap or a long stay, at the right lines, and accepted if it has no mistake, is tested on drawn check-ins.
-- Reading `crew_at_fault`, merging a problem's rows and reporting a name that's set aside, by examples. That taking a name out of the files changes no verdict, chain or cost, and no share outside its chain, on drawn records.
-- The plan's layers, which check-ins are joined, which of several problems pays, just when a problem is charged for a trip that it called for, that no "already finished" is missed, and just when a repair links two problems. The tests compare these with a plain model (src/model.tests), on drawn plans and records.
+- Reading the options, and applying `--lot`, by examples.
+- Reading the files, which includes putting each row in its lot and working out a check-in's crew hours, by examples and damaged files. That a file is refused for an overlap or a long stay, at the right lines, and accepted if it has no mistake, is tested on random check-ins.
+- Reading `crew_at_fault`, merging a problem's rows and reporting a name that's set aside, by examples. On random records, taking a name out of the files has to change no verdict, chain or cost, and no share outside its chain.
+- Which work covers or waits for which, which check-ins are joined, each visit's times, just when a problem is charged for a trip that it called for, that no "already finished" is missed, and just when a repair links two problems. The tests compare these with a plain model (src/model.tests), on random plans and records.
 - Which crews get the cents left over, that no crew's share is left out or given twice, and the order of a visit's shares, against the same model. Reading rates.csv, and refusing a total that's too large, by examples.
-- That outside plan.csv the order and case of the rows change only how names are spelled, and that later days' records change a verdict only through the choice of planned days.
+- That outside plan.csv the order and case of the rows change only how names are spelled. That test has no notes, and a note's case can change who pays: see the bug in REVIEWS.md.
+- That later days' records change a verdict only through the choice of planned days.
 - That giving each working crew a helper crew, with the same times, changes none of the other verdicts.
-- All that's printed. On drawn records, the summary, the stories, the timelines and `--csv` are read back, and have to agree on visits, hours, original problems and idle days. The totals, the table and the statements of `--charges` have to agree with its `--csv`.
+- All that's printed. On random records, the summary, the stories, the timelines and `--csv` are read back, and have to agree on visits, hours, original problems and idle days. The totals, the table and the statements of `--charges` have to agree with its `--csv`.
 - Size: 300,000 visits to 5,000 lots take about two seconds, with or without `--charges`, and dates that are far apart take no longer. Within one lot, time grows much faster than the records do, which shows at thousands of problems.
