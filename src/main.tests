@@ -1211,6 +1211,106 @@ test "a name that's set aside changes no output, and is reported once if its cha
   })
 }
 
+const pipes_to_trim = "pipes,1,,\nwall,1,,pipes\npaint,1,,wall\ntrim,1,paint,"
+
+// Every crew costs 100.00 an hour.
+fn expect_charges(sheets: Sheets, stdout: Str) {
+  rate_rows = ["Ann", "Bob", "Pat", "Tim", "Wal"].map(crew => "{crew},100,0").join("\n")
+  with_rates(pipes_to_trim, sheets, rate_rows, () => {
+    expect run_command("site --charges") == success(stdout)
+  })
+}
+
+test "the plumber bears the wall, though a notice came before the repair" with scenarios {
+  sheets = sheets_of(
+    check_ins: [
+      "1,pipes,Ann,2026-03-02 08:00,2026-03-02 10:00,1,yes",
+      "1,wall,Wal,2026-03-03 08:00,2026-03-03 10:00,1,yes",
+      "1,wall,Wal,2026-03-06 08:00,2026-03-06 10:00,1,yes",
+      "1,pipes,Ann,2026-03-09 08:00,2026-03-09 10:00,1,yes",
+      "1,wall,Wal,2026-03-11 08:00,2026-03-11 10:00,1,yes",
+    ],
+    completions: [
+      "1,wall,2026-03-03 10:00",
+      "1,pipes,2026-03-05 17:00",
+      "1,pipes,2026-03-09 10:00",
+      "1,wall,2026-03-11 10:00",
+    ],
+    inspections: ["1,pipes,2026-03-05 12:00,fail,", "1,pipes,2026-03-10 12:00,pass,"],
+  )
+  output = """
+    Wasted trips and rework cost 600.00, of which the builder bears 0.00
+
+      Crew    Owed  Charged      Net  Absorbed
+      Ann     0.00   400.00  -400.00    200.00
+      Wal   400.00     0.00   400.00      0.00
+
+    Borne by Ann: 600.00
+      lot 1  2026-03-06 08:00  200.00  of  200.00  wall, Wal: rework (pipes failed inspection)
+      lot 1  2026-03-09 08:00  200.00  of  200.00  pipes, Ann: rework (pipes failed inspection)
+      lot 1  2026-03-11 08:00  200.00  of  200.00  wall, Wal: rework (pipes failed inspection)
+
+    """
+  expect_charges(sheets, output)
+}
+
+test "an early notice finishes work and mends damage, but mends no failure" with scenarios {
+  sheets = sheets_of(
+    check_ins: [
+      "1,pipes,Ann,2026-03-02 08:00,2026-03-02 10:00,1,yes",
+      "1,pipes,Ann,2026-03-04 08:00,2026-03-04 10:00,1,yes",
+      "1,wall,Wal,2026-03-05 08:00,2026-03-05 10:00,1,yes",
+      "1,wall,Wal,2026-03-06 08:00,2026-03-06 10:00,1,yes",
+      "2,pipes,Ann,2026-03-02 08:00,2026-03-02 10:00,1,yes",
+      "2,wall,Wal,2026-03-03 08:00,2026-03-03 10:00,1,yes",
+      "2,wall,Wal,2026-03-06 08:00,2026-03-06 10:00,1,yes",
+      "3,pipes,Ann,2026-03-02 08:00,2026-03-02 10:00,1,yes",
+      "3,wall,Wal,2026-03-03 08:00,2026-03-03 10:00,1,yes",
+      "3,wall,Wal,2026-03-06 08:00,2026-03-06 10:00,1,yes",
+      "4,pipes,Ann,2026-03-02 08:00,2026-03-02 10:00,1,yes",
+      "4,wall,Wal,2026-03-03 08:00,2026-03-03 10:00,1,yes",
+      "4,pipes,Ann,2026-03-05 13:00,2026-03-05 14:00,1,no",
+      "4,wall,Wal,2026-03-06 07:00,2026-03-06 08:00,1,no",
+      "4,wall,Wal,2026-03-09 08:00,2026-03-09 10:00,1,yes",
+    ],
+    completions: [
+      "1,pipes,2026-03-04 10:00",
+      "2,wall,2026-03-03 10:00",
+      "3,wall,2026-03-03 10:00",
+      "3,pipes,2026-03-05 17:00",
+      "4,wall,2026-03-03 10:00",
+      "4,pipes,2026-03-05 17:00",
+    ],
+    inspections: [
+      "1,pipes,2026-03-03 12:00,fail,",
+      "2,pipes,2026-03-05 12:00,fail,",
+      "2,pipes,2026-03-05 17:00,pass,",
+      "4,pipes,2026-03-05 12:00,fail,",
+    ],
+    damage: ["3,pipes,2026-03-05 12:00,wall,"],
+  )
+  output = """
+    lot,arrived,work,crew,crew_hours,kind,reason,problem_number,problem
+    1,2026-03-02 08:00,pipes,Ann,2.00,first work,planned,,
+    1,2026-03-04 08:00,pipes,Ann,2.00,rework,repair,1,pipes failed inspection
+    1,2026-03-05 08:00,wall,Wal,2.00,first work,planned,,
+    1,2026-03-06 08:00,wall,Wal,2.00,continuation,more visits than planned,,
+    2,2026-03-02 08:00,pipes,Ann,2.00,first work,planned,,
+    2,2026-03-03 08:00,wall,Wal,2.00,first work,planned,,
+    2,2026-03-06 08:00,wall,Wal,2.00,rework,no recorded cause,,
+    3,2026-03-02 08:00,pipes,Ann,2.00,first work,planned,,
+    3,2026-03-03 08:00,wall,Wal,2.00,first work,planned,,
+    3,2026-03-06 08:00,wall,Wal,2.00,rework,no recorded cause,,
+    4,2026-03-02 08:00,pipes,Ann,2.00,first work,planned,,
+    4,2026-03-03 08:00,wall,Wal,2.00,first work,planned,,
+    4,2026-03-05 13:00,pipes,Ann,1.00,wasted trip,no work done,1,pipes failed inspection
+    4,2026-03-06 07:00,wall,Wal,1.00,wasted trip,no work done,1,pipes failed inspection
+    4,2026-03-09 08:00,wall,Wal,2.00,rework,covers pipes,1,pipes failed inspection
+
+    """
+  expect_output("site --csv", pipes_to_trim, sheets, output)
+}
+
 const example = embed "../example/"
 const readme: [u8] = embed "../README.md"
 
