@@ -89,6 +89,25 @@ pub spec fn needs_return(
     }
 }
 
+// A notice that comes before any work on a failure's repair makes no difference to what that
+// failure explains. `noticed` is `lot` with that notice added.
+pub proof fn early_notice_is_ignored(lot: Lot, noticed: Lot, failure: Problem, notice: SignOff) {
+  require failure.kind is :failed_inspection, notice.kind is :notice
+  require noticed.visits == lot.visits
+  require every sign_off in lot.sign_offs { noticed.sign_offs.has(sign_off) }
+  require every sign_off in noticed.sign_offs { sign_off == notice or lot.sign_offs.has(sign_off) }
+  require every visit in lot.visits {
+    if visit.worked and visit.work == failure.work {
+      visit.left <= failure.at or (notice.at <= visit.arrived and notice.at < visit.left)
+    }
+  }
+
+  claim every plan: Plan, window: Duration, work: Work, now: Moment {
+    needs_return(plan, noticed, window, failure, work, now)
+      == needs_return(plan, lot, window, failure, work, now)
+  }
+}
+
 pub spec fn is_explained(plan: Plan, lot: Lot, window: Duration, visit: Visit) -> Bool {
   any problem in lot.problems {
     needs_return(plan, lot, window, problem, visit.work, visit.arrived)
