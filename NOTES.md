@@ -17,6 +17,7 @@
 11. On the same records, splitting a period in two changes no share, and loses or repeats none.
 12. Naming a crew changes no verdict, chain or cost, only who bears the cost.
 13. A name changes no share outside its own chain.
+14. A notice sent after a failed inspection, but before any work on its repair, never changes which working visits that failure explains.
 
 ## Other rules
 - One plan serves every lot.
@@ -31,7 +32,8 @@
 - Rework that begins at the time of a sign-off leaves the work unfinished, unless the crew checked out at that time too.
 - `covers` reaches through any number of layers, but `after` is only the work that it lists.
 - A crew that came early and worked anyway made no wasted trip.
-- A problem is mended at its work's next sign-off. A failed inspection is still shown as not signed off, and explains returns to that work within the window, until it passes.
+- Whether a notice came before a repair goes by visits. So a working check-in of no length, at the very time of a failure, begins the repair if the crew works again that day.
+- A failed inspection that a notice has mended is still shown as not signed off, and explains returns to that work within the window, until it passes.
 - A mended problem explains a covering layer only if a crew worked on the repair, and the layer was begun before it was mended, even if that was after the repair.
 - When two problems need the same visit, one of them takes all of its hours. They aren't split.
 - Problems with the same time are taken in the order of their work in plan.csv, which can decide who pays. So are check-ins with the same arrival and check-out, and then by the crew's name.

@@ -67,6 +67,8 @@ The rule has two limits. A planned visit made while a problem was open can be ta
 ## Chains
 A problem is a failed inspection or a damage report. It explains returns to the faulty work, and to each layer that covered it until that layer is signed off after the repair. It stops explaining visits 30 days after it's mended, and `--window` changes that number. It's also charged for premature trips that it held up.
 
+Damage is *mended* by any later sign-off of its work. A failed inspection is always mended by a later pass. A notice mends it only if some working visit to that work left after the failure, and either arrived before the notice or had left by then. An earlier notice still makes the work finished. The limits are that a repair with no check-in leaves the failure unmended until it passes, and that a crew that was still at work when the inspection failed counts as repairing it.
+
 A repeated failure, damage done during a repair, and work that had passed but fails after a repair all join the original problem's chain. Extra visits that no problem explains are listed separately.
 
 A failed inspection also joins the chain of damage to that same work, if the damage was reported strictly earlier and wasn't yet mended. Damage that's mended at the very time of the inspection counts as mended, and of several reports it's the latest. A repeated failure joins the earlier failure's chain first, and unmended damage comes ahead of a repair to work that had passed. The limit is that an unrelated failure can join the damage's chain.
@@ -124,6 +126,7 @@ Proved of its visits:
 - Every visit gets one verdict, and it's a wasted trip exactly when no work was done.
 - Work has exactly as many planned days as its plan gives, or all its days of work if it had fewer, and they're chosen in the order above. No visit in one is rework, or is charged to a problem, however many crews came.
 - A working visit beyond the plan is charged exactly when a problem explains it, and then to one that does. If none does, it's rework exactly when its work had a sign-off at or before its arrival. `needs_return` in src/causes.stet says what "explains" means, from the records and the plan.
+- A notice that comes before any work on a failure's repair makes no difference to which visits that failure explains.
 - Once work has been signed off, every later working visit to it is planned or rework.
 - A wasted trip is called premature exactly when the records show required work unfinished on arrival. It's said to be waiting for all of that work, and for no other.
 - A trip is only charged to a problem that explains a return to its work, or to work that it was waiting for. If any problem held it up, it's charged to one that did.

@@ -9,7 +9,7 @@ pub type Evidence {
   pub readonly plan: read Plan,
   pub readonly lot: read Lot,
   pub readonly window: Duration,        // How long after it's mended a problem can explain a visit.
-  pub readonly mended: List<Moment?>,   // For each problem, when its work was next signed off.
+  pub readonly mended: List<Moment?>,   // For each problem, when it was mended.
   pub readonly day_starts: List<Size>,  // For each visit, the one that began its day of work.
 }
   claim @mended.size == @lot.problems.size
@@ -17,13 +17,27 @@ pub type Evidence {
   claim @day_starts.size == @lot.visits.size and are_day_starts(@plan, @lot, @day_starts)
 
 pub fn Evidence.new(plan: Plan, lot: Lot, window: Duration) -> Evidence {
-  mended = lot.problems.map(problem => {
-    lot.sign_offs.first_where(
-      sign_off => sign_off.work == problem.work and sign_off.at > problem.at
-    )?.at
-  })
-
+  mended = lot.problems.map(problem => when_mended(lot, problem))
   Evidence { plan, lot, window, mended, day_starts: find_day_starts(plan, lot) }
+}
+
+fn when_mended(lot: Lot, problem: Problem) -> Moment? {
+  claim result == mended_at(lot, problem)
+
+  first_arrival = lot.visits.first_where(visit => is_repair_of(visit, problem))?.arrived
+  first_departure = lot.visits
+    .filter_map(visit => if is_repair_of(visit, problem) { some(visit.left) } else { none })
+    .min()
+  lot.sign_offs.first_where(sign_off => {
+    if sign_off.work != problem.work or sign_off.at <= problem.at { return false }
+    if problem.kind is :damage(_) or sign_off.kind is :passed_inspection { return true }
+    (first_arrival is some(arrived) and arrived < sign_off.at)
+      or (first_departure is some(left) and left <= sign_off.at)
+  })?.at
+}
+
+fn is_repair_of(visit: Visit, problem: Problem) -> Bool {
+  visit.worked and visit.work == problem.work and visit.left > problem.at
 }
 
 pub fn Evidence.begins_day(self, at: Size) -> Bool {
@@ -36,11 +50,30 @@ pub spec fn was_reported(lot: Lot, id: ProblemId, now: Moment) -> Bool {
   id < lot.problems.size and lot.problems[id].at <= now
 }
 
-// The earliest sign-off of a problem's work that came after it.
+// Whether a crew had worked on a problem's repair by the time of a sign-off.
+spec fn was_worked_on(lot: Lot, problem: Problem, signed_off: Moment) -> Bool {
+  any repair in lot.visits {
+    repair.worked
+      and repair.work == problem.work
+      and (repair.arrived < signed_off or repair.left <= signed_off)
+      and problem.at < repair.left
+  }
+}
+
+// A later sign-off of its work mends a problem, but a notice only mends a failed inspection once a
+// crew has worked on the repair.
+spec fn mends(lot: Lot, sign_off: SignOff, problem: Problem) -> Bool {
+  sign_off.work == problem.work
+    and sign_off.at > problem.at
+    and if problem.kind is :failed_inspection and sign_off.kind is :notice {
+      was_worked_on(lot, problem, sign_off.at)
+    }
+}
+
 spec fn mended_at(lot: Lot, problem: Problem) -> Moment? {
-  later =
-    lot.sign_offs.filter(sign_off => sign_off.work == problem.work and sign_off.at > problem.at)
-  later.min_by(sign_off => sign_off.at)?.at
+  lot.sign_offs
+    .filter(sign_off => mends(lot, sign_off, problem))
+    .min_by(sign_off => sign_off.at)?.at
 }
 
 // Any later sign-off of its work settles damage, but only a pass settles a failed inspection.
@@ -74,12 +107,7 @@ pub spec fn needs_return(
     and if work == problem.work {
       not any sign_off in lot.sign_offs { settles(sign_off, problem) and sign_off.at <= now }
     } else {
-      (any repair in lot.visits {
-        repair.worked
-          and repair.work == problem.work
-          and (repair.arrived < mended or repair.left <= mended)
-          and problem.at < repair.left
-      })
+      was_worked_on(lot, problem, mended)
         and (any visit in lot.visits {
           visit.worked and visit.work == work and visit.arrived < mended
         })
@@ -245,13 +273,8 @@ pub fn Evidence.is_settled(self, id: ProblemId, now: Moment) -> Bool {
 
 // Whether `cover` was in the way of a repair, and hasn't been signed off since.
 fn Evidence.awaits_patch(self, problem: Problem, mended: Moment, cover: Work, now: Moment) -> Bool {
-  was_repaired = @lot.visits.any(visit => {
-    visit.worked
-      and visit.work == problem.work
-      and visit.left > problem.at
-      and not visit.comes_after(mended)
-  })
-
+  was_repaired =
+    @lot.visits.any(visit => is_repair_of(visit, problem) and not visit.comes_after(mended))
   was_in_the_way =
     @lot.visits.any(visit => visit.worked and visit.work == cover and visit.arrived < mended)
   is_restored =

@@ -191,6 +191,26 @@ test "a notice settles damage, but a failed inspection has to pass" {
   expect after_building("9 8 fail pipes;" + repair) == [:rework(0), :rework(0)]
 }
 
+test "a notice mends a failure only if a visit that outlasted the failure had begun" {
+  // The second visit comes after the window, so only an unmended failure explains it.
+  (visit, cause) = each(
+    ("9 6 work pipes", some(0)),
+    ("9 7 work pipes", none),
+    ("9 11 work pipes", none),
+    ("9 12 work pipes", some(0)),
+    ("9 10 trip pipes", some(0)),
+    ("9 10 work wall", some(0)),
+  )
+  expect after_building("9 8 fail pipes; 9 12 done pipes; {visit}; 20 8 work pipes")[1]
+    == :rework(cause)
+}
+
+test "a repair with no check-in leaves a failure unmended until it passes" {
+  expect after_building(
+    "9 8 fail pipes; 10 8 done pipes; 20 8 work wall; 23 8 pass pipes; 24 8 work wall"
+  ) == [:rework(0), :rework(none)]
+}
+
 test "of two problems behind one wall, the one that opened it pays" {
   expect after_building(
     "9 8 fail pipes; 10 8 work wall; 11 8 fail wires;"

@@ -126,9 +126,21 @@ fn Model.settled(self, problem: Problem) -> Moment? {
   @signed_off(problem.work, problem.kind is :failed_inspection).filter(at => at > problem.at).min()
 }
 
+fn Model.mended(self, problem: Problem, now: Moment) -> Moment? {
+  repairs = @working(problem.work).filter(at => problem.at < @visits[at].left)
+  @signed_off(problem.work)
+    .filter(signed => problem.at < signed <= now)
+    .filter(signed => {
+      problem.kind is :damage(_)
+        or @signed_off(problem.work, needs_pass: true).has(signed)
+        or repairs.any(at => @visits[at].arrived < signed or @visits[at].left <= signed)
+    })
+    .min()
+}
+
 fn Model.explains(self, problem: Problem, work: Work, now: Moment) -> Bool {
   if now < problem.at or not @is_over(work, problem.work) { return false }
-  mended = @signed_off(problem.work).filter(at => problem.at < at <= now).min() else return true
+  mended = @mended(problem, now) else return true
   if mended + @window < now { return false }
   if work == problem.work { return not (@settled(problem) is some(at) and at <= now) }
   @working(problem.work)
