@@ -1311,6 +1311,121 @@ test "an early notice finishes work and mends damage, but mends no failure" with
   expect_output("site --csv", pipes_to_trim, sheets, output)
 }
 
+test "reporting damage again with no cause leaves its cost with the crew that did it"
+    with scenarios {
+  var sheets = sheets_of(
+    check_ins: [
+      "1,pipes,Ann,2026-03-02 08:00,2026-03-02 10:00,1,yes",
+      "1,wall,Wal,2026-03-03 08:00,2026-03-03 10:00,1,yes",
+      "1,pipes,Ann,2026-03-05 08:00,2026-03-05 10:00,1,yes",
+    ],
+    completions: ["1,wall,2026-03-03 10:00", "1,pipes,2026-03-05 10:00"],
+  )
+  sheets.damage = """
+    lot,work,found,caused_by,note,crew_at_fault
+    1,pipes,2026-03-04 12:00,wall,screw,Wal
+    1,pipes,2026-03-04 15:00,,still leaking,
+    """
+  output = """
+    Wasted trips and rework cost 200.00, of which the builder bears 0.00
+
+      Crew    Owed  Charged      Net  Absorbed
+      Ann   200.00     0.00   200.00      0.00
+      Wal     0.00   200.00  -200.00      0.00
+
+    Borne by Wal: 200.00
+      lot 1  2026-03-05 08:00  200.00  of  200.00  pipes, Ann: rework (pipes damaged during wall)
+
+    """
+  expect_charges(sheets, output)
+}
+
+test "damage with no cause joins the latest unmended problem, and none that was mended"
+    with scenarios {
+  sheets = sheets_of(
+    check_ins: [
+      "1,pipes,Ann,2026-03-02 08:00,2026-03-02 10:00,1,yes",
+      "1,pipes,Ann,2026-03-04 08:00,2026-03-04 10:00,1,yes",
+      "2,pipes,Ann,2026-03-02 08:00,2026-03-02 10:00,1,yes",
+      "2,wall,Wal,2026-03-03 08:00,2026-03-03 10:00,1,yes",
+      "2,pipes,Ann,2026-03-05 08:00,2026-03-05 10:00,1,yes",
+      "2,pipes,Ann,2026-03-06 08:00,2026-03-06 10:00,1,yes",
+      "3,pipes,Ann,2026-03-02 08:00,2026-03-02 10:00,1,yes",
+      "3,wall,Wal,2026-03-03 08:00,2026-03-03 10:00,1,yes",
+      "3,paint,Pat,2026-03-04 08:00,2026-03-04 10:00,1,yes",
+      "3,trim,Tim,2026-03-05 08:00,2026-03-05 10:00,1,yes",
+      "3,pipes,Ann,2026-03-09 08:00,2026-03-09 10:00,1,yes",
+    ],
+    completions: [
+      "2,wall,2026-03-03 10:00",
+      "2,pipes,2026-03-05 10:00",
+      "2,pipes,2026-03-06 10:00",
+      "3,paint,2026-03-04 10:00",
+      "3,pipes,2026-03-09 10:00",
+    ],
+    inspections: ["1,pipes,2026-03-03 12:00,fail,", "1,pipes,2026-03-04 12:00,pass,"],
+    damage: [
+      "1,pipes,2026-03-03 15:00,,wet floor",
+      "2,pipes,2026-03-04 12:00,wall,screw",
+      "2,pipes,2026-03-05 10:00,,drip",
+      "3,pipes,2026-03-06 11:00,wall,screw",
+      "3,pipes,2026-03-06 12:00,trim,nail",
+      "3,pipes,2026-03-06 13:00,,still leaking",
+    ],
+  )
+  output = """
+    11 visits to 3 lots
+
+      Kind          Visits  Crew hours
+      first work         7       14.00
+      continuation       0        0.00
+      wasted trip        0        0.00
+      rework             4        8.00
+
+    What started the wasted trips and rework
+
+      Cause                      Visits  Crew hours  Idle days  Times
+      pipes damaged                   1        2.00          0      1
+      pipes damaged during trim       1        2.00          0      1
+      pipes damaged during wall       1        2.00          0      2
+      pipes failed inspection         1        2.00          0      1
+
+    Lot 1: first work 1, continuation 0, wasted trip 0, rework 1
+
+      Problem 1: pipes failed inspection -> pipes
+      1 visit, 2.00 crew hours, 0 idle days
+        2026-03-03 12:00          pipes failed inspection
+        2026-03-03 15:00          pipes damaged: wet floor
+        2026-03-04 08:00  2.00 h  pipes, Ann: rework (repair)
+
+    Lot 2: first work 2, continuation 0, wasted trip 0, rework 2
+
+      Problem 1: pipes damaged during wall -> pipes
+      1 visit, 2.00 crew hours, 0 idle days
+        2026-03-04 12:00          pipes damaged during wall: screw
+        2026-03-05 08:00  2.00 h  pipes, Ann: rework (repair)
+
+      Problem 2: pipes damaged -> pipes
+      1 visit, 2.00 crew hours, 0 idle days
+        2026-03-05 10:00          pipes damaged: drip
+        2026-03-06 08:00  2.00 h  pipes, Ann: rework (repair)
+
+    Lot 3: first work 4, continuation 0, wasted trip 0, rework 1
+
+      Problem 1: pipes damaged during wall
+      0 visits, 0.00 crew hours, 0 idle days
+        2026-03-06 11:00    pipes damaged during wall: screw
+
+      Problem 2: pipes damaged during trim -> pipes
+      1 visit, 2.00 crew hours, 0 idle days
+        2026-03-06 12:00          pipes damaged during trim: nail
+        2026-03-06 13:00          pipes damaged: still leaking
+        2026-03-09 08:00  2.00 h  pipes, Ann: rework (repair)
+
+    """
+  expect_output("site", pipes_to_trim, sheets, output)
+}
+
 const example = embed "../example/"
 const readme: [u8] = embed "../README.md"
 
