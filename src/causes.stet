@@ -62,7 +62,7 @@ spec fn was_worked_on(lot: Lot, problem: Problem, signed_off: Moment) -> Bool {
 
 // A later sign-off of its work mends a problem, but a notice only mends a failed inspection once a
 // crew has worked on the repair.
-spec fn mends(lot: Lot, sign_off: SignOff, problem: Problem) -> Bool {
+pub spec fn mends(lot: Lot, sign_off: SignOff, problem: Problem) -> Bool {
   sign_off.work == problem.work
     and sign_off.at > problem.at
     and if problem.kind is :failed_inspection and sign_off.kind is :notice {

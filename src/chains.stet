@@ -1,5 +1,5 @@
 // Follows problems back to the one that started them, and charges each visit to that.
-import ./causes { Evidence, settles, was_reported }
+import ./causes { Evidence, mends, settles, was_reported }
 import ./findings { Finding }
 import ./lots { Lot, Problem, ProblemId }
 import ./plan { Work }
@@ -49,24 +49,27 @@ spec fn repeats(lot: Lot, earlier: Problem, failure: Problem) -> Bool {
     and not any pass in lot.sign_offs { settles(pass, earlier) and pass.at <= failure.at }
 }
 
-// Whether `failure` is of work with damage that was reported before it, and wasn't yet mended.
-spec fn fails_on(lot: Lot, damage: Problem, failure: Problem) -> Bool {
-  damage.work == failure.work
-    and damage.kind is :damage(_)
-    and failure.kind is :failed_inspection
-    and damage.at < failure.at
-    and not any sign_off in lot.sign_offs {
-      settles(sign_off, damage) and sign_off.at <= failure.at
+// Whether `problem` is more news of one that was reported before it, and wasn't yet mended. A
+// failure can be news of damage, and damage with no cause can be news of any problem.
+spec fn is_news_of(lot: Lot, earlier: Problem, problem: Problem) -> Bool {
+  earlier.work == problem.work
+    and earlier.at < problem.at
+    and not (any sign_off in lot.sign_offs {
+      mends(lot, sign_off, earlier) and sign_off.at <= problem.at
+    })
+    and match problem.kind {
+      :failed_inspection => earlier.kind is :damage(_)
+      :damage(culprit) => culprit is none
     }
 }
 
 // Whether the records give a reason to blame `problem` on the one at `parent`. It may repeat a
-// failed inspection, or fail on unmended damage. Or the parent brought a crew back beforehand, for
-// the work that then failed or did the damage.
+// failed inspection, or be news of an unmended problem. Or the parent brought a crew back
+// beforehand, for the work that then failed or did the damage.
 spec fn could_lead_to(lot: Lot, judged: [Finding], parent: Int, problem: Problem) -> Bool {
   opaque
   earlier = lot.problems.get(parent) else return false
-  repeats(lot, earlier, problem) or fails_on(lot, earlier, problem) or any finding in judged {
+  repeats(lot, earlier, problem) or is_news_of(lot, earlier, problem) or any finding in judged {
     finding.visit.worked
       and finding.visit.arrived < problem.at
       and finding.verdict.cause() is some(cause)
@@ -87,15 +90,15 @@ pub spec fn is_well_linked(lot: Lot, judged: [Finding], chain: Chain) -> Bool {
   }
 }
 
-// Whether the problem at `id` repeats a failure, or fails on unmended damage.
+// Whether the problem at `id` repeats a failure, or is news of an unmended problem.
 spec fn was_foreseeable(lot: Lot, id: Size) -> Bool {
   problem = lot.problems.get(id) else return false
   (any before in 0..id { repeats(lot, lot.problems[before], problem) })
-    or any damage in lot.problems { fails_on(lot, damage, problem) }
+    or any damage in lot.problems { is_news_of(lot, damage, problem) }
 }
 
 // Whether the problem at `parent` is a failure that the one at `id` repeats, or if there's none,
-// the latest damage that it fails on.
+// the latest problem that it's news of.
 spec fn foretold(lot: Lot, parent: Int, id: Size) -> Bool {
   opaque
   earlier = lot.problems.get(parent) else return false
@@ -104,13 +107,13 @@ spec fn foretold(lot: Lot, parent: Int, id: Size) -> Bool {
     return repeats(lot, earlier, problem)
   }
 
-  fails_on(lot, earlier, problem) and every later in parent + 1..lot.problems.size {
-    not fails_on(lot, lot.problems[later], problem)
+  is_news_of(lot, earlier, problem) and every later in parent + 1..lot.problems.size {
+    not is_news_of(lot, lot.problems[later], problem)
   }
 }
 
-// Work that was already known to be faulty starts no new chain by failing an inspection. The
-// failure is in the chain of the problem that foretold it.
+// Work that was already known to be faulty starts no new chain by failing an inspection, or by a
+// report with no cause. That's in the chain of the problem that foretold it.
 pub spec fn keeps_known_faults(lot: Lot, chain: Chain) -> Bool {
   not was_foreseeable(lot, chain.origin) and every id in chain.follow_ons {
     if was_foreseeable(lot, id) {

@@ -245,7 +245,14 @@ fn Model.origin(self, id: ProblemId) -> ProblemId {
 
 fn Model.parent(self, id: ProblemId) -> ProblemId? {
   problem = @problems[id]
-  if problem.kind is :damage(culprit) { return (try @last_repair(try culprit, problem.at)).1 }
+  if problem.kind is :damage(some(culprit)) { return (try @last_repair(culprit, problem.at)).1 }
+
+  unmended = positions(@problems.size).filter(report => {
+    other = @problems[report]
+    other.work == problem.work and other.at < problem.at and @mended(other, problem.at) is none
+  })
+
+  if problem.kind is :damage(none) { return unmended.max() }
 
   repeated = positions(id).find_where(before => {
     other = @problems[before]
@@ -256,15 +263,8 @@ fn Model.parent(self, id: ProblemId) -> ProblemId? {
 
   if repeated is some(first) { return first }
 
-  unmended = positions(@problems.size).filter(report => {
-    other = @problems[report]
-    other.work == problem.work
-      and other.kind is :damage(_)
-      and other.at < problem.at
-      and not @signed_off(other.work).any(at => other.at < at <= problem.at)
-  })
-
-  if unmended.max() is some(latest) { return latest }
+  damage = unmended.filter(report => @problems[report].kind is :damage(_))
+  if damage.max() is some(latest) { return latest }
 
   passed = try @signed_off(problem.work, needs_pass: true).filter(at => at <= problem.at).max()
   (began, cause) = try @last_repair(problem.work, problem.at)
