@@ -73,6 +73,8 @@ A repeated failure, damage done during a repair, and work that had passed but fa
 
 A failed inspection also joins the chain of damage to that same work, if the damage was reported strictly earlier and wasn't yet mended. Damage that's mended at the very time of the inspection counts as mended, and of several reports it's the latest. A repeated failure joins the earlier failure's chain first, and unmended damage comes ahead of a repair to work that had passed. The limit is that an unrelated failure can join the damage's chain.
 
+Damage with a blank `caused_by`, such as a report of "still leaking", joins the chain of the latest problem with that same work, failure or damage, that was reported strictly earlier and wasn't yet mended. One that's mended at the very time of the report counts as mended. A report that gives a cause doesn't join this way. The limit is that unrelated damage can join a chain.
+
 A chain's idle days are the weekdays between the days of its first and last records on which no crew worked on the lot. Its records are its problems, its visits, the pass that follows a failed inspection, and the sign-off that mends damage.
 
 ## Back-charges
@@ -134,8 +136,9 @@ Proved of its visits:
 
 Proved of its chains:
 - Every problem is in exactly one chain, and a chain has just the visits that its own problems caused.
-- A problem only joins a chain if it repeats one of that chain's failed inspections, if it's a failure of work with that chain's damage still unmended, or if the chain had brought a crew back for the work that then failed or did the damage.
+- A problem only joins a chain if it repeats one of that chain's failed inspections, if it's a failure of work with that chain's damage still unmended, if it's damage with no cause to work with one of that chain's problems still unmended, or if the chain had brought a crew back for the work that then failed or did the damage.
 - A failed inspection that repeats another is in that one's chain. Any other, if its work had earlier damage that wasn't yet mended, is in the chain of the latest such report.
+- Damage with no cause, if its work had an earlier problem that wasn't yet mended, is in the chain of the latest such problem.
 - No visit is charged to two original problems, or twice to one, and the problems' hours add up to the hours of the visits that have a cause.
 - A chain has only wasted trips and rework, and none that began before its direct cause or the original problem was reported.
 - A chain's idle days are exactly the weekdays between its first and last records on which no crew worked, apart from those inside an earlier chain. So none is charged twice or missed.

@@ -239,8 +239,9 @@ fn parent_of(evidence: Evidence, judged: [Finding], id: ProblemId) -> ProblemId?
   problem = evidence.lot.problems[id]
   match problem.kind {
     :failed_inspection => parent_of_failure(evidence, judged, id)
-    :damage(culprit) =>
-      (try recent_visit(evidence, judged, try culprit, problem.at)).verdict.cause()
+    :damage(some(culprit)) =>
+      (try recent_visit(evidence, judged, culprit, problem.at)).verdict.cause()
+    :damage(none) => latest_unmended(evidence, id)
   }
 }
 
@@ -264,6 +265,18 @@ fn parent_of_failure(evidence: Evidence, judged: [Finding], id: ProblemId) -> Pr
   )
   latest = try recent_visit(evidence, judged, problem.work, problem.at)
   if latest.visit.arrived >= pass.at { latest.verdict.cause() } else { none }
+}
+
+// The latest problem with the same work that was reported before this one, and wasn't yet mended.
+fn latest_unmended(evidence: Evidence, id: ProblemId) -> ProblemId? {
+  problem = evidence.lot.problems[id]
+  for before in reverse 0..id {
+    other = evidence.lot.problems[before]
+    is_mended = evidence.mended[before] is some(mended) and mended <= problem.at
+    if other.work == problem.work and other.at < problem.at and not is_mended { return before }
+  }
+
+  none
 }
 
 // The last working visit for `work` that began before `now`, unless it's older than the window.

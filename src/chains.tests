@@ -56,7 +56,7 @@ test "a failure doesn't join damage that's mended or reported at its own time, o
 }
 
 test "a repeated failure joins the earlier one, ahead of unmended damage" {
-  expect chains_after("9 8 fail pipes; 10 8 damage pipes; 11 8 fail pipes")
+  expect chains_after("9 8 fail pipes; 10 8 damage pipes wall; 11 8 fail pipes")
     == ["[0, 2] []", "[1] []"]
 }
 
@@ -64,4 +64,26 @@ test "unmended damage comes ahead of rework on work that had passed" {
   expect chains_after(
     "6 8 pass wall; 9 8 damage pipes; 10 8 work wall; 10 12 damage wall; 11 8 fail wall"
   ) == ["[0] [10]", "[1, 2] []"]
+}
+
+test "damage with no cause joins an unmended problem with the same work, however old" {
+  problem = each("2 12 damage pipes wall", "9 8 fail pipes", "9 8 fail pipes; 10 8 done pipes")
+  expect chains_after("{problem}; 11 8 damage pipes; 12 8 work pipes") == ["[0, 1] [12]"]
+}
+
+test "damage with no cause passes over a later problem that's mended, or has its own time" {
+  (other, chains) = each(
+    ("10 8 damage pipes wall; 10 9 done pipes", "[0, 2] [], [1] []"),
+    ("11 8 damage pipes wall", "[0, 1] [], [2] []"),
+  )
+  expect chains_after("9 8 fail pipes; {other}; 11 8 damage pipes").join(", ") == chains
+}
+
+test "damage with no cause joins no problem that's mended, has its own time or is with other work" {
+  problem = each("9 8 fail pipes; 11 8 pass pipes", "11 8 fail pipes", "9 8 damage wall")
+  expect chains_after("{problem}; 11 8 damage pipes") == ["[0] []", "[1] []"]
+
+  // This failure has yet to pass, but it's mended.
+  expect chains_after("9 8 fail pipes; 10 8 work pipes; 10 12 done pipes; 11 8 damage pipes")
+    == ["[0] [10]", "[1] []"]
 }
