@@ -1426,6 +1426,84 @@ test "damage with no cause joins the latest unmended problem, and none that was 
   expect_output("site", pipes_to_trim, sheets, output)
 }
 
+test "a pipe repair that opened no wall doesn't pay to repaint another crew's hole" with scenarios {
+  sheets = sheets_of(
+    check_ins: [
+      "1,pipes,Ann,2026-03-02 08:00,2026-03-02 10:00,1,yes",
+      "1,wall,Wal,2026-03-03 08:00,2026-03-03 10:00,1,yes",
+      "1,paint,Pat,2026-03-04 08:00,2026-03-04 10:00,1,yes",
+      "1,trim,Tim,2026-03-05 08:00,2026-03-05 10:00,1,yes",
+      "1,wall,Wal,2026-03-09 08:00,2026-03-09 10:00,1,yes",
+      "1,pipes,Ann,2026-03-10 08:00,2026-03-10 10:00,1,yes",
+      "1,paint,Pat,2026-03-11 08:00,2026-03-11 10:00,1,yes",
+    ],
+    completions: [
+      "1,paint,2026-03-04 10:00",
+      "1,wall,2026-03-09 10:00",
+      "1,pipes,2026-03-10 10:00",
+    ],
+    inspections: ["1,pipes,2026-03-09 12:00,fail,", "1,pipes,2026-03-10 12:00,pass,"],
+    damage: ["1,wall,2026-03-06 12:00,trim,"],
+  )
+  output = """
+    Wasted trips and rework cost 600.00, of which the builder bears 0.00
+
+      Crew    Owed  Charged      Net  Absorbed
+      Ann     0.00     0.00     0.00    200.00
+      Pat   200.00     0.00   200.00      0.00
+      Tim     0.00   400.00  -400.00      0.00
+      Wal   200.00     0.00   200.00      0.00
+
+    Borne by Ann: 200.00
+      lot 1  2026-03-10 08:00  200.00  of  200.00  pipes, Ann: rework (pipes failed inspection)
+
+    Borne by Tim: 400.00
+      lot 1  2026-03-09 08:00  200.00  of  200.00  wall, Wal: rework (wall damaged during trim)
+      lot 1  2026-03-11 08:00  200.00  of  200.00  paint, Pat: rework (wall damaged during trim)
+
+    """
+  expect_charges(sheets, output)
+}
+
+test "a pipe repair that opened the wall again pays for the repainting" with scenarios {
+  sheets = sheets_of(
+    check_ins: [
+      "1,pipes,Ann,2026-03-02 08:00,2026-03-02 10:00,1,yes",
+      "1,wall,Wal,2026-03-03 08:00,2026-03-03 10:00,1,yes",
+      "1,paint,Pat,2026-03-04 08:00,2026-03-04 10:00,1,yes",
+      "1,trim,Tim,2026-03-05 08:00,2026-03-05 10:00,1,yes",
+      "1,wall,Wal,2026-03-09 08:00,2026-03-09 10:00,1,yes",
+      "1,wall,Wal,2026-03-10 08:00,2026-03-10 10:00,1,yes",
+      "1,pipes,Ann,2026-03-11 08:00,2026-03-11 10:00,1,yes",
+      "1,wall,Wal,2026-03-12 08:00,2026-03-12 10:00,1,yes",
+      "1,paint,Pat,2026-03-13 08:00,2026-03-13 10:00,1,yes",
+    ],
+    completions: ["1,paint,2026-03-04 10:00", "1,wall,2026-03-09 10:00", "1,wall,2026-03-12 10:00"],
+    inspections: ["1,pipes,2026-03-09 12:00,fail,", "1,pipes,2026-03-11 12:00,pass,"],
+    damage: ["1,wall,2026-03-06 12:00,trim,"],
+  )
+  output = """
+    Wasted trips and rework cost 1000.00, of which the builder bears 0.00
+
+      Crew    Owed  Charged      Net  Absorbed
+      Ann     0.00   600.00  -600.00    200.00
+      Pat   200.00     0.00   200.00      0.00
+      Tim     0.00   200.00  -200.00      0.00
+      Wal   600.00     0.00   600.00      0.00
+
+    Borne by Ann: 800.00
+      lot 1  2026-03-10 08:00  200.00  of  200.00  wall, Wal: rework (pipes failed inspection)
+      lot 1  2026-03-11 08:00  200.00  of  200.00  pipes, Ann: rework (pipes failed inspection)
+      lot 1  2026-03-12 08:00  200.00  of  200.00  wall, Wal: rework (pipes failed inspection)
+      lot 1  2026-03-13 08:00  200.00  of  200.00  paint, Pat: rework (pipes failed inspection)
+
+    Borne by Tim: 200.00
+      lot 1  2026-03-09 08:00  200.00  of  200.00  wall, Wal: rework (wall damaged during trim)
+
+    """
+  expect_charges(sheets, output)
+}
+
 const example = embed "../example/"
 const readme: [u8] = embed "../README.md"
 
