@@ -99,7 +99,7 @@ pub spec fn needs_return(
   now: Moment,
 ) -> Bool {
   opaque
-  is_cover = plan.stages.get(work) is some(stage) and stage.buried.has(problem.work)
+  is_cover = covers(plan, work, problem.work)
   if now < problem.at or not (work == problem.work or is_cover) { return false }
   mended = mended_at(lot, problem) else return true
   if now < mended { return true }
@@ -153,6 +153,43 @@ pub fn Evidence.explains(self, visit: Visit) -> Bool {
   false
 }
 
+spec fn covers(plan: Plan, upper: Work, lower: Work) -> Bool {
+  plan.stages.get(upper) is some(stage) and stage.buried.has(lower)
+}
+
+// Whether the problem at `id` is a bystander to a return to `work`. It's with other work, and has
+// had neither `work` nor a layer between them opened, while a problem above it explains the return.
+pub spec fn is_bystander(
+  plan: Plan,
+  lot: Lot,
+  window: Duration,
+  earlier: [Finding],
+  id: Int,
+  work: Work,
+  now: Moment,
+) -> Bool {
+  opaque
+  problem = lot.problems.get(id) else return false
+  problem.work != work
+    and not was_opened_for(plan, lot, earlier, id, work)
+    and any other in lot.problems {
+      other.work != problem.work
+        and covers(plan, other.work, problem.work)
+        and needs_return(plan, lot, window, other, work, now)
+    }
+}
+
+spec fn was_opened_for(plan: Plan, lot: Lot, earlier: [Finding], id: Int, cover: Work) -> Bool {
+  problem = lot.problems.get(id) else return false
+  any finding in earlier {
+    layer = finding.visit.work
+    finding.verdict is :rework(some(cause))
+      and cause == id
+      and layer != problem.work
+      and (layer == cover or covers(plan, cover, layer))
+  }
+}
+
 // The one problem that best explains an unplanned return to `work`. A problem with that work itself
 // comes first, then one for which the covering has already been opened, and then the latest.
 pub fn Evidence.cause_of_return(self, earlier: [Finding], work: Work, now: Moment) -> ProblemId? {
@@ -160,6 +197,10 @@ pub fn Evidence.cause_of_return(self, earlier: [Finding], work: Work, now: Momen
     was_reported(@lot, id, now) and needs_return(@plan, @lot, @window, @lot.problems[id], work, now)
   } else {
     not any problem in @lot.problems { needs_return(@plan, @lot, @window, problem, work, now) }
+  }
+
+  claim if result is some(id) {
+    not is_bystander(@plan, @lot, @window, earlier, id, work, now)
   }
 
   suspects = @suspects(work, now)

@@ -17,6 +17,7 @@ pub fn judge_visits(evidence: Evidence) -> List<Finding> {
   claim rules.plans_in_order(plan, lot, window, result)
   claim rules.sorts_extra_visits(plan, lot, window, result)
   claim rules.hides_no_redo(lot, result)
+  claim rules.spares_bystanders(plan, lot, window, result)
   claim rules.awaits_planned_visits(plan, lot, result)
   claim every at, finding in result {
     rules.is_fair_on_timing(plan, lot, result[..at], finding.visit, finding.verdict)

@@ -184,7 +184,10 @@ fn Model.payer(self, suspects: [ProblemId], work: Work) -> ProblemId? {
   suspects.max_by(id => {
     faulty = @problems[id].work
     has_opened = @reworked_for(id).any(layer => layer != faulty and @is_over(work, layer))
-    (faulty == work, has_opened, id)
+    is_covered = suspects.any(
+      other => @problems[other].work != faulty and @is_over(@problems[other].work, faulty)
+    )
+    (faulty == work, has_opened, has_opened or not is_covered, id)
   })
 }
 

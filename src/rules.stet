@@ -1,5 +1,5 @@
 // The rules that a lot's verdicts have to keep. Only claims use these.
-import ./causes { holds_up, is_explained, needs_return, was_reported }
+import ./causes { holds_up, is_bystander, is_explained, needs_return, was_reported }
 import ./findings { Finding, Verdict }
 import ./lots { Lot, Visit }
 import ./plan { Plan }
@@ -76,6 +76,16 @@ pub spec fn is_fair_on_blame(
           needs_return(plan, lot, window, lot.problems[id], needed, visit.arrived)
         }))
     else => true
+  }
+}
+
+// A problem that opened no covering isn't charged for redoing one that a problem above it explains.
+pub spec fn spares_bystanders(plan: Plan, lot: Lot, window: Duration, judged: [Finding]) -> Bool {
+  every at, finding in judged {
+    visit = finding.visit
+    if finding.verdict is :rework(some(id)) {
+      not is_bystander(plan, lot, window, judged[..at], id, visit.work, visit.arrived)
+    }
   }
 }
 
