@@ -37,7 +37,7 @@
 - A mended problem explains a covering layer only if a crew worked on the repair, and the layer was begun before it was mended, even if that was after the repair.
 - When two problems need the same visit, one of them takes all of its hours. They aren't split.
 - Problems with the same time are taken in the order of their work in plan.csv, which can decide who pays. So are check-ins with the same arrival and check-out, and then by the crew's name.
-- If several problems could explain a return, one with that work itself pays, or else one for which the covering was already opened, or else any. Among equals it's the latest.
+- A covering was opened for a problem if that problem has been charged for rework on it, or on a layer between the two. Repairing the faulty work itself opens nothing.
 - A planned day is still to come, so that a trip isn't "already finished", even if the records end before it.
 - A problem is charged for a trip that it called for only once the work has had as many days of work as its plan gives, repairs included. One that held a trip up is charged either way.
 - A problem holds work up while it explains a return to that work, if it's with the work itself or has had it redone. One with the work itself comes first, and among equals the latest.

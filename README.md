@@ -69,6 +69,8 @@ A problem is a failed inspection or a damage report. It explains returns to the 
 
 Damage is *mended* by any later sign-off of its work. A failed inspection is always mended by a later pass. A notice mends it only if some working visit to that work left after the failure, and either arrived before the notice or had left by then. An earlier notice still makes the work finished. The limits are that a repair with no check-in leaves the failure unmended until it passes, and that a crew that was still at work when the inspection failed counts as repairing it.
 
+If several problems explain a return, the latest with that work itself pays, or else the latest for which the covering was already opened. If there's neither, each is passed over if its work is covered, through any number of layers, by another one's work, and the latest of the rest pays. So repainting goes to damage to the wall, and not to pipes that were repaired without opening it. The limit is that an opening only counts if it's recorded as rework on the covering.
+
 A repeated failure, damage done during a repair, and work that had passed but fails after a repair all join the original problem's chain. Extra visits that no problem explains are listed separately.
 
 A failed inspection also joins the chain of damage to that same work, if the damage was reported strictly earlier and wasn't yet mended. Damage that's mended at the very time of the inspection counts as mended, and of several reports it's the latest. A repeated failure joins the earlier failure's chain first, and unmended damage comes ahead of a repair to work that had passed. The limit is that an unrelated failure can join the damage's chain.
@@ -118,7 +120,7 @@ The rules have three limits:
 ## What's proved and what's tested
 The proofs start once the files and options have been read, and stop before anything is printed. They don't rule out a crash. Two gaps apply to several of the rules below:
 - A crew's joined check-ins are one visit, timed by the first arrival. So afternoon work can count as coming before a sign-off or a problem at noon.
-- If several problems could be charged for a visit, the choice among them is only tested, though it can decide which crews pay.
+- If several problems could be charged for a visit, the choice among them is only tested, apart from the rule below about a problem that opened nothing. It can decide which crews pay.
 
 Proved of a lot's records:
 - If two different check-ins overlap, an overlap is found, and any that's found is real. No stay longer than 24 hours is accepted.
@@ -128,6 +130,7 @@ Proved of its visits:
 - Every visit gets one verdict, and it's a wasted trip exactly when no work was done.
 - Work has exactly as many planned days as its plan gives, or all its days of work if it had fewer, and they're chosen in the order above. No visit in one is rework, or is charged to a problem, however many crews came.
 - A working visit beyond the plan is charged exactly when a problem explains it, and then to one that does. If none does, it's rework exactly when its work had a sign-off at or before its arrival. `needs_return` in src/causes.stet says what "explains" means, from the records and the plan.
+- A problem that has opened nothing isn't charged for rework on a covering if another problem, whose work covers its own, explains that visit.
 - A notice that comes before any work on a failure's repair makes no difference to which visits that failure explains.
 - Once work has been signed off, every later working visit to it is planned or rework.
 - A wasted trip is called premature exactly when the records show required work unfinished on arrival. It's said to be waiting for all of that work, and for no other.

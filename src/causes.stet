@@ -191,7 +191,8 @@ spec fn was_opened_for(plan: Plan, lot: Lot, earlier: [Finding], id: Int, cover:
 }
 
 // The one problem that best explains an unplanned return to `work`. A problem with that work itself
-// comes first, then one for which the covering has already been opened, and then the latest.
+// comes first, then one for which the covering has already been opened, and then one whose work
+// isn't covered by another's. Among equals it's the latest.
 pub fn Evidence.cause_of_return(self, earlier: [Finding], work: Work, now: Moment) -> ProblemId? {
   claim if result is some(id) {
     was_reported(@lot, id, now) and needs_return(@plan, @lot, @window, @lot.problems[id], work, now)
@@ -207,7 +208,29 @@ pub fn Evidence.cause_of_return(self, earlier: [Finding], work: Work, now: Momen
   if suspects.size <= 1 { return suspects.first() }
   if suspects.last_where(id => @lot.problems[id].work == work) is some(own) { return own }
   has_opened = @problems_that_opened(earlier, work)
-  suspects.last_where(id => has_opened[id]) else suspects.last()
+  suspects.last_where(id => has_opened[id]) else @latest_uncovered(suspects)
+}
+
+// The latest of these problems whose work isn't covered by another one's.
+fn Evidence.latest_uncovered(self, suspects: [ProblemId]) -> ProblemId {
+  claim suspects.has(result)
+  claim every id in suspects {
+    not covers(@plan, @lot.problems[id].work, @lot.problems[result].work)
+  }
+
+  var is_covered = List.filled(@plan.stages.size, false)
+  for done, id in suspects {
+    invariant every seen in suspects[..done] {
+      every layer, is_marked in is_covered {
+        if covers(@plan, @lot.problems[seen].work, layer) { is_marked }
+      }
+    }
+
+    for layer in @plan.stages[@lot.problems[id].work].buried { is_covered[layer] = true }
+  }
+
+  suspects.last_where(id => not is_covered[@lot.problems[id].work])
+    else panic("a plan's layers never go in a circle")
 }
 
 spec fn was_redone_for(earlier: [Finding], id: Int, work: Work) -> Bool {
@@ -325,8 +348,16 @@ fn Evidence.awaits_patch(self, problem: Problem, mended: Moment, cover: Work, no
 
 // For each problem, whether it has already caused rework on `cover`, or on a layer between the two.
 fn Evidence.problems_that_opened(self, earlier: [Finding], cover: Work) -> List<Bool> {
+  claim every id, is_marked in result {
+    is_marked == was_opened_for(@plan, @lot, earlier, id, cover)
+  }
+
   var has_opened = List.filled(@lot.problems.size, false)
-  for finding in earlier {
+  for done, finding in earlier {
+    invariant every id, is_marked in has_opened {
+      is_marked == was_opened_for(@plan, @lot, earlier[..done], id, cover)
+    }
+
     :rework(some(id)) = finding.verdict else continue
     layer = finding.visit.work
     if layer != @lot.problems[id].work and @plan.is_disturbed_by(cover, layer) {

@@ -220,6 +220,23 @@ test "of two problems behind one wall, the one that opened it pays" {
   expect after_building("9 8 damage wall; 9 9 fail pipes; 10 8 work wall") == [:rework(0)]
 }
 
+test "of problems that opened nothing, the latest that isn't beneath another pays" {
+  beneath = "9 8 fail wires; 9 9 damage wall taps; 9 10 damage wall paint; 9 11 fail pipes;"
+  expect after_building(beneath + "10 8 work paint") == [:rework(2)]
+
+  // The same goes for a trip that they called for.
+  mended = "9 12 work wall; 9 14 done wall; 9 14 done wires; 9 14 done pipes;"
+  expect after_building(beneath + mended + "10 8 trip paint")[1] == :wasted_trip(:other, 2)
+}
+
+test "a problem is passed over through any number of layers" {
+  plan =
+    Plan.read("work,visits,after,covers\npipes,1,,\nfoam,1,,pipes\nwall,1,,foam\npaint,1,,wall")
+  sheets = diary.sheets("2 8 work paint; 9 8 damage wall; 9 9 fail pipes; 10 8 work paint")
+  lots = records.read_lots(plan, sheets)
+  expect judge_visits(Evidence(plan, lots[0], 5 * 24h))[1].verdict == :rework(0)
+}
+
 test "a wasted trip is charged to the problem that held it up or called for it" {
   expect verdicts(roughed_in + "3 8 fail pipes; 4 8 trip wall")
     == [:wasted_trip(:premature([pipes]), 0)]
