@@ -1504,6 +1504,44 @@ test "a pipe repair that opened the wall again pays for the repainting" with sce
   expect_charges(sheets, output)
 }
 
+test "a capital letter in a note doesn't change who pays" with scenarios {
+  var sheets = sheets_of(check_ins: [
+    "1,pipes,Ann,2026-03-02 08:00,2026-03-02 10:00,1,yes",
+    "1,wall,Wal,2026-03-03 08:00,2026-03-03 10:00,1,yes",
+    "1,wall,Bob,2026-03-03 08:00,2026-03-03 10:00,1,yes",
+    "1,pipes,Ann,2026-03-05 08:00,2026-03-05 10:00,1,yes",
+    "2,pipes,Ann,2026-03-02 08:00,2026-03-02 10:00,1,yes",
+    "2,pipes,Bob,2026-03-02 08:00,2026-03-02 10:00,1,yes",
+    "2,pipes,Ann,2026-03-06 08:00,2026-03-06 10:00,1,yes",
+  ])
+  sheets.inspections = """
+    lot,work,inspected,result,note,crew_at_fault
+    2,pipes,2026-03-05 12:00,fail,Leak,
+    2,pipes,2026-03-05 12:00,fail,leak,Bob
+    """
+  sheets.damage = """
+    lot,work,found,caused_by,note,crew_at_fault
+    1,pipes,2026-03-04 12:00,wall,nail in bath,Bob
+    1,pipes,2026-03-04 12:00,wall,Screw in kitchen,Wal
+    """
+  output = """
+    Wasted trips and rework cost 400.00, of which the builder bears 0.00
+
+      Crew    Owed  Charged      Net  Absorbed
+      Ann   400.00     0.00   400.00      0.00
+      Bob     0.00   200.00  -200.00      0.00
+      Wal     0.00   200.00  -200.00      0.00
+
+    Borne by Bob: 200.00
+      lot 2  2026-03-06 08:00  200.00  of  200.00  pipes, Ann: rework (pipes failed inspection)
+
+    Borne by Wal: 200.00
+      lot 1  2026-03-05 08:00  200.00  of  200.00  pipes, Ann: rework (pipes damaged during wall)
+
+    """
+  expect_charges(sheets, output)
+}
+
 const example = embed "../example/"
 const readme: [u8] = embed "../README.md"
 
