@@ -24,8 +24,24 @@ pub fn draw(seed: u64, records: Size, lot_count: Size = 1) -> History {
   }
 
   window_days = [0, 1, 3, 30][rng.below(4)]
-  for edit lot in lots { lot.named_crews = draw_names(edit rng, lot) }
+  for edit lot in lots {
+    lot.problems = draw_notes(edit rng, lot.problems)
+    lot.named_crews = draw_names(edit rng, lot)
+  }
+
   History { trades, window_days, lots }
+}
+
+// Some problems are reported twice at the same time, with the same note or another.
+fn draw_notes(edit rng: Rng, problems: [Problem]) -> List<Problem> {
+  var noted = List<Problem>()
+  for problem in problems {
+    for _ in 0..[1, 1, 1, 2][rng.below(4)] {
+      noted.push(Problem { ..problem, note: ["", "leak", "nail", "screw"][rng.below(4)] })
+    }
+  }
+
+  noted
 }
 
 // Some problems name one of the lot's crews, which may not have done the work at fault.
@@ -111,8 +127,8 @@ pub fn History.sheets(self) -> Sheets {
   var files = Sheets {
     check_ins: "lot,work,arrived,left,crew,workers,worked\n",
     completions: "lot,work,finished\n",
-    inspections: "lot,work,inspected,result,crew_at_fault\n",
-    damage: "lot,work,found,caused_by,crew_at_fault\n",
+    inspections: "lot,work,inspected,result,note,crew_at_fault\n",
+    damage: "lot,work,found,caused_by,note,crew_at_fault\n",
   }
 
   for lot in @lots {
@@ -128,17 +144,17 @@ pub fn History.sheets(self) -> Sheets {
       start = row_start(lot, sign_off.work, sign_off.at)
       match sign_off.kind {
         :notice => files.completions.add("{start}\n")
-        :passed_inspection => files.inspections.add("{start},pass,\n")
+        :passed_inspection => files.inspections.add("{start},pass,,\n")
       }
     }
 
     for problem in lot.problems {
       start = row_start(lot, problem.work, problem.at)
-      named = lot.named_crews.get(problem) else ""
+      end = "{problem.note},{lot.named_crews.get(problem) else ""}"
       match problem.kind {
-        :failed_inspection => files.inspections.add("{start},fail,{named}\n")
-        :damage(none) => files.damage.add("{start},,{named}\n")
-        :damage(some(culprit)) => files.damage.add("{start},w{culprit},{named}\n")
+        :failed_inspection => files.inspections.add("{start},fail,{end}\n")
+        :damage(none) => files.damage.add("{start},,{end}\n")
+        :damage(some(culprit)) => files.damage.add("{start},w{culprit},{end}\n")
       }
     }
   }

@@ -66,7 +66,7 @@ fn Model.new(drawn: History) -> Model {
     sign_offs: rows.sign_offs,
     problems: Set.of(rows.problems).keys().sorted_by(problem => {
       culprit = if problem.kind is :damage(some(work)) { Int(work) } else { -1 }
-      (problem.at, problem.work, problem.kind is :damage(_), culprit)
+      (problem.at, problem.work, problem.kind is :damage(_), culprit, problem.note.lower_ascii())
     }),
     named_crews: rows.named_crews,
   }
