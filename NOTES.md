@@ -18,6 +18,7 @@
 12. Naming a crew changes no verdict, chain or cost, only who bears the cost.
 13. A name changes no share outside its own chain.
 14. A notice sent after a failed inspection, but before any work on its repair, never changes which working visits that failure explains.
+15. The case of a note never changes a verdict, a chain or a share.
 
 ## Other rules
 - One plan serves every lot.
@@ -52,4 +53,3 @@
 - The largest amount is 92233720368547758.07. That holds for a rate, a visit's cost and the total, but `--charges --csv` has no total to refuse.
 - A crew whose earlier visits to the work at fault had no length bears nothing, unless it's named in `crew_at_fault`. A joined visit that arrived before the problem counts in full, even its check-ins that came after.
 - A name in `crew_at_fault` is no typing mistake if any check-in has it, on any lot, worked or not. Names on later problems in a chain, and on lots that `--lot` leaves out, are checked too.
-- Rows with different notes are different problems, so they may name different crews. If nothing else tells them apart, the one whose note sorts first is the earlier.

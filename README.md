@@ -38,6 +38,8 @@ Give each of a trade's stages its own row in the plan, such as rough plumbing an
 
 `crew_at_fault` is blank, or names the one crew that should bear a problem's cost (see "Back-charges"). It matches whatever its case, and the crew keeps its spelling from the check-ins. On a passed inspection it's ignored. Anywhere else, a name that's nowhere in the check-ins is a mistake, with or without `--charges`. Rows that are the same apart from this column are one problem: a name beats a blank, and two different names are a mistake at the later line.
 
+Notes match and sort whatever their case, as crews' names do. So rows whose notes differ only in case can be one problem, and its note is printed as the first of those rows spells it. Rows with different notes are different problems, and may name different crews. The limit is that wording can still decide who pays: if nothing else tells two problems apart, the one whose note sorts first is the earlier.
+
 Two kinds of check-in are refused as mistakes, whether the crew worked or not:
 - Two with the same lot, work and crew, where each arrives before the other leaves. Leaving at noon and arriving at noon is fine. So two teams from one firm need different crew names.
 - A stay longer than 24 hours. Exactly 24 is fine.
@@ -161,7 +163,7 @@ These are only tested:
 - Reading `crew_at_fault`, merging a problem's rows and reporting a name that's set aside, by examples. On random records, taking a name out of the files has to change no verdict, chain or cost, and no share outside its chain.
 - Which work covers or waits for which, which check-ins are joined, each visit's times, just when a problem is charged for a trip that it called for, that no "already finished" is missed, and just when a repair links two problems. The tests compare these with a plain model (src/model.tests), on random plans and records.
 - Which crews get the cents left over, that no crew's share is left out or given twice, and the order of a visit's shares, against the same model. Reading rates.csv, and refusing a total that's too large, by examples.
-- That outside plan.csv the order and case of the rows change only how names are spelled. That test has no notes, and a note's case can change who pays: see the bug in REVIEWS.md.
+- That outside plan.csv the order and case of the rows change only how names and notes are spelled.
 - That later days' records change a verdict only through the choice of planned days.
 - That giving each working crew a helper crew, with the same times, changes none of the other verdicts.
 - All that's printed. On random records, the summary, the stories, the timelines and `--csv` are read back, and have to agree on visits, hours, original problems and idle days. The totals, the table and the statements of `--charges` have to agree with its `--csv`.

@@ -146,7 +146,7 @@ pub fn Lot.new(plan: Plan, take rows: Rows) -> Lot {
 
   rows.sign_offs.sort_by(sign_off => (sign_off.at, sign_off.work, Int(sign_off.kind)))
   rows.problems.sort_by(
-    problem => (problem.at, problem.work, kind_order(problem), problem.note[..])
+    problem => (problem.at, problem.work, kind_order(problem), unicode.name_key(problem.note))
   )
   rows.sign_offs.dedup()
   rows.problems.dedup()

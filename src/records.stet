@@ -46,7 +46,13 @@ InspectionCells is csv.Csv
 DamageCells is csv.Csv
 
 // The lots so far, and the crews that checked in, each by the key of its name.
-type Site { lots: Map<Text, Rows> = Map(), crews: Map<Text, Text> = Map() }
+type Site {
+  lots: Map<Text, Rows> = Map(),
+  crews: Map<Text, Text> = Map(),
+
+  // Each problem as its first row gave it, by the keys of its lot's name and its note.
+  problems: Map<(Text, Problem), Problem> = Map(),
+}
 
 // The order of the rows makes no difference, except to how a lot's or a crew's name is spelled.
 pub fn read_lots(plan: Plan, sheets: Sheets) -> List<Lot> {
@@ -151,10 +157,12 @@ fn Site.read_damage(edit self, plan: Plan, text: Str) {
 fn Site.add_problem<T>(
   edit self,
   lot_name: Str,
-  problem: Problem,
+  reported: Problem,
   crew_at_fault: Str,
   row: Row<T>,
 ) {
+  key = (unicode.name_key(lot_name), Problem { ..reported, note: unicode.name_key(reported.note) })
+  problem = @problems.get_or_insert(key, reported)
   @lot(lot_name).problems.push(problem)
   if unicode.trim(crew_at_fault).is_empty() { return }
 

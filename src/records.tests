@@ -200,7 +200,7 @@ test "a passed inspection's name is ignored" {
 
 test "among a problem's rows a name beats a blank, and a second name is a mistake at its line" {
   cells = [each("", "Pat", "Dée"), each("", "Pat", "Dée"), each("", "Pat", "Dée")]
-  retyped = "a,PIPES,2026-03-04T10:00:00,Wall,nail"
+  retyped = "a,PIPES,2026-03-04T10:00:00,Wall,{each("nail", "Nail")}"
   rows = "{nail},{cells[0]}\n{retyped},{cells[1].lower_ascii()}\n{nail},{cells[2]}"
   first = cells.first_where(cell => cell != "") else "nobody"
   expected = match cells.find_where(cell => cell != "" and cell != first) {
@@ -216,4 +216,18 @@ test "rows that differ in any other column may name different crews" {
   (cell, other) =
     each(("A,", "B,"), ("pipes", "wires"), ("10:00", "10:01"), ("wall", "paint"), ("nail", "screw"))
   expect names_in(with_names(damage: "{nail},Pat\n{nail.replace(cell, other)},Dée")) == "Pat, Dée"
+}
+
+test "notes match and sort whatever their case, and each problem keeps its first row's" {
+  lots = read(damage: """
+    1,pipes,2026-03-04 10:00,,Ébréché
+    1,pipes,2026-03-04 10:00,,Screw
+    1,pipes,2026-03-04 10:00,,nail
+    1,pipes,2026-03-04 10:00,,éBRÉCHÉ
+    1,pipes,2026-03-04 10:00,,NAIL
+    1,pipes,2026-03-05 10:00,,Nail
+    2,pipes,2026-03-04 10:00,,NAIL
+    """)
+  expect lots.map(lot => lot.problems.map(problem => problem.note).join(" "))
+    == ["nail Screw Ébréché Nail", "NAIL"]
 }
