@@ -1542,6 +1542,58 @@ test "a capital letter in a note doesn't change who pays" with scenarios {
   expect_charges(sheets, output)
 }
 
+test "an hour may have one digit in every file, and is printed with two" with scenarios {
+  sheets = sheets_of(
+    check_ins: [
+      "1,pipes,Ann,2026-03-02 8:00,2026-03-02 9:00,1,yes",
+      "1,pipes,Ann,2026-03-04 7:00,2026-03-04 9:00,1,yes",
+    ],
+    completions: ["1,pipes,2026-03-02 9:00"],
+    inspections: [
+      "1,pipes,2026-03-03 9:30,fail,Leak at tub",
+      "1,pipes,2026-03-03 09:30,fail,leak at tub",
+      "1,pipes,2026-03-04 9:15,pass,",
+    ],
+    damage: ["1,pipes,2026-03-05 0:30,,frozen"],
+  )
+  output = """
+    2 visits to 1 lot
+
+      Kind          Visits  Crew hours
+      first work         1        1.00
+      continuation       0        0.00
+      wasted trip        0        0.00
+      rework             1        2.00
+
+    What started the wasted trips and rework
+
+      Cause                    Visits  Crew hours  Idle days  Times
+      pipes failed inspection       1        2.00          0      1
+      pipes damaged                 0        0.00          0      1
+
+    Lot 1: first work 1, continuation 0, wasted trip 0, rework 1
+
+      Problem 1: pipes failed inspection -> pipes
+      1 visit, 2.00 crew hours, 0 idle days
+        2026-03-03 09:30          pipes failed inspection: Leak at tub
+        2026-03-04 07:00  2.00 h  pipes, Ann: rework (repair)
+
+      Problem 2: pipes damaged
+      0 visits, 0.00 crew hours, 0 idle days, not signed off yet
+        2026-03-05 00:30    pipes damaged: frozen
+
+      Timeline
+        2026-03-02 08:00  1.00 h  pipes, Ann: first work (planned)
+        2026-03-02 09:00          pipes reported complete
+        2026-03-03 09:30          pipes failed inspection: Leak at tub
+        2026-03-04 07:00  2.00 h  pipes, Ann: rework (repair)
+        2026-03-04 09:15          pipes passed inspection
+        2026-03-05 00:30          pipes damaged: frozen
+
+    """
+  expect_output("site --timeline", pipes_to_trim, sheets, output)
+}
+
 const example = embed "../example/"
 const readme: [u8] = embed "../README.md"
 
