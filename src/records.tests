@@ -92,6 +92,28 @@ test "a record that makes no sense is refused, with its file and line" {
     == `damage.csv, line 2: "roof" isn't in the plan`
 }
 
+// Drops the zero from the front of about half of a drawn file's hours.
+fn with_short_hours(edit rng: random.Rng, file: Str) -> Text {
+  pieces = file.split_text("T0").list()
+  var text = "{pieces[0]}"
+  for piece in pieces[1..] { text.add("{["T0", " 0", "T", " "][rng.below(4)]}{piece}") }
+  text
+}
+
+test "a zero in front of an hour changes nothing that's read from any file" (seed: u64) {
+  var rng = random.new(seed)
+  drawn = history.draw(seed, 40, lot_count: 2)
+  (plan, padded) = (Plan.read(drawn.plan_text()), drawn.sheets())
+  short = Sheets {
+    check_ins: with_short_hours(edit rng, padded.check_ins),
+    completions: with_short_hours(edit rng, padded.completions),
+    inspections: with_short_hours(edit rng, padded.inspections),
+    damage: with_short_hours(edit rng, padded.damage),
+  }
+
+  expect read_lots(plan, short) == read_lots(plan, padded)
+}
+
 test "a stay is refused from a second over 24 hours, worked or not" {
   expect refusal("1,pipes,Pat,2026-03-02 08:00,2026-03-03 08:00:01,1,{each("yes", "no")}")
     == "checkins.csv, line 2: the stay is longer than 24 hours"
