@@ -18,7 +18,7 @@
 12. Naming a crew changes no verdict, chain or cost, only who bears the cost.
 13. A name changes no share outside its own chain.
 14. A notice sent after a failed inspection, but before any work on its repair, never changes which working visits that failure explains.
-15. The case of a note never changes a verdict, a chain or a share.
+15. The case of a note, or a zero in front of an hour, never changes a verdict, a chain or a share.
 
 ## Other rules
 - One plan serves every lot.

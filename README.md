@@ -23,7 +23,7 @@ The first report ends:
 It exits with 1 for a mistake in the records, naming the file and line, and for a missing rate or an amount that's too large. It exits with 2 for a wrong option or a file that can't be read, with 3 if output was lost, and quietly with 141 if its reader went away, as `head` does.
 
 ## The records
-The folder has five CSV files in UTF-8, and a sixth, rates.csv, that only `--charges` reads. example/ has them all. A file with nothing to report has just its headings. Rows and columns can be in any order, and other columns are ignored. The order of plan.csv breaks ties between records with the same time. Times are the site's own, written as `2026-03-02 07:30`.
+The folder has five CSV files in UTF-8, and a sixth, rates.csv, that only `--charges` reads. example/ has them all. A file with nothing to report has just its headings. Rows and columns can be in any order, and other columns are ignored. The order of plan.csv breaks ties between records with the same time. Times are the site's own, written as `2026-03-02 07:30`. The hour may have one digit, as in `7:30`, and is printed with two. One-digit minutes, AM and PM are mistakes.
 
 | File | Columns | |
 |-|-|-|
@@ -159,7 +159,7 @@ Proved of its back-charges:
 
 These are only tested:
 - Reading the options, and applying `--lot`, by examples.
-- Reading the files, which includes putting each row in its lot and working out a check-in's crew hours, by examples and damaged files. That a file is refused for an overlap or a long stay, at the right lines, and accepted if it has no mistake, is tested on random check-ins.
+- Reading the files, which includes putting each row in its lot and working out a check-in's crew hours, by examples and damaged files. That a file is refused for an overlap or a long stay, at the right lines, and accepted if it has no mistake, is tested on random check-ins. So is that a zero in front of an hour changes nothing, in all the files that have times.
 - Reading `crew_at_fault`, merging a problem's rows and reporting a name that's set aside, by examples. On random records, taking a name out of the files has to change no verdict, chain or cost, and no share outside its chain.
 - Which work covers or waits for which, which check-ins are joined, each visit's times, just when a problem is charged for a trip that it called for, that no "already finished" is missed, and just when a repair links two problems. The tests compare these with a plain model (src/model.tests), on random plans and records.
 - Which crews get the cents left over, that no crew's share is left out or given twice, and the order of a visit's shares, against the same model. Reading rates.csv, and refusing a total that's too large, by examples.

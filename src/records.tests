@@ -114,6 +114,18 @@ test "a zero in front of an hour changes nothing that's read from any file" (see
   expect read_lots(plan, short) == read_lots(plan, padded)
 }
 
+test "an hour of one digit may have seconds, and repeats a check-in that has two" {
+  stay = "1,pipes,Pat,2026-03-02 08:00:30,2026-03-02 09:00,1,yes\n"
+  expect refusal(stay + stay.replace(" 0", " "))
+    == "checkins.csv, line 3: this check-in repeats line 2"
+}
+
+test "only the hour may have one digit, and AM and PM are mistakes" {
+  clock = each("8:0", "08:5", "8:00:5", "8:00 AM", "8:00pm", "8", "800", ":00", " 8:00", "008:00")
+  expect refusal(completions: "1,pipes,2026-03-02 {clock}")
+    == "completions.csv, line 2: finished: must be a date and time, such as 2026-03-02 07:30"
+}
+
 test "a stay is refused from a second over 24 hours, worked or not" {
   expect refusal("1,pipes,Pat,2026-03-02 08:00,2026-03-03 08:00:01,1,{each("yes", "no")}")
     == "checkins.csv, line 2: the stay is longer than 24 hours"

@@ -119,8 +119,9 @@ pub SiteTime is FromText {
   misfit = "must be a date and time, such as 2026-03-02 07:30"
 
   fn read(text: Str) -> SiteTime? {
-    (day, clock) = text.cut(if text.has('T') { 'T' } else { ' ' })
+    (day, some(clock)) = text.cut(if text.has('T') { 'T' } else { ' ' }) else return none
     date = try time.Date.parse(day)
-    SiteTime { moment: date.at(try time.TimeOfDay.parse(try clock)) }
+    zero = if clock.find(':') == 1 { "0" } else { "" }  // Spreadsheets write 08:00 as 8:00.
+    SiteTime { moment: date.at(try time.TimeOfDay.parse("{zero}{clock}")) }
   }
 }
