@@ -1,7 +1,7 @@
 # Notes
 
 ## Open questions
-- Should a crew named in `crew_at_fault` bear a chain even if it hadn't done the work at fault on that lot before the problem? The ticket that added the column says that a named crew bears it all, but doesn't lift rule 10, which forbids that. So rule 10 is kept: such a name is accepted but set aside, and the costs are borne as if the cell were blank. That includes any name on damage with a blank `caused_by`, which has no work at fault, so the builder still bears it. `--charges` says so on standard error.
+None.
 
 ## Rules that must always hold
 1. No visit on a planned day of work, as README.md says they're chosen, is rework or is charged to a problem, however many crews came.
@@ -13,7 +13,7 @@
 7. Work has exactly as many planned days as its plan gives, or all its days of work if it had fewer.
 8. Once work has been signed off, every later working visit to it is planned or rework.
 9. Each priced visit's shares add up to its cost exactly, so the crews' Net figures add up to what the builder bears.
-10. No crew bears anything unless it did the work at fault on that lot before the original problem.
+10. No crew bears anything unless it did the work at fault on that lot before the original problem. A name in `crew_at_fault` that this forbids is set aside.
 11. On the same records, splitting a period in two changes no share, and loses or repeats none.
 12. Naming a crew changes no verdict, chain or cost, only who bears the cost.
 13. A name changes no share outside its own chain.

@@ -64,7 +64,10 @@ The records can't always say which days were the planned ones. So for each piece
 
 Every visit in those days is planned, and the rest are beyond the plan. A repair therefore shows as planned until the records hold more days than the plan has, and that choice is the only way in which later records change an earlier verdict.
 
-The rule has two limits. A planned visit made while a problem was open can be taken for a repair, unless it has its own row in the plan. And a repair made by another crew on a planned day can show as planned.
+The rule has three limits:
+- A planned visit made while a problem was open can be taken for a repair, unless it has its own row in the plan.
+- A repair made by another crew on a planned day can show as planned.
+- Checking out for lunch on the day of a problem can use up a planned day, since a problem between the two arrivals splits the day.
 
 ## Chains
 A problem is a failed inspection or a damage report. It explains returns to the faulty work, and to each layer that covered it until that layer is signed off after the repair. It stops explaining visits 30 days after it's mended, and `--window` changes that number. It's also charged for premature trips that it held up.
@@ -73,11 +76,11 @@ Damage is *mended* by any later sign-off of its work. A failed inspection is alw
 
 If several problems explain a return, the latest with that work itself pays, or else the latest for which the covering was already opened. If there's neither, each is passed over if its work is covered, through any number of layers, by another one's work, and the latest of the rest pays. So repainting goes to damage to the wall, and not to pipes that were repaired without opening it. The limit is that an opening only counts if it's recorded as rework on the covering.
 
-A repeated failure, damage done during a repair, and work that had passed but fails after a repair all join the original problem's chain. Extra visits that no problem explains are listed separately.
+A repeated failure, damage done during a repair, and work that had passed but fails after a repair all join the original problem's chain. `--window` also limits how long after a repair new damage or a failure joins its chain, counting from when the repair's crew left. Extra visits that no problem explains are listed separately.
 
 A failed inspection also joins the chain of damage to that same work, if the damage was reported strictly earlier and wasn't yet mended. Damage that's mended at the very time of the inspection counts as mended, and of several reports it's the latest. A repeated failure joins the earlier failure's chain first, and unmended damage comes ahead of a repair to work that had passed. The limit is that an unrelated failure can join the damage's chain.
 
-Damage with a blank `caused_by`, such as a report of "still leaking", joins the chain of the latest problem with that same work, failure or damage, that was reported strictly earlier and wasn't yet mended. One that's mended at the very time of the report counts as mended. A report that gives a cause doesn't join this way. The limit is that unrelated damage can join a chain.
+Damage with a blank `caused_by`, such as a report of "still leaking", joins the chain of the latest problem with that same work, failure or damage, that was reported strictly earlier and wasn't yet mended. One that's mended at the very time of the report counts as mended. A report that gives a cause doesn't join this way. Like a repeated failure, or one on unmended damage, this doesn't depend on `--window`. The limit is that unrelated damage can join a chain.
 
 A chain's idle days are the weekdays between the days of its first and last records on which no crew worked on the lot. Its records are its problems, its visits, the pass that follows a failed inspection, and the sign-off that mends damage.
 
@@ -98,11 +101,11 @@ A chain's idle days are the weekdays between the days of its first and last reco
 
 **Cost.** A visit costs its exact crew hours times its own crew's hourly rate, to the nearest cent with halves going up, or that crew's minimum if that's more. Joined check-ins are one visit. Only a crew with a visit to be priced needs a rate. First work, continuation and idle days aren't priced.
 
-**Who bears it.** A chain's original problem decides for all of its visits, whether or not it's signed off yet. The work at fault is the work that failed inspection, or for damage, its `caused_by`. Take that lot's working visits to that work, planned or not, that arrived strictly before the original problem. Unless one of them is named, their crews share each cost in proportion to those visits' full crew hours. Each share is rounded down to a cent, and the cents left over go one each to the largest remainders, with ties in order of name. The builder bears the whole cost if the visit is in no chain, `caused_by` is blank, or there are no such hours.
+**Who bears it.** A chain's original problem decides for all of its visits, whether or not it's signed off yet. The work at fault is the work that failed inspection, or for damage, its `caused_by`. Take that lot's working visits to that work, planned or not, that arrived strictly before the original problem. Unless one of them is named, their crews share each cost in proportion to those visits' full crew hours. Each share is rounded down to a cent, and the cents left over go one each to the largest remainders, with ties in order of name. The builder bears the whole cost if the visit is in no chain, the original problem's `caused_by` is blank, or there are no such hours.
 
 **Naming a crew.** If the original problem's `crew_at_fault` names one of those crews, that crew bears the whole cost of each priced visit in the chain, even if its own visits had no length. A name on a later problem in the chain makes no difference.
 
-No crew bears anything unless it did the work at fault on that lot before the original problem, even if it's named. So any other crew's name is set aside, as is any name on damage with a blank `caused_by`, and the costs are borne as if the cell were blank. If that chain has shares in the period, `--charges` says so on standard error, and still exits with 0.
+No crew bears anything unless it did the work at fault on that lot before the original problem, even if it's named. So any other crew's name is set aside, as is any name on damage that starts a chain with a blank `caused_by`, and the costs are borne as if the cell were blank. If that chain has shares in the period, `--charges` says so on standard error, and still exits with 0.
 
 **Period.** `--from DATE` and `--to DATE`, written as 2026-03-02, price only the visits that arrived on those dates or between them. Either may be left out. Verdicts, chains and fault still come from all the records, and `--lot` and `--window` work as they do for the report. A bad date, `--from` after `--to`, either without `--charges`, and `--charges` with `--timeline` all exit with 2.
 

@@ -43,6 +43,13 @@ test "work that had passed, and fails after rework, belongs to that rework's cha
   expect chains_after(story) == ["[0] [10]", "[1] [12]"]
 }
 
+test "the window limits how long after a repair new damage or a failure joins its chain" {
+  story = "6 8 pass wall; 9 8 damage pipes; 10 8 work wall;"
+  problem = each("damage wires wall", "fail wall")
+  expect chains_after("{story} 15 10 {problem}") == ["[0, 1] [10]"]
+  expect chains_after("{story} 15 11 {problem}") == ["[0] [10]", "[1] []"]
+}
+
 test "a failure joins damage that wasn't mended yet, however old" {
   damage = each("2 12 damage pipes", "11 7 damage pipes", "9 8 damage pipes; 11 9 done pipes")
   expect chains_after("{damage}; 11 8 fail pipes; 12 8 work pipes") == ["[0, 1] [12]"]

@@ -57,6 +57,12 @@ test "a problem with the work, or with what it covers, splits two crews' day" {
   expect verdicts("2 8 work wall; {between}; 2 13 work wall other") == [:first_work, :rework(0)]
 }
 
+test "checking out for lunch on the day of a problem uses up a planned day" {
+  story = "3 8 work paint; 3 10 fail pipes; 4 6 work pipes; 4 8 pass pipes; 5 8 work paint;"
+  expect verdicts(story)[2] == :planned_return
+  expect verdicts(story + "3 13 work paint")[3] == :rework(0)
+}
+
 test "a day goes by its earliest visit, though nothing explains a later one" {
   expect verdicts(
     "2 8 work paint; 3 6 damage paint; 3 8 work paint; 3 10 done paint; 3 13 work paint other;"
