@@ -1,6 +1,6 @@
 # Reviews
 
-Each review describes the program at its own commit. The three bugs in the first two are fixed, and so is question 5. For the rest of questions 1 to 22, the owner has decided to keep what the program does.
+Each review describes the program at its own commit. The three bugs in the first two are fixed, and so are question 5 and the note's case in question 4. For the rest of questions 1 to 22, the owner has decided to keep what the program does.
 
 ## 2027-01-08, at bb2ea7e
 One small bug was found. The first three questions for the owner are likely to matter more.
