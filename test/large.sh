@@ -60,6 +60,16 @@ mv failures.csv inspections.csv
 "$PROGRAM" . > out
 grep -Eq '^  pipes failed inspection +9000 +36000\.00 +[0-9]+ +1$' out
 
+# No repair has a check-in, so no notice mends a failure, and each "still leaking" joins the chain.
+make_records 1 3000
+grep -v ',pipes,' checkins.csv > covers.csv
+mv covers.csv checkins.csv
+grep -v ',pass$' inspections.csv > failures.csv
+mv failures.csv inspections.csv
+sed -n 's/ 09:00,fail$/ 9:30,/p' inspections.csv >> damage.csv
+"$PROGRAM" . > out
+grep -Eq '^  pipes failed inspection +6000 +24000\.00 +[0-9]+ +1$' out || { head -20 out; exit 1; }
+
 # Some exports write 9999-12-31 for "not yet". Each of these chains spans three million days.
 make_records 20000 1
 sed 's/2000-02-11 12:00,pass/9999-12-31 12:00,pass/' inspections.csv > late.csv
