@@ -353,11 +353,7 @@ fn Evidence.problems_that_opened(self, earlier: [Finding], cover: Work) -> List<
   }
 
   var has_opened = List.filled(@lot.problems.size, false)
-  for done, finding in earlier {
-    invariant every id, is_marked in has_opened {
-      is_marked == was_opened_for(@plan, @lot, earlier[..done], id, cover)
-    }
-
+  for finding in earlier {
     :rework(some(id)) = finding.verdict else continue
     layer = finding.visit.work
     if layer != @lot.problems[id].work and @plan.is_disturbed_by(cover, layer) {

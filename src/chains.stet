@@ -94,7 +94,7 @@ pub spec fn is_well_linked(lot: Lot, judged: [Finding], chain: Chain) -> Bool {
 spec fn was_foreseeable(lot: Lot, id: Size) -> Bool {
   problem = lot.problems.get(id) else return false
   (any before in 0..id { repeats(lot, lot.problems[before], problem) })
-    or any damage in lot.problems { is_news_of(lot, damage, problem) }
+    or any earlier in lot.problems { is_news_of(lot, earlier, problem) }
 }
 
 // Whether the problem at `parent` is a failure that the one at `id` repeats, or if there's none,
