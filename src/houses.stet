@@ -141,6 +141,13 @@ pub fn rebuild(plan: Plan, lot: Lot, window: Duration) -> House {
     every finding in chain.visits { was_reported(lot, chain.origin, finding.visit.arrived) }
   }
 
+  // No two chains have the same visit. The proof needs a long search without this.
+  prove every at, chain in traced {
+    every other in traced[..at] {
+      every finding in chain.visits { not other.visits.has(finding) }
+    }
+  }
+
   spans = traced.map(chain => span_of(evidence, chain))
   idle_days = idle.idle_days(lot.visits, spans)
   setbacks = List.filled_by(traced.size, at => Setback {
