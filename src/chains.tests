@@ -1,12 +1,10 @@
 import time
 import ./diary
-import ./judge
 
 // Each chain's problems, and the days of its visits, for what followed the building of a house.
 fn chains_after(entries: Str) -> List<Text> {
-  (plan, lot) = (diary.small_plan(), diary.lot(diary.built + entries))
-  evidence = Evidence(plan, lot, 5 * 24h)
-  trace_chains(evidence, judge.judge_visits(evidence)).map(chain => {
+  diary.house(diary.built + entries, 5 * 24h).setbacks.map(setback => {
+    chain = setback.chain
     "{chain.problems()} {chain.visits.map(finding => time.date(finding.visit.arrived).day)}"
   })
 }

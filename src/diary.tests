@@ -1,16 +1,11 @@
 // A short way to write down what happened on a lot, for other tests.
-import ./lots { Lot, Rows }
+import ./folders { Folder, default_window }
+import ./houses { House }
 import ./plan { Plan }
-import ./records { Sheets }
 
-pub const plan_text = """
-  work,visits,after,covers
-  pipes,1,,
-  wires,1,,
-  wall,1,,pipes;wires
-  paint,2,,wall
-  taps,1,paint,
-  """
+pub const plan_rows: List<Text> = [
+  "pipes,1,,", "wires,1,,", "wall,1,,pipes;wires", "paint,2,,wall", "taps,1,paint,",
+]
 
 // Five visits in the first week, which build all but the taps as planned.
 pub const built = """
@@ -18,7 +13,7 @@ pub const built = """
   4 8 work paint; 5 8 work paint; 5 12 done paint;
   """
 
-pub fn small_plan() -> Plan { Plan.read(plan_text) }
+pub fn small_plan() -> Plan { folder("").read_plan() }
 
 // Entries are separated by semicolons or lines. Each has a day of March 2026, whose 2nd is a
 // Monday, an hour, an event and a piece of work, as in "2 8 work pipes; 2 12 done pipes". The
@@ -29,36 +24,30 @@ pub fn small_plan() -> Plan { Plan.read(plan_text) }
 // - `damage`, where a second piece of work is the one that caused it
 //
 // An inspection or damage may end with its crew at fault, as in "9 8 fail pipes by Boyd".
-pub fn sheets(diary: Str) -> Sheets {
-  var files = Sheets {
-    check_ins: "lot,work,arrived,left,crew,workers,worked\n",
-    completions: "lot,work,finished\n",
-    inspections: "lot,work,inspected,result,crew_at_fault\n",
-    damage: "lot,work,found,caused_by,crew_at_fault\n",
-  }
-
+pub fn folder(diary: Str) -> Folder {
+  var files = Folder { plan: plan_rows }
   for entry in diary.replace("\n", ";").split(';') {
     if entry.is_blank() { continue }
     (event, named) = entry.cut_text(" by ")
     at_fault = if named is some(name) { "{name} crew" } else { "" }
     words = event.words().list()
     (day, hour, work) = (number(words[0]), number(words[1]), words[3])
-    start = "1,{work},{stamp(day, hour)}"
-    crew = "{words.get(4) else work} crew"
+    (place, at) = ("1,{work}", stamp(day, hour))
+    arrival = "{place},{words.get(4) else work} crew,{at}"
     match words[2] {
-      "work" => files.check_ins.add("{start},{stamp(day, hour + 2)},{crew},1,yes\n")
-      "trip" => files.check_ins.add("{start},{stamp(day, hour + 1)},{crew},1,no\n")
-      "done" => files.completions.add("{start}\n")
-      "damage" => files.damage.add("{start},{words.get(4) else ""},{at_fault}\n")
-      else => files.inspections.add("{start},{words[2]},{at_fault}\n")
+      "work" => files.check_ins.push("{arrival},{stamp(day, hour + 2)},1,yes")
+      "trip" => files.check_ins.push("{arrival},{stamp(day, hour + 1)},1,no")
+      "done" => files.completions.push("{place},{at}")
+      "damage" => files.damage.push("{place},{at},{words.get(4) else ""},,{at_fault}")
+      else => files.inspections.push("{place},{at},{words[2]},,{at_fault}")
     }
   }
 
   files
 }
 
-pub fn lot(diary: Str) -> Lot {
-  records.read_lots(small_plan(), sheets(diary)).first() else Lot(small_plan(), Rows { name: "1" })
+pub fn house(diary: Str, window: Duration = default_window) -> House {
+  folder(diary).houses(window)[0]
 }
 
 fn number(word: Str) -> Int { word.to_int() else panic("an entry begins with two numbers") }

@@ -8,7 +8,7 @@ fn described(shares: [Share]) -> Text {
 
 // Who bears 90.00 for the diary's first problem.
 fn bearers(entries: Str) -> Text {
-  lot = diary.lot(entries)
+  lot = diary.house(entries).lot
   described(share_out(90, stakes_in(lot.visits, lot.problems[0])))
 }
 

@@ -2,9 +2,10 @@
 // that problems overlap and many records have the same time.
 import random { Rng }
 import time
-import ./lots { Problem, Rows, SignOff, Visit }
-import ./plan { Work }
-import ./records { Sheets }
+import ./folders { Folder }
+import ./houses { House }
+import ./lots { Lot, Problem, Rows, SignOff, Visit }
+import ./plan { Plan, Work }
 
 // A row of plan.csv. The work in the first row is named w0, and so on.
 pub data Trade { visits: Int, after: List<Work>, covers: List<Work> }
@@ -114,37 +115,42 @@ fn draw_check_in(edit rng: Rng, work: Work, arrived: Moment) -> Visit {
   }
 }
 
-pub fn History.plan_text(self) -> Text {
-  var text = "work,visits,after,covers\n"
-  for work, trade in @trades {
-    text.add("w{work},{trade.visits},{names(trade.after)},{names(trade.covers)}\n")
-  }
+pub fn History.window(self) -> Duration { @window_days * 24h }
 
-  text
+// The houses, by way of the files.
+pub fn History.houses(self) -> List<House> { @folder().houses(@window()) }
+
+// A house under this plan and window, straight from rows that a test has changed.
+pub fn History.house_from(self, rows: Rows) -> House {
+  plan = @plan()
+  houses.rebuild(plan, Lot(plan, rows), @window())
 }
 
-pub fn History.sheets(self) -> Sheets {
-  var files = Sheets {
-    check_ins: "lot,work,arrived,left,crew,workers,worked\n",
-    completions: "lot,work,finished\n",
-    inspections: "lot,work,inspected,result,note,crew_at_fault\n",
-    damage: "lot,work,found,caused_by,note,crew_at_fault\n",
-  }
+pub fn History.plan(self) -> Plan { Folder { plan: @plan_rows() }.read_plan() }
 
+fn History.plan_rows(self) -> List<Text> {
+  List.filled_by(@trades.size, work => {
+    trade = @trades[work]
+    "w{work},{trade.visits},{names(trade.after)},{names(trade.covers)}"
+  })
+}
+
+pub fn History.folder(self) -> Folder {
+  var files = Folder { plan: @plan_rows() }
   for lot in @lots {
     for visit in lot.check_ins {
       seconds = (visit.left - visit.arrived).seconds()
       workers = if seconds == 0 { 1 } else { visit.labor / seconds }
       worked = if visit.worked { "yes" } else { "no" }
-      start = row_start(lot, visit.work, visit.arrived)
-      files.check_ins.add("{start},{stamp(visit.left)},{visit.crew},{workers},{worked}\n")
+      stay = "{stamp(visit.arrived)},{stamp(visit.left)}"
+      files.check_ins.push("{lot.name},w{visit.work},{visit.crew},{stay},{workers},{worked}")
     }
 
     for sign_off in lot.sign_offs {
       start = row_start(lot, sign_off.work, sign_off.at)
       match sign_off.kind {
-        :notice => files.completions.add("{start}\n")
-        :passed_inspection => files.inspections.add("{start},pass,,\n")
+        :notice => files.completions.push("{start}")
+        :passed_inspection => files.inspections.push("{start},pass,,")
       }
     }
 
@@ -152,9 +158,9 @@ pub fn History.sheets(self) -> Sheets {
       start = row_start(lot, problem.work, problem.at)
       end = "{problem.note},{lot.named_crews.get(problem) else ""}"
       match problem.kind {
-        :failed_inspection => files.inspections.add("{start},fail,{end}\n")
-        :damage(none) => files.damage.add("{start},,{end}\n")
-        :damage(some(culprit)) => files.damage.add("{start},w{culprit},{end}\n")
+        :failed_inspection => files.inspections.push("{start},fail,{end}")
+        :damage(none) => files.damage.push("{start},,{end}")
+        :damage(some(culprit)) => files.damage.push("{start},w{culprit},{end}")
       }
     }
   }
@@ -176,9 +182,8 @@ pub fn History.draw_pay(self, seed: u64) -> List<Pay> {
   pay
 }
 
-pub fn rates_text(pay: [Pay]) -> Text {
-  rows = pay.map(row => "{row.crew.upper_ascii()},{amount(row.hourly)},{amount(row.minimum)}\n")
-  "crew,hourly,minimum\n" + rows.join("")
+pub fn rate_rows(pay: [Pay]) -> List<Text> {
+  pay.map(row => "{row.crew.upper_ascii()},{amount(row.hourly)},{amount(row.minimum)}")
 }
 
 pub fn amount(cents: Int) -> Text {

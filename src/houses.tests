@@ -1,12 +1,11 @@
 import time
 import ./diary
 import ./findings { Verdict }
+import ./folders { Folder }
 import ./history { History, draw }
-import ./lots { Visit }
+import ./lots { Rows, Visit }
 
-fn setbacks_after(entries: Str) -> List<Setback> {
-  rebuild(diary.small_plan(), diary.lot(diary.built + entries), 30 * 24h).setbacks
-}
+fn setbacks_after(entries: Str) -> List<Setback> { diary.house(diary.built + entries).setbacks }
 
 fn idle_after(entries: Str) -> List<Int> {
   setbacks_after(entries).map(setback => setback.idle_days)
@@ -71,12 +70,18 @@ fn Record.at(self) -> Moment {
   (time.Date.of(2026, 3, @day) else panic("March has 31 days")).start_of_day() + @hour() * 1h
 }
 
-fn house_under(plan: Plan, records: [Record]) -> House {
+fn house_under(plan_rows: [Text], records: [Record]) -> House {
   entries = Set.of(records.map(record => record.entry())).keys()
-  rebuild(plan, diary.lot(entries.join(";")), 5 * 24h)
+  folder = Folder { ..diary.folder(entries.join(";")), plan: plan_rows }
+
+  // With no records, the files name no lot.
+  folder.houses(5 * 24h).first() else {
+    plan = folder.read_plan()
+    rebuild(plan, Lot(plan, Rows { name: "1" }), 5 * 24h)
+  }
 }
 
-fn house_from(records: [Record]) -> House { house_under(diary.small_plan(), records) }
+fn house_from(records: [Record]) -> House { house_under(diary.plan_rows, records) }
 
 // What the diary's plan says, written out again.
 fn needs(trade: Trade) -> List<Trade> {
@@ -121,8 +126,8 @@ test "any history keeps the spec's three rules" (records: List<Record>) {
 type FewVisits = Int where 1 <= it <= 4
 
 // The diary's plan, with the same number of visits for all its work.
-fn plan_of(visits: FewVisits) -> Plan {
-  Plan.read(diary.plan_text.replace("2", "1").replace("1", "{visits}"))
+fn plan_of(visits: FewVisits) -> List<Text> {
+  diary.plan_rows.map(row => row.replace("2", "1").replace("1", "{visits}"))
 }
 
 test "planned visits are the first, then the unexplained, and then the explained" (
@@ -176,8 +181,8 @@ fn outcome_with_delay(drawn: History, delay: Duration) -> (List<Verdict>, List<L
     stay.left += delay + 1m
   }
 
-  plan = Plan.read(drawn.plan_text())
-  house = rebuild(plan, Lot(plan, rows), drawn.window_days * 24h + 30s)
+  plan = drawn.plan()
+  house = rebuild(plan, Lot(plan, rows), drawn.window() + 30s)
   (
     house.visits.map(finding => finding.verdict),
     house.setbacks.map(setback => setback.chain.problems()),
@@ -194,16 +199,15 @@ test "arriving at the time of a sign-off or a problem is the same as just after 
 test "a helper crew beside each working one changes no other crew's verdict" (seed: u64) {
   for count in 5..=60 by 5 {
     drawn = draw(seed, count)
-    (plan, window) = (Plan.read(drawn.plan_text()), drawn.window_days * 24h)
     var rows = copy drawn.lots[0]
-    alone = rebuild(plan, Lot(plan, rows), window).visits
+    alone = drawn.house_from(rows).visits
     for stay in drawn.lots[0].check_ins {
       if stay.worked {
         rows.check_ins.push(Visit { ..stay, crew: "{stay.crew} helper" })
       }
     }
 
-    helped = rebuild(plan, Lot(plan, rows), window).visits
+    helped = drawn.house_from(rows).visits
     expect helped.filter(finding => not finding.visit.crew.ends_with("helper")) == alone
   }
 }
@@ -212,7 +216,7 @@ test "later days' records change an earlier verdict only through the choice of p
   records: List<Record>,
   today: Day,
 ) {
-  plan = each(diary.small_plan(), plan_of(1), plan_of(2))
+  plan = each(diary.plan_rows, plan_of(1), plan_of(2))
 
   // With two planned visits, this trade's repair gives up its place on the 20th.
   repaired = each(Trade.all)

@@ -1,8 +1,6 @@
 import ./diary
 import ./history
 import ./lots { Lot }
-import ./plan { Plan }
-import ./records
 
 const pipes = 0
 const wires = 1
@@ -10,8 +8,7 @@ const paint = 3
 const roughed_in = "2 12 done pipes; 2 12 pass wires;"
 
 fn verdicts(entries: Str) -> List<Verdict> {
-  (plan, lot) = (diary.small_plan(), diary.lot(entries))
-  judge_visits(Evidence(plan, lot, 5 * 24h)).map(finding => finding.verdict)
+  diary.house(entries, 5 * 24h).visits.map(finding => finding.verdict)
 }
 
 test "the second of only two visits is the planned one, whatever came before it" {
@@ -117,11 +114,9 @@ test "rework that begins at the time of a sign-off leaves the work unfinished" {
 }
 
 test "rework that's checked in and out at the time of its sign-off is finished" {
-  var sheets = diary.sheets("2 8 work pipes; 2 12 done wires; 3 8 done pipes; 4 8 trip wall")
-  sheets.check_ins += "1,pipes,2026-03-03 08:00,2026-03-03 08:00,pipes crew,1,yes"
-  plan = diary.small_plan()
-  lots = records.read_lots(plan, sheets)
-  expect judge_visits(Evidence(plan, lots[0], 5 * 24h))[2].verdict == :wasted_trip(:other, none)
+  var folder = diary.folder("2 8 work pipes; 2 12 done wires; 3 8 done pipes; 4 8 trip wall")
+  folder.check_ins.push("1,pipes,pipes crew,2026-03-03 08:00,2026-03-03 08:00,1,yes")
+  expect folder.houses(5 * 24h)[0].visits[2].verdict == :wasted_trip(:other, none)
 }
 
 test "a crew that came early and worked anyway didn't waste its trip" {
@@ -236,11 +231,9 @@ test "of problems that opened nothing, the latest that isn't beneath another pay
 }
 
 test "a problem is passed over through any number of layers" {
-  plan =
-    Plan.read("work,visits,after,covers\npipes,1,,\nfoam,1,,pipes\nwall,1,,foam\npaint,1,,wall")
-  sheets = diary.sheets("2 8 work paint; 9 8 damage wall; 9 9 fail pipes; 10 8 work paint")
-  lots = records.read_lots(plan, sheets)
-  expect judge_visits(Evidence(plan, lots[0], 5 * 24h))[1].verdict == :rework(0)
+  var folder = diary.folder("2 8 work paint; 9 8 damage wall; 9 9 fail pipes; 10 8 work paint")
+  folder.plan = ["pipes,1,,", "foam,1,,pipes", "wall,1,,foam", "paint,1,,wall"]
+  expect folder.houses(5 * 24h)[0].visits[1].verdict == :rework(0)
 }
 
 test "a wasted trip is charged to the problem that held it up or called for it" {
@@ -264,9 +257,8 @@ test "a problem pays for a trip that it held up, though a later one has opened t
 
 test "given the same planned visits, later days' records change no verdict at all" (seed: u64) {
   drawn = history.draw(seed, each(20, 60))
-  (plan, window) = (Plan.read(drawn.plan_text()), drawn.window_days * 24h)
-  whole = Lot(plan, drawn.lots[0])
-  in_the_end = judge_visits(Evidence(plan, whole, window))
+  (plan, window) = (drawn.plan(), drawn.window())
+  in_the_end = drawn.house_from(drawn.lots[0]).visits
 
   var rows = copy drawn.lots[0]
   for day in reverse 1..20 {

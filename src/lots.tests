@@ -1,6 +1,8 @@
 import ./diary
 
-fn hours(entries: Str) -> List<Int> { diary.lot(entries).visits.map(visit => visit.labor / 3600) }
+fn hours(entries: Str) -> List<Int> {
+  diary.house(entries).lot.visits.map(visit => visit.labor / 3600)
+}
 
 test "a crew's check-ins on one day are one visit, without the break's hours" {
   expect hours("2 8 work paint; 2 9 work pipes; 2 13 work paint; 3 8 work paint") == [4, 2, 2]

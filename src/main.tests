@@ -2,6 +2,7 @@
 import random { Rng }
 import server/scenarios { CommandResult, run_command, start_command, write_file }
 import ./diary
+import ./folders { text_of }
 import ./history
 import ./printed
 
@@ -22,7 +23,7 @@ fn with_files(plan: Str, sheets: Sheets, scene: fn()) {
 }
 
 fn with_site(entries: Str, scene: fn()) {
-  with_files(diary.plan_text, diary.sheets(entries), scene)
+  with_files(text_of(:plan, diary.plan_rows), diary.folder(entries).sheets(), scene)
 }
 
 test "files with only their headings give an empty report" with scenarios {
@@ -121,7 +122,7 @@ test "--csv gives each visit with its original problem" with scenarios {
 
 test "the summary, the stories, the timelines and --csv agree" (seed: u64) with scenarios {
   drawn = history.draw(seed, each(2, 15, 50), lot_count: 3)
-  with_files(drawn.plan_text(), drawn.sheets(), () => {
+  with_files(text_of(:plan, drawn.folder().plan), drawn.folder().sheets(), () => {
     command = "site --window {drawn.window_days}"
     rows = run_command("{command} --csv").stdout
     printed.expect_agreement(drawn, run_command("{command} --timeline").stdout, rows)
@@ -153,7 +154,7 @@ fn all_output(plan: Plan, sheets: Sheets, rates_text: Str) -> Text {
 test "the records' order and case change nothing but the case of what's printed" (seed: u64) {
   var drawn = history.draw(seed, 60, lot_count: 3), rng = random.new(seed)
   for at, name in ["a", "b", "c"] { drawn.lots[at].name = name }
-  (plan, tidy) = (Plan.read(drawn.plan_text()), drawn.sheets())
+  (plan, tidy) = (drawn.plan(), drawn.folder().sheets())
   untidy = Sheets {
     check_ins: jumbled(edit rng, tidy.check_ins),
     completions: jumbled(edit rng, tidy.completions),
@@ -161,7 +162,7 @@ test "the records' order and case change nothing but the case of what's printed"
     damage: jumbled(edit rng, tidy.damage),
   }
 
-  pay = history.rates_text(drawn.draw_pay(seed))
+  pay = text_of(:rates, history.rate_rows(drawn.draw_pay(seed)))
   expect all_output(plan, untidy, jumbled(edit rng, pay)).lower_ascii()
     == all_output(plan, tidy, pay).lower_ascii()
 }
@@ -170,7 +171,7 @@ test "a crew's name can't run as a formula" with scenarios {
   with_site("", () => {
     write_file(
       "site/checkins.csv",
-      diary.sheets("2 8 work pipes").check_ins.replace("pipes crew", "=1+1"),
+      diary.folder("2 8 work pipes").sheets().check_ins.replace("pipes crew", "=1+1"),
     )
     expect run_command("site --csv").stdout.contains("'=1+1")
   })
@@ -180,11 +181,11 @@ test "a damaged file gives a report or a mistake, and never a crash" (
   position: u16,
   new_byte: Ascii?,
 ) {
-  good = diary.sheets(
+  good = diary.folder(
     diary.built + "9 8 fail pipes; 10 8 work wall; 10 9 damage wires wall; 11 8 trip paint"
-  )
+  ).sheets()
   var texts: List<Text> = [
-    diary.plan_text,
+    text_of(:plan, diary.plan_rows),
     good.check_ins,
     good.completions,
     good.inspections,
@@ -924,8 +925,8 @@ test "splitting a period changes no share, and loses or repeats none" (seed: u64
   drawn = history.draw(seed, 40, lot_count: 2)
   day = Int(seed % 12)
   (last, next) = (time.date(history.start_of(day)), time.date(history.start_of(day + 1)))
-  with_files(drawn.plan_text(), drawn.sheets(), () => {
-    write_file("site/rates.csv", history.rates_text(drawn.draw_pay(seed)))
+  with_files(text_of(:plan, drawn.folder().plan), drawn.folder().sheets(), () => {
+    write_file("site/rates.csv", text_of(:rates, history.rate_rows(drawn.draw_pay(seed))))
     parts = share_rows("--to {last}") + share_rows("--from {next}")
     expect parts.sorted_by(row => row.cut(',').0) == share_rows("")
   })
@@ -941,8 +942,8 @@ test "the totals, the table, the statements and --charges --csv agree" (seed: u6
     for edit stay in lot.check_ins { stay.crew = stay.crew.replace("Ames", "ames") }
   }
 
-  with_files(drawn.plan_text(), drawn.sheets(), () => {
-    write_file("site/rates.csv", history.rates_text(drawn.draw_pay(seed)))
+  with_files(text_of(:plan, drawn.folder().plan), drawn.folder().sheets(), () => {
+    write_file("site/rates.csv", text_of(:rates, history.rate_rows(drawn.draw_pay(seed))))
     command = "site --charges --window {drawn.window_days}"
     rows = run_command("{command} --csv").stdout
     printed.expect_charges_agree(run_command(command).stdout, rows)
@@ -969,9 +970,9 @@ test "a bearer's name can't pass for the builder, run as a formula or control a 
     ("=1+1", "=1+1", "'=1+1"),
     ("z\u{1b}[2J", "z\u{fffd}[2J", "z\u{fffd}[2J"),
   )
-  var sheets = diary.sheets(diary.built + "6 8 trip wall; 9 8 fail pipes; 10 8 work wall")
+  var sheets = diary.folder(diary.built + "6 8 trip wall; 9 8 fail pipes; 10 8 work wall").sheets()
   sheets.check_ins = sheets.check_ins.replace("pipes crew", name)
-  with_files(diary.plan_text, sheets, () => {
+  with_files(text_of(:plan, diary.plan_rows), sheets, () => {
     write_file("site/rates.csv", "crew,hourly,minimum\nwall crew,5,0")
     expect run_command("site --charges").stdout
         .lines()

@@ -2,23 +2,18 @@
 // functions.
 import time
 import ./chains { Chain }
-import ./charges
 import ./fault { Bearer }
 import ./findings { Finding, Verdict }
+import ./folders { charges_of }
 import ./history { History, Pay, Trade }
-import ./houses
 import ./lots { Problem, ProblemId, SignOff, Visit }
-import ./plan { Plan, Work }
-import ./rates { Rates }
-import ./records
+import ./plan { Work }
 
 test "verdicts, chains and idle days match the model's" (seed: u64) {
   // A generated count would mostly be too small for several problems to meet.
   for count in 5..=60 by 5 {
     drawn = history.draw(seed, count)
-    plan = Plan.read(drawn.plan_text())
-    for lot in records.read_lots(plan, drawn.sheets()) {
-      house = houses.rebuild(plan, lot, drawn.window_days * 24h)
+    for house in drawn.houses() {
       model = Model(drawn)
       expect house.lot.problems == model.problems
       expect house.visits == model.judged
@@ -32,10 +27,8 @@ test "verdicts, chains and idle days match the model's" (seed: u64) {
 test "costs and shares match the model's" (seed: u64) {
   for count in 20..=60 by 20 {
     drawn = history.draw(seed, count)
-    (plan, pay, model) = (Plan.read(drawn.plan_text()), drawn.draw_pay(seed), Model(drawn))
-    lot = records.read_lots(plan, drawn.sheets())[0]
-    house = houses.rebuild(plan, lot, drawn.window_days * 24h)
-    priced = charges.price(house, Rates.read(history.rates_text(pay)), charges.Period {})
+    (pay, model) = (drawn.draw_pay(seed), Model(drawn))
+    priced = charges_of(drawn.houses()[0], history.rate_rows(pay))
     expect priced.map(charge => charge.finding)
       == model.judged.filter(finding => finding.verdict is :wasted_trip(_, _) | :rework(_))
     chains = model.chains()

@@ -103,7 +103,7 @@ fn with_short_hours(edit rng: random.Rng, file: Str) -> Text {
 test "a zero in front of an hour changes nothing that's read from any file" (seed: u64) {
   var rng = random.new(seed)
   drawn = history.draw(seed, 40, lot_count: 2)
-  (plan, padded) = (Plan.read(drawn.plan_text()), drawn.sheets())
+  (plan, padded) = (drawn.plan(), drawn.folder().sheets())
   short = Sheets {
     check_ins: with_short_hours(edit rng, padded.check_ins),
     completions: with_short_hours(edit rng, padded.completions),

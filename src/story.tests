@@ -1,9 +1,6 @@
 import ./diary
-import ./records
 
-fn house_after(entries: Str) -> House {
-  houses.rebuild(diary.small_plan(), diary.lot(diary.built + entries), 30 * 24h)
-}
+fn house_after(entries: Str) -> House { diary.house(diary.built + entries) }
 
 test "a story has each chain with its cost, and then what's unexplained" {
   house = house_after(
@@ -57,10 +54,8 @@ test "an extra visit on unfinished work isn't shown as planned" {
 }
 
 test "text from the records can't control the terminal" {
-  var sheets = diary.sheets("")
-  sheets.damage =
-    "lot,work,found,caused_by,note\n\u{1b}[2J,wall,2026-03-09 08:00,,\"two\nlines\u{1b}[2J\""
-  plan = diary.small_plan()
-  text = lot_story(plan, houses.rebuild(plan, records.read_lots(plan, sheets)[0], 30 * 24h))
+  var folder = diary.folder("")
+  folder.damage = ["\u{1b}[2J,wall,2026-03-09 08:00,,\"two\nlines\u{1b}[2J\","]
+  text = lot_story(folder.read_plan(), folder.houses()[0])
   expect not text.contains("\u{1b}") and text.contains("wall damaged: two lines")
 }

@@ -1,11 +1,7 @@
 import ./diary
 
 fn summary_of(diaries: [Str]) -> Text {
-  plan = diary.small_plan()
-  summary(
-    plan,
-    diaries.map(entries => houses.rebuild(plan, diary.lot(diary.built + entries), 30 * 24h)),
-  )
+  summary(diary.small_plan(), diaries.map(entries => diary.house(diary.built + entries)))
 }
 
 test "problems are added up over the lots, with the costliest first" {
