@@ -5,7 +5,7 @@ import ./lots { Lot }
 import ./plan { Plan }
 import ./rates { Rates }
 import ./records { Sheets }
-import ./sheet { Sheet }
+import ./sheet { Mistake, Sheet }
 
 pub table headings(file: Sheet) -> Str {
   :plan        => "work,visits,after,covers"
@@ -56,4 +56,10 @@ pub fn read_rates(rows: [Text]) -> Rates { Rates.read(text_of(:rates, rows)) }
 // All of a house's charges, whatever their dates.
 pub fn charges_of(house: House, rate_rows: [Text]) -> List<Charge> {
   charges.price(house, read_rates(rate_rows), Period {})
+}
+
+// The mistake that `read` finds, as it's printed, or else "accepted".
+pub fn mistake_in<T>(read: fn() -> T fails Mistake) -> Text {
+  _ = read() catch mistake { return "{mistake}" }
+  "accepted"
 }

@@ -1,9 +1,4 @@
-fn rates_of(rows: Str) -> Rates { Rates.read("crew,hourly,minimum\n" + rows) }
-
-fn refusal(rows: Str) -> Text {
-  _ = rates_of(rows) catch mistake { return "{mistake}" }
-  "accepted"
-}
+import ./folders { mistake_in, read_rates }
 
 // What Ames is paid for this much crew time.
 fn cost(rows: Str, labor: Duration) -> Money {
@@ -17,7 +12,7 @@ fn cost(rows: Str, labor: Duration) -> Money {
     worked: true,
   }
 
-  rates_of(rows).cost_of(visit)
+  read_rates([rows]).cost_of(visit)
 }
 
 test "an amount is digits with at most two decimals" {
@@ -44,13 +39,15 @@ test "any other amount is a mistake at its line" {
     "٥",
   )
   rule = "must be digits with at most two decimals, such as 55.50"
-  expect refusal("Ames,1,1\nBoyd,{bad},1") == "rates.csv, line 3: hourly: {rule}"
-  expect refusal("Boyd,1,{bad}") == "rates.csv, line 2: minimum: {rule}"
+  expect mistake_in(() => read_rates(["Ames,1,1", "Boyd,{bad},1"]))
+    == "rates.csv, line 3: hourly: {rule}"
+  expect mistake_in(() => read_rates(["Boyd,1,{bad}"])) == "rates.csv, line 2: minimum: {rule}"
 }
 
 test "a crew has a name, and is listed once" {
-  expect refusal("Émile,1,1\n,,\néMILE ,1,1") == "rates.csv, line 4: \"éMILE\" is listed twice"
-  expect refusal(" ,1,1") == "rates.csv, line 2: crew: can't be blank"
+  expect mistake_in(() => read_rates(["Émile,1,1", ",,", "éMILE ,1,1"]))
+    == "rates.csv, line 4: \"éMILE\" is listed twice"
+  expect mistake_in(() => read_rates([" ,1,1"])) == "rates.csv, line 2: crew: can't be blank"
 }
 
 test "a visit costs its exact hours, to the nearest cent with halves going up" {
@@ -74,6 +71,6 @@ test "a visit needs its own crew's rate, in any case" {
 test "an amount is exact up to the largest, and refused beyond it" {
   expect cost("Ames,92233720368547758.07,0", 1h).units == Int.max_value()
   expect cost("Ames,92233720368547758.07,0", 1h + 1s) fails TooLarge {}
-  expect refusal("Ames,92233720368547758.08,0")
+  expect mistake_in(() => read_rates(["Ames,92233720368547758.08,0"]))
     == "rates.csv, line 2: hourly: is too large to work out exactly"
 }

@@ -1,36 +1,23 @@
 import random
-import ./diary
+import ./folders { Folder, mistake_in }
 import ./history
 
-const blank = Sheets {
-  check_ins: "lot,work,crew,arrived,left,workers,worked\n",
-  completions: "lot,work,finished\n",
-  inspections: "lot,work,inspected,result\n",
-  damage: "lot,work,found,caused_by,note\n",
-}
+const plan_rows: List<Text> = ["pipes,1,,", "wall,1,,pipes", "wires,1,,", "paint,1,,"]
 
+// Each argument is a file's rows, one to a line.
 fn read(
   check_ins: Str = "",
   completions: Str = "",
   inspections: Str = "",
   damage: Str = "",
 ) -> List<Lot> {
-  read_lots(Plan.read("work,visits,after,covers\npipes,1,,\nwall,1,,pipes"), Sheets {
-    check_ins: blank.check_ins + check_ins,
-    completions: blank.completions + completions,
-    inspections: blank.inspections + inspections,
-    damage: blank.damage + damage,
-  })
-}
-
-fn refusal(
-  check_ins: Str = "",
-  completions: Str = "",
-  inspections: Str = "",
-  damage: Str = "",
-) -> Text {
-  _ = read(check_ins, completions, inspections, damage) catch mistake { return "{mistake}" }
-  "accepted"
+  Folder {
+    plan: plan_rows,
+    check_ins: [check_ins],
+    completions: [completions],
+    inspections: [inspections],
+    damage: [damage],
+  }.read_lots()
 }
 
 test "check-ins are sorted by lot and time, however the names are typed" {
@@ -63,8 +50,8 @@ test "lots are listed by the length of their names and then by letter, whatever 
 test "notices and passes are sign-offs, failures and damage are problems, and repeats count once" {
   lots = read(
     completions: "1,pipes,2026-03-02 16:00\n1,pipes,2026-03-02 16:00",
-    inspections: "1,pipes,2026-03-05 10:00,Pass\n1,pipes,2026-03-04 10:00,FAIL",
-    damage: "1,pipes,2026-03-09 10:00,wall,nail\n1,wall,2026-03-03 10:00,,\n".repeat(2),
+    inspections: "1,pipes,2026-03-05 10:00,Pass,,\n1,pipes,2026-03-04 10:00,FAIL,,",
+    damage: "1,pipes,2026-03-09 10:00,wall,nail,\n1,wall,2026-03-03 10:00,,,\n".repeat(2),
   )
   expect lots[0].sign_offs.map(sign_off => sign_off.kind) == [:notice, :passed_inspection]
   expect lots[0].problems.map(problem => problem.kind)
@@ -74,21 +61,23 @@ test "notices and passes are sign-offs, failures and damage are problems, and re
 
 test "a record that makes no sense is refused, with its file and line" {
   stay = "1,pipes,Pat,2026-03-02 08:00,2026-03-02 09:00"
-  expect refusal("{stay},0,yes") == "checkins.csv, line 2: workers: must be at least 1"
-  expect refusal("{stay},1,") == "checkins.csv, line 2: worked: must be yes or no"
-  expect refusal("{stay},1,yes\n{stay},1,yes")
+  expect mistake_in(() => read("{stay},0,yes"))
+    == "checkins.csv, line 2: workers: must be at least 1"
+  expect mistake_in(() => read("{stay},1,")) == "checkins.csv, line 2: worked: must be yes or no"
+  expect mistake_in(() => read("{stay},1,yes\n{stay},1,yes"))
     == "checkins.csv, line 3: this check-in repeats line 2"
-  expect refusal("{stay},{Int.max_value()},yes") == "checkins.csv, line 2: {too_many_hours}"
-  expect refusal("{stay},2000000000000000,yes\n{stay},2000000000000000,no")
+  expect mistake_in(() => read("{stay},{Int.max_value()},yes"))
+    == "checkins.csv, line 2: {too_many_hours}"
+  expect mistake_in(() => read("{stay},2000000000000000,yes\n{stay},2000000000000000,no"))
     == "checkins.csv, line 3: {too_many_hours}"
-  expect refusal("1,pipes,Pat,2026-03-02 08:00,2026-03-02 07:00,1,yes")
+  expect mistake_in(() => read("1,pipes,Pat,2026-03-02 08:00,2026-03-02 07:00,1,yes"))
     == "checkins.csv, line 2: the crew left before it arrived"
-  expect refusal(
-    completions: "1,pipes,{each("2026-03-02", "2026-02-30 08:00", "2026-03-02 08:00Z")}"
+  expect mistake_in(
+    () => read(completions: "1,pipes,{each("2026-03-02", "2026-02-30 08:00", "2026-03-02 08:00Z")}")
   ) == "completions.csv, line 2: finished: must be a date and time, such as 2026-03-02 07:30"
-  expect refusal(inspections: "1,pipes,2026-03-02 08:00,partial")
+  expect mistake_in(() => read(inspections: "1,pipes,2026-03-02 08:00,partial,,"))
     == "inspections.csv, line 2: result: must be pass or fail"
-  expect refusal(damage: "1,pipes,2026-03-02 08:00,roof,")
+  expect mistake_in(() => read(damage: "1,pipes,2026-03-02 08:00,roof,,"))
     == `damage.csv, line 2: "roof" isn't in the plan`
 }
 
@@ -116,24 +105,25 @@ test "a zero in front of an hour changes nothing that's read from any file" (see
 
 test "an hour of one digit may have seconds, and repeats a check-in that has two" {
   stay = "1,pipes,Pat,2026-03-02 08:00:30,2026-03-02 09:00,1,yes\n"
-  expect refusal(stay + stay.replace(" 0", " "))
+  expect mistake_in(() => read(stay + stay.replace(" 0", " ")))
     == "checkins.csv, line 3: this check-in repeats line 2"
 }
 
 test "only the hour may have one digit, and AM and PM are mistakes" {
   clock = each("8:0", "08:5", "8:00:5", "8:00 AM", "8:00pm", "8", "800", ":00", " 8:00", "008:00")
-  expect refusal(completions: "1,pipes,2026-03-02 {clock}")
+  expect mistake_in(() => read(completions: "1,pipes,2026-03-02 {clock}"))
     == "completions.csv, line 2: finished: must be a date and time, such as 2026-03-02 07:30"
 }
 
 test "a stay is refused from a second over 24 hours, worked or not" {
-  expect refusal("1,pipes,Pat,2026-03-02 08:00,2026-03-03 08:00:01,1,{each("yes", "no")}")
-    == "checkins.csv, line 2: the stay is longer than 24 hours"
+  expect mistake_in(
+    () => read("1,pipes,Pat,2026-03-02 08:00,2026-03-03 08:00:01,1,{each("yes", "no")}")
+  ) == "checkins.csv, line 2: the stay is longer than 24 hours"
 }
 
 test "an exact repeat keeps its message, even below an overlap" {
   stay = "1,pipes,Pat,2026-03-02 08:00,2026-03-02 09:00"
-  expect refusal("{stay},1,yes\n{stay},2,yes\n{stay},1,yes")
+  expect mistake_in(() => read("{stay},1,yes\n{stay},2,yes\n{stay},1,yes"))
     == "checkins.csv, line 4: this check-in repeats line 2"
 }
 
@@ -177,36 +167,52 @@ test "check-ins are refused exactly when they're impossible, at lines that show 
       }
     }
 
-    answer = refusal(rows.join("\n"))
+    answer = mistake_in(() => read(rows.join("\n")))
     expect if faults.is_empty() { answer == "accepted" } else { faults.has(answer) }
   }
 }
 
 test "a file's only record isn't mistaken for its headings" {
-  sheets = Sheets { ..blank, completions: "1,pipes,2026-03-02 16:00" }
-  expect read_lots(Plan.read("work,visits,after,covers\npipes,1,,"), sheets) fails sheet.Mistake {
+  folder = Folder { plan: plan_rows }
+  sheets = Sheets { ..folder.sheets(), completions: "1,pipes,2026-03-02 16:00" }
+  expect read_lots(folder.read_plan(), sheets) fails sheet.Mistake {
     sheet: :completions,
     line: 1,
     ..,
   }
 }
 
-test "a row of empty cells is skipped" { expect read(damage: ",,,,\n").is_empty() }
+test "a row of empty cells is skipped" { expect read(damage: ",,,,,").is_empty() }
 
-// Pat has worked on lot A, and Dée has only made a trip to lot B.
-fn with_names(inspections: Str = "", damage: Str = "") -> Sheets {
-  stay = "2026-03-02 08:00,2026-03-02 09:00,1"
-  Sheets {
-    ..blank,
-    check_ins: blank.check_ins + "A,pipes,Pat,{stay},yes\nB,wall,Dée,{stay},no",
-    inspections: "lot,work,inspected,result,note,crew_at_fault\n" + inspections,
-    damage: "lot,work,found,caused_by,note,crew_at_fault\n" + damage,
+test "columns may be in any order, and a note or a crew at fault may be left out" {
+  (more_headings, more_cells, in_full) = each(
+    ("", "", ","),
+    ("note,", "leak,", "leak,"),
+    ("crew_at_fault,", "Pat,", ",Pat"),
+    ("crew_at_fault,note,", "Pat,leak,", "leak,Pat"),
+  )
+  sheets = Sheets {
+    check_ins: "worked,workers,left,arrived,crew,work,lot\n"
+      + "yes,2,2026-03-02 09:00,2026-03-02 08:00,Pat,pipes,1",
+    completions: "finished,work,lot\n2026-03-02 16:00,pipes,1",
+    inspections: "{more_headings}result,inspected,work,lot\n{more_cells}fail,2026-03-03 10:00,pipes,1",
+    damage: "{more_headings}caused_by,found,work,lot\n{more_cells}wall,2026-03-04 10:00,pipes,1",
   }
+
+  expect read_lots(Folder { plan: plan_rows }.read_plan(), sheets) == read(
+    check_ins: "1,pipes,Pat,2026-03-02 08:00,2026-03-02 09:00,2,yes",
+    completions: "1,pipes,2026-03-02 16:00",
+    inspections: "1,pipes,2026-03-03 10:00,fail,{in_full}",
+    damage: "1,pipes,2026-03-04 10:00,wall,{in_full}",
+  )
 }
 
-// The crew that's named for each problem, or else the mistake.
-fn names_in(sheets: Sheets) -> Text {
-  lots = read_lots(diary.small_plan(), sheets) catch mistake { return "{mistake}" }
+// The crew that's named for each problem, or else the mistake. Pat has worked on lot A, and Dée has
+// only made a trip to lot B.
+fn names_in(inspections: Str = "", damage: Str = "") -> Text {
+  stay = "2026-03-02 08:00,2026-03-02 09:00,1"
+  check_ins = "A,pipes,Pat,{stay},yes\nB,wall,Dée,{stay},no"
+  lots = read(check_ins, "", inspections, damage) catch mistake { return "{mistake}" }
   lots
     .flat_map(lot => lot.problems.map(problem => lot.crew_named_for(problem) else "nobody"))
     .join(", ")
@@ -217,19 +223,19 @@ const nail = "A,pipes,2026-03-04 10:00,wall,nail"
 
 test "a named crew is spelled as in any lot's check-ins, and a blank names nobody" {
   (cell, crew) = each((" pAT ", "Pat"), ("DÉE", "Dée"), ("", "nobody"), (" \u{a0}", "nobody"))
-  expect names_in(with_names("{failure},{cell}", "{nail},{cell}")) == "{crew}, {crew}"
+  expect names_in("{failure},{cell}", "{nail},{cell}") == "{crew}, {crew}"
 }
 
 test "a name that never checked in is a mistake, and so is a list of names" {
   name = each("Pta", "n/a", "Pat;Dée")
   message = "line 2: crew_at_fault: \"{name}\" isn't in the check-ins"
-  expect names_in(with_names("{failure},{name}")) == "inspections.csv, {message}"
-  expect names_in(with_names(damage: "{nail},{name}")) == "damage.csv, {message}"
+  expect names_in("{failure},{name}") == "inspections.csv, {message}"
+  expect names_in(damage: "{nail},{name}") == "damage.csv, {message}"
 }
 
 test "a passed inspection's name is ignored" {
   pass = failure.replace("fail", "pass")
-  expect names_in(with_names("{pass},n/a\n{pass},Pat\n{pass},Dée\n{failure},")) == "nobody"
+  expect names_in("{pass},n/a\n{pass},Pat\n{pass},Dée\n{failure},") == "nobody"
 }
 
 test "among a problem's rows a name beats a blank, and a second name is a mistake at its line" {
@@ -243,24 +249,24 @@ test "among a problem's rows a name beats a blank, and a second name is a mistak
     none => "{first}"
   }
 
-  expect names_in(with_names(damage: rows)) == expected
+  expect names_in(damage: rows) == expected
 }
 
 test "rows that differ in any other column may name different crews" {
   (cell, other) =
     each(("A,", "B,"), ("pipes", "wires"), ("10:00", "10:01"), ("wall", "paint"), ("nail", "screw"))
-  expect names_in(with_names(damage: "{nail},Pat\n{nail.replace(cell, other)},Dée")) == "Pat, Dée"
+  expect names_in(damage: "{nail},Pat\n{nail.replace(cell, other)},Dée") == "Pat, Dée"
 }
 
 test "notes match and sort whatever their case, and each problem keeps its first row's" {
   lots = read(damage: """
-    1,pipes,2026-03-04 10:00,,Ébréché
-    1,pipes,2026-03-04 10:00,,Screw
-    1,pipes,2026-03-04 10:00,,nail
-    1,pipes,2026-03-04 10:00,,éBRÉCHÉ
-    1,pipes,2026-03-04 10:00,,NAIL
-    1,pipes,2026-03-05 10:00,,Nail
-    2,pipes,2026-03-04 10:00,,NAIL
+    1,pipes,2026-03-04 10:00,,Ébréché,
+    1,pipes,2026-03-04 10:00,,Screw,
+    1,pipes,2026-03-04 10:00,,nail,
+    1,pipes,2026-03-04 10:00,,éBRÉCHÉ,
+    1,pipes,2026-03-04 10:00,,NAIL,
+    1,pipes,2026-03-05 10:00,,Nail,
+    2,pipes,2026-03-04 10:00,,NAIL,
     """)
   expect lots.map(lot => lot.problems.map(problem => problem.note).join(" "))
     == ["nail Screw Ébréché Nail", "NAIL"]

@@ -1,13 +1,11 @@
 import random
+import ./folders { mistake_in }
 
 data Cells { work: Name, visits: Int, note: Text = "" }
 
 Cells is csv.Csv
 
-fn refusal(text: Str) -> Text {
-  _ = read_rows<Cells>(:plan, text) catch mistake { return "{mistake}" }
-  "accepted"
-}
+fn read_cells(text: Str) -> List<Row<Cells>> { read_rows<Cells>(:plan, text) }
 
 test "rows and their lines are read the same among any other columns and empty rows" (seed: u64) {
   var rng = random.new(seed)
@@ -35,18 +33,20 @@ test "rows and their lines are read the same among any other columns and empty r
     lines.push(text.count("\n"))
   }
 
-  rows = read_rows<Cells>(:plan, text)
+  rows = read_cells(text)
   expect rows.map(row => row.cells) == records
   expect rows.map(row => row.line) == lines[1..]
 }
 
 test "a file is refused if a cell could be read from the wrong column" {
-  expect refusal("work,visits,note,{each("work", "Visits", "note")}\n")
+  expect mistake_in(() => read_cells("work,visits,note,{each("work", "Visits", "note")}\n"))
     == "plan.csv, line 1: two columns have the same name"
-  expect refusal("work,visits,cost\n{each("slab,1", "slab,1,900,", "slab,2,1,900")}")
-    == "plan.csv, line 2: a row has a different number of cells than the header"
+  expect mistake_in(
+    () => read_cells("work,visits,cost\n{each("slab,1", "slab,1,900,", "slab,2,1,900")}")
+  ) == "plan.csv, line 2: a row has a different number of cells than the header"
 }
 
 test "a row isn't empty if it has something in another column" {
-  expect refusal("work,visits,cost\n,,900") == "plan.csv, line 2: work: can't be blank"
+  expect mistake_in(() => read_cells("work,visits,cost\n,,900"))
+    == "plan.csv, line 2: work: can't be blank"
 }
