@@ -2,58 +2,58 @@
 import random { Rng }
 import server/scenarios { CommandResult, run_command, start_command, write_file }
 import ./diary
-import ./folders { text_of }
+import ./folders { Folder, text_of }
 import ./history
 import ./printed
 
-// Runs a test's commands on a machine whose folder `site` has these records.
-fn with_files(plan: Str, sheets: Sheets, scene: fn()) {
-  scenarios.run(
-    main,
-    autostart: false,
-    files: [
-      ("site/plan.csv", plan),
-      ("site/checkins.csv", sheets.check_ins),
-      ("site/completions.csv", sheets.completions),
-      ("site/inspections.csv", sheets.inspections),
-      ("site/damage.csv", sheets.damage),
-    ],
-    scene,
-  )
+// Runs a test's commands on a machine that has these files in the folder `site`.
+pub fn with_folder(folder: Folder, scene: fn()) {
+  (plan, sheets) = (text_of(:plan, folder.plan), folder.sheets())
+  files: List<(Str, [u8])> = [
+    ("site/plan.csv", plan),
+    ("site/checkins.csv", sheets.check_ins),
+    ("site/completions.csv", sheets.completions),
+    ("site/inspections.csv", sheets.inspections),
+    ("site/damage.csv", sheets.damage),
+  ]
+  scenarios.run(main, autostart: false, files: files, () => {
+    if folder.rates is some(rows) { write_file("site/rates.csv", text_of(:rates, rows)) }
+    scene()
+  })
 }
 
-fn with_site(entries: Str, scene: fn()) {
-  with_files(text_of(:plan, diary.plan_rows), diary.folder(entries).sheets(), scene)
+// The same, for a test of just one command.
+pub fn run_on(folder: Folder, command: Str) -> CommandResult {
+  var result: CommandResult? = none
+  with_folder(folder, () => { result = run_command(command) })
+  result else panic("the scene always runs")
+}
+
+pub fn success(stdout: Str) -> CommandResult { CommandResult { exit_code: 0, stdout } }
+
+pub fn failure(exit_code: u8, message: Str) -> CommandResult {
+  CommandResult { exit_code, stderr: "comeback: {message}\n" }
 }
 
 test "files with only their headings give an empty report" with scenarios {
-  with_site("", () => {
-    expect run_command("site").stdout.starts_with("0 visits to 0 lots\n")
-  })
+  expect run_on(diary.folder(""), "site").stdout.starts_with("0 visits to 0 lots\n")
 }
 
 test "a mistake in the records exits with 1, and prints no report" with scenarios {
-  with_site(diary.built + "9 8 fail roof", () => {
-    expect run_command("site") == CommandResult {
-      exit_code: 1,
-      stderr: "comeback: inspections.csv, line 2: \"roof\" isn't in the plan\n",
-    }
-  })
+  expect run_on(diary.folder(diary.built + "9 8 fail roof"), "site")
+    == failure(1, "inspections.csv, line 2: \"roof\" isn't in the plan")
 }
 
 test "a wrong option or a file that can't be read exits with 2" with scenarios {
-  with_site("", () => {
-    expect run_command("nowhere") == CommandResult {
-      exit_code: 2,
-      stderr: "comeback: \"nowhere/plan.csv\": no such file or folder\n",
-    }
+  with_folder(diary.folder(""), () => {
+    expect run_command("nowhere") == failure(2, "\"nowhere/plan.csv\": no such file or folder")
 
     expect run_command("site --window=-1").exit_code == 2
   })
 }
 
 test "a reader that goes away ends the tool with 141" with scenarios {
-  with_site(diary.built, () => {
+  with_folder(diary.folder(diary.built), () => {
     process = start_command("site")
     process.close_output()
     expect process.wait_for_exit(1m) == 141
@@ -61,53 +61,49 @@ test "a reader that goes away ends the tool with 141" with scenarios {
 }
 
 test "--lot narrows the whole report to one lot" with scenarios {
-  with_site(diary.built, () => {
-    write_file("site/damage.csv", "lot,work,found,caused_by\nB2,wall,2026-03-09 08:00,\n")
+  var folder = diary.folder(diary.built)
+  folder.damage.push("B2,wall,2026-03-09 08:00,,,")
+  with_folder(folder, () => {
     expect run_command("site").stdout.starts_with("5 visits to 2 lots\n")
     report = run_command("site --lot b2").stdout
     expect report.starts_with("0 visits to 1 lot\n") and report.contains("Lot B2:")
     expect not report.contains("Lot 1:")
-    expect run_command("site --lot 7")
-      == CommandResult { exit_code: 2, stderr: "comeback: there are no records for lot 7\n" }
+    expect run_command("site --lot 7") == failure(2, "there are no records for lot 7")
   })
 }
 
 test "--window sets how long a mended problem explains visits" with scenarios {
-  with_site(
-    diary.built + "9 8 fail pipes; 10 8 work pipes; 11 8 pass pipes; 20 8 work wall",
-    () => {
-      for option in ["", "--window 9", "--window 9223372036854775807"] {
-        expect run_command("site {option}").stdout.contains("rework (covers pipes)")
-      }
+  entries = diary.built + "9 8 fail pipes; 10 8 work pipes; 11 8 pass pipes; 20 8 work wall"
+  with_folder(diary.folder(entries), () => {
+    for option in ["", "--window 9", "--window 9223372036854775807"] {
+      expect run_command("site {option}").stdout.contains("rework (covers pipes)")
+    }
 
-      expect run_command("site --window 8").stdout.contains("rework (no recorded cause)")
-    },
-  )
+    expect run_command("site --window 8").stdout.contains("rework (no recorded cause)")
+  })
 }
 
 test "--timeline adds every record, in order" with scenarios {
-  with_site(
-    "4 8 pass pipes; 3 8 work pipes; 2 8 work pipes; 2 12 fail pipes; 2 12 done pipes",
-    () => {
-      timeline = """
+  entries = "4 8 pass pipes; 3 8 work pipes; 2 8 work pipes; 2 12 fail pipes; 2 12 done pipes"
+  with_folder(diary.folder(entries), () => {
+    timeline = """
 
-          Timeline
-            2026-03-02 08:00  2.00 h  pipes, pipes crew: first work (planned)
-            2026-03-02 12:00          pipes reported complete
-            2026-03-02 12:00          pipes failed inspection
-            2026-03-03 08:00  2.00 h  pipes, pipes crew: rework (repair)
-            2026-03-04 08:00          pipes passed inspection
+        Timeline
+          2026-03-02 08:00  2.00 h  pipes, pipes crew: first work (planned)
+          2026-03-02 12:00          pipes reported complete
+          2026-03-02 12:00          pipes failed inspection
+          2026-03-03 08:00  2.00 h  pipes, pipes crew: rework (repair)
+          2026-03-04 08:00          pipes passed inspection
 
-        """
-      expect run_command("site --timeline").stdout == run_command("site").stdout + timeline
-    },
-  )
+      """
+    expect run_command("site --timeline").stdout == run_command("site").stdout + timeline
+  })
 }
 
 test "--csv gives each visit with its original problem" with scenarios {
   entries = "2 8 work pipes; 2 9 work wires; 3 7 damage taps; 3 8 fail pipes; 4 8 work pipes;"
     + "4 9 damage wires pipes; 5 8 work wires"
-  with_site(entries, () => {
+  with_folder(diary.folder(entries), () => {
     expect run_command("site --csv").stdout == """
       lot,arrived,work,crew,crew_hours,kind,reason,problem_number,problem
       1,2026-03-02 08:00,pipes,pipes crew,2.00,first work,planned,,
@@ -122,7 +118,7 @@ test "--csv gives each visit with its original problem" with scenarios {
 
 test "the summary, the stories, the timelines and --csv agree" (seed: u64) with scenarios {
   drawn = history.draw(seed, each(2, 15, 50), lot_count: 3)
-  with_files(text_of(:plan, drawn.folder().plan), drawn.folder().sheets(), () => {
+  with_folder(drawn.folder(), () => {
     command = "site --window {drawn.window_days}"
     rows = run_command("{command} --csv").stdout
     printed.expect_agreement(drawn, run_command("{command} --timeline").stdout, rows)
@@ -168,13 +164,9 @@ test "the records' order and case change nothing but the case of what's printed"
 }
 
 test "a crew's name can't run as a formula" with scenarios {
-  with_site("", () => {
-    write_file(
-      "site/checkins.csv",
-      diary.folder("2 8 work pipes").sheets().check_ins.replace("pipes crew", "=1+1"),
-    )
-    expect run_command("site --csv").stdout.contains("'=1+1")
-  })
+  var folder = diary.folder("2 8 work pipes")
+  folder.check_ins = folder.check_ins.map(row => row.replace("pipes crew", "=1+1"))
+  expect run_on(folder, "site --csv").stdout.contains("'=1+1")
 }
 
 test "a damaged file gives a report or a mistake, and never a crash" (
@@ -210,43 +202,18 @@ test "a damaged file gives a report or a mistake, and never a crash" (
     .contains("Timeline")
 }
 
-// Puts each file's headings above its rows.
-fn sheets_of(
-  check_ins: [Str],
-  completions: [Str] = [],
-  inspections: [Str] = [],
-  damage: [Str] = [],
-) -> Sheets {
-  Sheets {
-    check_ins: "lot,work,crew,arrived,left,workers,worked\n" + check_ins.join("\n"),
-    completions: "lot,work,finished\n" + completions.join("\n"),
-    inspections: "lot,work,inspected,result,note\n" + inspections.join("\n"),
-    damage: "lot,work,found,caused_by,note\n" + damage.join("\n"),
-  }
-}
-
-fn expect_output(command: Str, plan_rows: Str, sheets: Sheets, stdout: Str) {
-  with_files("work,visits,after,covers\n" + plan_rows, sheets, () => {
-    expect run_command(command) == CommandResult { exit_code: 0, stdout }
-  })
-}
-
-fn expect_mistake(plan_rows: Str, sheets: Sheets, message: Str) {
-  with_files("work,visits,after,covers\n" + plan_rows, sheets, () => {
-    expect run_command("site") == CommandResult { exit_code: 1, stderr: "comeback: {message}\n" }
-  })
-}
-
 test "a repair between two planned visits is the rework, and its problem pays" with scenarios {
-  sheets = sheets_of(
+  folder = Folder {
+    plan: ["plumbing,2,,"],
     check_ins: [
       "7,plumbing,Reyes Plumbing,2026-03-02 08:00,2026-03-02 16:00,2,yes",
       "7,plumbing,Reyes Plumbing,2026-03-05 08:00,2026-03-05 09:00,1,yes",
       "7,plumbing,Reyes Plumbing,2026-03-16 08:00,2026-03-16 16:00,2,yes",
     ],
     completions: ["7,plumbing,2026-03-05 09:00", "7,plumbing,2026-03-16 16:00"],
-    inspections: ["7,plumbing,2026-03-03 10:00,fail,", "7,plumbing,2026-03-06 10:00,pass,"],
-  )
+    inspections: ["7,plumbing,2026-03-03 10:00,fail,,", "7,plumbing,2026-03-06 10:00,pass,,"],
+  }
+
   output = """
     3 visits to 1 lot
 
@@ -269,29 +236,32 @@ test "a repair between two planned visits is the rework, and its problem pays" w
         2026-03-05 08:00  1.00 h  plumbing, Reyes Plumbing: rework (repair)
 
     """
-  expect_output("site", "plumbing,2,,", sheets, output)
+  expect run_on(folder, "site") == success(output)
 }
 
 test "a repair shows as planned until there are more visits than the plan has" with scenarios {
-  sheets = sheets_of(
+  folder = Folder {
+    plan: ["plumbing,2,,"],
     check_ins: [
       "7,plumbing,Reyes Plumbing,2026-03-02 08:00,2026-03-02 16:00,2,yes",
       "7,plumbing,Reyes Plumbing,2026-03-05 08:00,2026-03-05 09:00,1,yes",
     ],
     completions: ["7,plumbing,2026-03-05 09:00"],
-    inspections: ["7,plumbing,2026-03-03 10:00,fail,", "7,plumbing,2026-03-06 10:00,pass,"],
-  )
+    inspections: ["7,plumbing,2026-03-03 10:00,fail,,", "7,plumbing,2026-03-06 10:00,pass,,"],
+  }
+
   output = """
     lot,arrived,work,crew,crew_hours,kind,reason,problem_number,problem
     7,2026-03-02 08:00,plumbing,Reyes Plumbing,16.00,first work,planned,,
     7,2026-03-05 08:00,plumbing,Reyes Plumbing,1.00,continuation,planned,,
 
     """
-  expect_output("site --csv", "plumbing,2,,", sheets, output)
+  expect run_on(folder, "site --csv") == success(output)
 }
 
 test "opening and patching a wall don't use up its planned second visit" with scenarios {
-  sheets = sheets_of(
+  folder = Folder {
+    plan: ["plumbing,1,,", "drywall,2,,plumbing"],
     check_ins: [
       "7,plumbing,Reyes Plumbing,2026-03-02 08:00,2026-03-02 16:00,2,yes",
       "7,drywall,Flat Walls,2026-03-03 08:00,2026-03-03 16:00,3,yes",
@@ -305,8 +275,9 @@ test "opening and patching a wall don't use up its planned second visit" with sc
       "7,drywall,2026-03-11 10:00",
       "7,drywall,2026-03-17 16:00",
     ],
-    inspections: ["7,plumbing,2026-03-04 10:00,fail,", "7,plumbing,2026-03-09 10:00,pass,"],
-  )
+    inspections: ["7,plumbing,2026-03-04 10:00,fail,,", "7,plumbing,2026-03-09 10:00,pass,,"],
+  }
+
   output = """
     6 visits to 1 lot
 
@@ -344,19 +315,21 @@ test "opening and patching a wall don't use up its planned second visit" with sc
         2026-03-17 16:00           drywall reported complete
 
     """
-  expect_output("site --timeline", "plumbing,1,,\ndrywall,2,,plumbing", sheets, output)
+  expect run_on(folder, "site --timeline") == success(output)
 }
 
 test "the earliest repair fills a planned visit that nothing else does" with scenarios {
-  sheets = sheets_of(
+  folder = Folder {
+    plan: ["plumbing,3,,"],
     check_ins: [
       "7,plumbing,Reyes Plumbing,2026-03-02 08:00,2026-03-02 16:00,2,yes",
       "7,plumbing,Reyes Plumbing,2026-03-04 08:00,2026-03-04 12:00,1,yes",
       "7,plumbing,Reyes Plumbing,2026-03-05 08:00,2026-03-05 10:00,1,yes",
       "7,plumbing,Reyes Plumbing,2026-03-16 08:00,2026-03-16 16:00,2,yes",
     ],
-    inspections: ["7,plumbing,2026-03-03 10:00,fail,", "7,plumbing,2026-03-06 10:00,pass,"],
-  )
+    inspections: ["7,plumbing,2026-03-03 10:00,fail,,", "7,plumbing,2026-03-06 10:00,pass,,"],
+  }
+
   output = """
     lot,arrived,work,crew,crew_hours,kind,reason,problem_number,problem
     7,2026-03-02 08:00,plumbing,Reyes Plumbing,16.00,first work,planned,,
@@ -365,11 +338,12 @@ test "the earliest repair fills a planned visit that nothing else does" with sce
     7,2026-03-16 08:00,plumbing,Reyes Plumbing,16.00,continuation,planned,,
 
     """
-  expect_output("site --csv", "plumbing,3,,", sheets, output)
+  expect run_on(folder, "site --csv") == success(output)
 }
 
 test "a trip isn't for finished work while a planned visit is still to come" with scenarios {
-  sheets = sheets_of(
+  folder = Folder {
+    plan: ["paint,2,,"],
     check_ins: [
       "7,paint,True Coat,2026-03-02 08:00,2026-03-02 16:00,2,yes",
       "7,paint,True Coat,2026-03-04 08:00,2026-03-04 10:00,1,yes",
@@ -379,8 +353,9 @@ test "a trip isn't for finished work while a planned visit is still to come" wit
       "7,paint,True Coat,2026-03-16 08:00,2026-03-16 11:00,1,yes",
     ],
     completions: ["7,paint,2026-03-04 10:00", "7,paint,2026-03-10 14:00"],
-    damage: ["7,paint,2026-03-03 10:00,,"],
-  )
+    damage: ["7,paint,2026-03-03 10:00,,,"],
+  }
+
   output = """
     lot,arrived,work,crew,crew_hours,kind,reason,problem_number,problem
     7,2026-03-02 08:00,paint,True Coat,16.00,first work,planned,,
@@ -391,11 +366,12 @@ test "a trip isn't for finished work while a planned visit is still to come" wit
     7,2026-03-16 08:00,paint,True Coat,3.00,rework,no recorded cause,,
 
     """
-  expect_output("site --csv", "paint,2,,", sheets, output)
+  expect run_on(folder, "site --csv") == success(output)
 }
 
 test "damage from a repair between planned visits joins the repair's chain" with scenarios {
-  sheets = sheets_of(
+  folder = Folder {
+    plan: ["plumbing,2,,", "wiring,1,,"],
     check_ins: [
       "7,wiring,Bright Electric,2026-03-02 09:00,2026-03-02 16:00,2,yes",
       "7,plumbing,Reyes Plumbing,2026-03-02 08:00,2026-03-02 16:00,2,yes",
@@ -408,9 +384,10 @@ test "damage from a repair between planned visits joins the repair's chain" with
       "7,plumbing,2026-03-05 09:00",
       "7,wiring,2026-03-09 10:00",
     ],
-    inspections: ["7,plumbing,2026-03-03 10:00,fail,", "7,plumbing,2026-03-06 10:00,pass,"],
-    damage: ["7,wiring,2026-03-05 12:00,plumbing,"],
-  )
+    inspections: ["7,plumbing,2026-03-03 10:00,fail,,", "7,plumbing,2026-03-06 10:00,pass,,"],
+    damage: ["7,wiring,2026-03-05 12:00,plumbing,,"],
+  }
+
   output = """
     lot,arrived,work,crew,crew_hours,kind,reason,problem_number,problem
     7,2026-03-02 08:00,plumbing,Reyes Plumbing,16.00,first work,planned,,
@@ -420,11 +397,12 @@ test "damage from a repair between planned visits joins the repair's chain" with
     7,2026-03-16 08:00,plumbing,Reyes Plumbing,16.00,continuation,planned,,
 
     """
-  expect_output("site --csv", "plumbing,2,,\nwiring,1,,", sheets, output)
+  expect run_on(folder, "site --csv") == success(output)
 }
 
 test "two crews that share a day use up one planned visit" with scenarios {
-  sheets = sheets_of(
+  folder = Folder {
+    plan: ["paint,2,,"],
     check_ins: [
       "7,paint,True Coat,2026-03-02 08:00,2026-03-02 16:00,2,yes",
       "7,paint,True Coat,2026-03-05 08:00,2026-03-05 09:00,1,no",
@@ -433,7 +411,8 @@ test "two crews that share a day use up one planned visit" with scenarios {
       "7,paint,Second Coat,2026-03-02 09:00,2026-03-02 16:00,2,yes",
     ],
     completions: ["7,paint,2026-03-02 16:00", "7,paint,2026-03-09 16:00"],
-  )
+  }
+
   output = """
     lot,arrived,work,crew,crew_hours,kind,reason,problem_number,problem
     7,2026-03-02 08:00,paint,True Coat,16.00,first work,planned,,
@@ -443,11 +422,12 @@ test "two crews that share a day use up one planned visit" with scenarios {
     7,2026-03-16 08:00,paint,True Coat,2.00,rework,no recorded cause,,
 
     """
-  expect_output("site --csv", "paint,2,,", sheets, output)
+  expect run_on(folder, "site --csv") == success(output)
 }
 
 test "damage between two crews' arrivals splits their day" with scenarios {
-  sheets = sheets_of(
+  folder = Folder {
+    plan: ["paint,2,,"],
     check_ins: [
       "7,paint,True Coat,2026-03-02 08:00,2026-03-02 12:00,2,yes",
       "7,paint,True Coat,2026-03-09 08:00,2026-03-09 16:00,2,yes",
@@ -455,8 +435,9 @@ test "damage between two crews' arrivals splits their day" with scenarios {
       "7,paint,Second Coat,2026-03-09 10:00,2026-03-09 16:00,2,yes",
     ],
     completions: ["7,paint,2026-03-02 12:00", "7,paint,2026-03-02 16:00"],
-    damage: ["7,paint,2026-03-02 13:00,,"],
-  )
+    damage: ["7,paint,2026-03-02 13:00,,,"],
+  }
+
   output = """
     lot,arrived,work,crew,crew_hours,kind,reason,problem_number,problem
     7,2026-03-02 08:00,paint,True Coat,8.00,first work,planned,,
@@ -465,11 +446,12 @@ test "damage between two crews' arrivals splits their day" with scenarios {
     7,2026-03-09 10:00,paint,Second Coat,12.00,continuation,planned,,
 
     """
-  expect_output("site --csv", "paint,2,,", sheets, output)
+  expect run_on(folder, "site --csv") == success(output)
 }
 
 test "every day of a long redo is rework" with scenarios {
-  sheets = sheets_of(
+  folder = Folder {
+    plan: ["drywall,1,,", "paint,1,,drywall"],
     check_ins: [
       "7,drywall,Flat Walls,2026-03-02 08:00,2026-03-02 16:00,3,yes",
       "7,drywall,Flat Walls,2026-03-03 08:00,2026-03-03 12:00,3,yes",
@@ -483,7 +465,8 @@ test "every day of a long redo is rework" with scenarios {
       "7,paint,2026-03-04 16:00",
       "7,paint,2026-03-11 16:00",
     ],
-  )
+  }
+
   output = """
     6 visits to 1 lot
 
@@ -506,11 +489,12 @@ test "every day of a long redo is rework" with scenarios {
         2026-03-11 08:00  16.00 h  paint, True Coat: rework (no recorded cause)
 
     """
-  expect_output("site", "drywall,1,,\npaint,1,,drywall", sheets, output)
+  expect run_on(folder, "site") == success(output)
 }
 
 test "a failure on unmended damage is one chain, started by the damage" with scenarios {
-  sheets = sheets_of(
+  folder = Folder {
+    plan: ["wiring,1,,", "drywall,1,,wiring"],
     check_ins: [
       "7,wiring,Bright Electric,2026-03-02 08:00,2026-03-02 16:00,2,yes",
       "7,drywall,Flat Walls,2026-03-03 08:00,2026-03-03 16:00,3,yes",
@@ -523,9 +507,10 @@ test "a failure on unmended damage is one chain, started by the damage" with sce
       "7,wiring,2026-03-09 11:00",
       "7,drywall,2026-03-11 10:00",
     ],
-    inspections: ["7,wiring,2026-03-05 10:00,fail,", "7,wiring,2026-03-10 10:00,pass,"],
-    damage: ["7,wiring,2026-03-04 09:00,drywall,"],
-  )
+    inspections: ["7,wiring,2026-03-05 10:00,fail,,", "7,wiring,2026-03-10 10:00,pass,,"],
+    damage: ["7,wiring,2026-03-04 09:00,drywall,,"],
+  }
+
   output = """
     4 visits to 1 lot
 
@@ -550,11 +535,12 @@ test "a failure on unmended damage is one chain, started by the damage" with sce
         2026-03-11 08:00  4.00 h  drywall, Flat Walls: rework (covers wiring)
 
     """
-  expect_output("site", "wiring,1,,\ndrywall,1,,wiring", sheets, output)
+  expect run_on(folder, "site") == success(output)
 }
 
 test "a failure joins the latest unmended damage, and none that was mended" with scenarios {
-  sheets = sheets_of(
+  folder = Folder {
+    plan: ["plumbing,1,,", "wiring,1,,", "drywall,1,,"],
     check_ins: [
       "7,wiring,Bright Electric,2026-03-02 08:00,2026-03-02 16:00,2,yes",
       "7,wiring,Bright Electric,2026-03-06 08:00,2026-03-06 11:00,1,yes",
@@ -569,16 +555,17 @@ test "a failure joins the latest unmended damage, and none that was mended" with
       "7,plumbing,2026-03-12 09:00",
     ],
     inspections: [
-      "7,wiring,2026-03-05 10:00,fail,",
-      "7,wiring,2026-03-09 10:00,pass,",
-      "7,plumbing,2026-03-13 10:00,fail,",
+      "7,wiring,2026-03-05 10:00,fail,,",
+      "7,wiring,2026-03-09 10:00,pass,,",
+      "7,plumbing,2026-03-13 10:00,fail,,",
     ],
     damage: [
-      "7,wiring,2026-03-03 09:00,plumbing,",
-      "7,wiring,2026-03-04 09:00,drywall,",
-      "7,plumbing,2026-03-11 09:00,,",
+      "7,wiring,2026-03-03 09:00,plumbing,,",
+      "7,wiring,2026-03-04 09:00,drywall,,",
+      "7,plumbing,2026-03-11 09:00,,,",
     ],
-  )
+  }
+
   output = """
     lot,arrived,work,crew,crew_hours,kind,reason,problem_number,problem
     7,2026-03-02 08:00,wiring,Bright Electric,16.00,first work,planned,,
@@ -588,33 +575,44 @@ test "a failure joins the latest unmended damage, and none that was mended" with
     7,2026-03-16 08:00,plumbing,Reyes Plumbing,2.00,rework,repair,4,plumbing failed inspection
 
     """
-  expect_output("site --csv", "plumbing,1,,\nwiring,1,,\ndrywall,1,,", sheets, output)
+  expect run_on(folder, "site --csv") == success(output)
 }
 
 test "a check-in beside its correction is refused" with scenarios {
-  sheets = sheets_of(check_ins: [
-    "7,paint,True Coat,2026-03-02 08:00,2026-03-02 16:00,2,yes",
-    "7,paint,True Coat,2026-03-03 08:00,2026-03-03 16:00,2,yes",
-    "7,Paint,true coat,2026-03-02 08:01,2026-03-02 16:00,2,yes",
-  ])
-  expect_mistake("paint,1,,", sheets, "checkins.csv, line 4: this check-in overlaps line 2")
+  folder = Folder {
+    plan: ["paint,1,,"],
+    check_ins: [
+      "7,paint,True Coat,2026-03-02 08:00,2026-03-02 16:00,2,yes",
+      "7,paint,True Coat,2026-03-03 08:00,2026-03-03 16:00,2,yes",
+      "7,Paint,true coat,2026-03-02 08:01,2026-03-02 16:00,2,yes",
+    ],
+  }
+
+  expect run_on(folder, "site") == failure(1, "checkins.csv, line 4: this check-in overlaps line 2")
 }
 
 test "a check-out that was forgotten over a weekend is refused" with scenarios {
-  sheets = sheets_of(
+  folder = Folder {
+    plan: ["paint,1,,"],
     check_ins: ["7,paint,True Coat,2026-03-06 08:00,2026-03-09 08:00,2,yes"],
     completions: ["7,paint,2026-03-02 16:00"],
-  )
-  expect_mistake("paint,1,,", sheets, "checkins.csv, line 2: the stay is longer than 24 hours")
+  }
+
+  expect run_on(folder, "site")
+    == failure(1, "checkins.csv, line 2: the stay is longer than 24 hours")
 }
 
 test "stays that only touch, or are for other work, or last just 24 hours are fine" with scenarios {
-  sheets = sheets_of(check_ins: [
-    "7,paint,True Coat,2026-03-02 08:00,2026-03-02 12:00,2,yes",
-    "7,paint,True Coat,2026-03-02 12:00,2026-03-02 16:00,2,yes",
-    "7,drywall,True Coat,2026-03-02 09:00,2026-03-02 10:00,1,yes",
-    "8,paint,True Coat,2026-03-02 08:00,2026-03-03 08:00,1,yes",
-  ])
+  folder = Folder {
+    plan: ["drywall,1,,", "paint,1,,"],
+    check_ins: [
+      "7,paint,True Coat,2026-03-02 08:00,2026-03-02 12:00,2,yes",
+      "7,paint,True Coat,2026-03-02 12:00,2026-03-02 16:00,2,yes",
+      "7,drywall,True Coat,2026-03-02 09:00,2026-03-02 10:00,1,yes",
+      "8,paint,True Coat,2026-03-02 08:00,2026-03-03 08:00,1,yes",
+    ],
+  }
+
   output = """
     lot,arrived,work,crew,crew_hours,kind,reason,problem_number,problem
     7,2026-03-02 08:00,paint,True Coat,16.00,first work,planned,,
@@ -622,16 +620,24 @@ test "stays that only touch, or are for other work, or last just 24 hours are fi
     8,2026-03-02 08:00,paint,True Coat,24.00,first work,planned,,
 
     """
-  expect_output("site --csv", "drywall,1,,\npaint,1,,", sheets, output)
+  expect run_on(folder, "site --csv") == success(output)
 }
 
-const four_trades = "plumbing,1,,\nwiring,1,,\ndrywall,1,,plumbing;wiring\npaint,1,,drywall"
+const house_plan: List<Text> = [
+  "plumbing,1,,", "wiring,1,,", "drywall,1,,plumbing;wiring", "paint,1,,drywall",
+]
 
-const four_rates =
-  "Reyes Plumbing,85,150\nflat walls,55.5,0\nTrue Coat,48.00,75\nBright Electric,90,120"
+const house_rates: List<Text> = [
+  "Reyes Plumbing,85,150",
+  "flat walls,55.5,0",
+  "True Coat,48.00,75",
+  "Bright Electric,90,120",
+]
 
-fn failed_pipes() -> Sheets {
-  sheets_of(
+fn failed_pipes() -> Folder {
+  Folder {
+    plan: house_plan,
+    rates: house_rates,
     check_ins: [
       "14,plumbing,Reyes Plumbing,2026-03-02 08:00,2026-03-02 16:00,2,yes",
       "14,wiring,Bright Electric,2026-03-03 08:00,2026-03-03 16:00,2,yes",
@@ -653,12 +659,14 @@ fn failed_pipes() -> Sheets {
       "14,drywall,2026-03-13 12:00",
       "14,paint,2026-03-16 11:00",
     ],
-    inspections: ["14,plumbing,2026-03-06 10:00,fail,", "14,plumbing,2026-03-11 10:00,pass,"],
-  )
+    inspections: ["14,plumbing,2026-03-06 10:00,fail,,", "14,plumbing,2026-03-11 10:00,pass,,"],
+  }
 }
 
-fn damaged_wiring() -> Sheets {
-  sheets_of(
+fn damaged_wiring() -> Folder {
+  Folder {
+    plan: house_plan,
+    rates: house_rates,
     check_ins: [
       "9,plumbing,Reyes Plumbing,2026-03-02 08:00,2026-03-02 16:00,2,yes",
       "9,wiring,Bright Electric,2026-03-03 08:00,2026-03-03 16:00,2,yes",
@@ -673,34 +681,20 @@ fn damaged_wiring() -> Sheets {
       "9,wiring,2026-03-09 11:00",
       "9,drywall,2026-03-11 10:00",
     ],
-    inspections: ["9,wiring,2026-03-06 10:00,fail,", "9,wiring,2026-03-10 10:00,pass,"],
-    damage: ["9,wiring,2026-03-05 09:00,drywall,"],
-  )
-}
-
-// Adds the rows of `more` below those of `first`.
-fn combined(first: Sheets, more: Sheets) -> Sheets {
-  Sheets {
-    check_ins: first.check_ins + below_headings(more.check_ins),
-    completions: first.completions + below_headings(more.completions),
-    inspections: first.inspections + below_headings(more.inspections),
-    damage: first.damage + below_headings(more.damage),
+    inspections: ["9,wiring,2026-03-06 10:00,fail,,", "9,wiring,2026-03-10 10:00,pass,,"],
+    damage: ["9,wiring,2026-03-05 09:00,drywall,,"],
   }
 }
 
-fn below_headings(file: Str) -> Str { file[file.find_or_end('\n')..] }
-
-fn with_rates(plan_rows: Str, sheets: Sheets, rate_rows: Str, scene: fn()) {
-  with_files("work,visits,after,covers\n" + plan_rows, sheets, () => {
-    write_file("site/rates.csv", "crew,hourly,minimum\n" + rate_rows)
-    scene()
-  })
-}
-
-fn success(stdout: Str) -> CommandResult { CommandResult { exit_code: 0, stdout } }
-
-fn refusal(exit_code: u8, message: Str) -> CommandResult {
-  CommandResult { exit_code, stderr: "comeback: {message}\n" }
+// Adds the records of `more` below those of `first`, which gives the plan and the rates.
+fn combined(first: Folder, more: Folder) -> Folder {
+  Folder {
+    ..first,
+    check_ins: first.check_ins + more.check_ins,
+    completions: first.completions + more.completions,
+    inspections: first.inspections + more.inspections,
+    damage: first.damage + more.damage,
+  }
 }
 
 test "--charges has the crew whose work failed bear its whole chain" with scenarios {
@@ -723,14 +717,14 @@ test "--charges has the crew whose work failed bear its whole chain" with scenar
       lot 14  2026-03-03 09:00  111.00  of  111.00  drywall, Flat Walls: wasted trip (no recorded problem)
 
     """
-  with_rates(four_trades, failed_pipes(), four_rates, () => {
-    expect run_command("site --charges") == success(output)
-  })
+  expect run_on(failed_pipes(), "site --charges") == success(output)
 }
 
 test "damage is borne by whoever had done the work that caused it, or else the builder"
     with scenarios {
-  unexplained = sheets_of(
+  unexplained = Folder {
+    plan: house_plan,
+    rates: house_rates,
     check_ins: [
       "10,plumbing,Reyes Plumbing,2026-03-02 08:00,2026-03-02 16:00,2,yes",
       "10,wiring,Bright Electric,2026-03-03 08:00,2026-03-03 16:00,2,yes",
@@ -745,8 +739,9 @@ test "damage is borne by whoever had done the work that caused it, or else the b
       "10,drywall,2026-03-04 16:00",
       "10,drywall,2026-03-06 09:00",
     ],
-    damage: ["10,drywall,2026-03-05 09:00,,", "10,drywall,2026-03-09 08:00,paint,"],
-  )
+    damage: ["10,drywall,2026-03-05 09:00,,,", "10,drywall,2026-03-09 08:00,paint,,"],
+  }
+
   output = """
     Wasted trips and rework cost 658.50, of which the builder bears 166.50
 
@@ -763,13 +758,13 @@ test "damage is borne by whoever had done the work that caused it, or else the b
       lot 10  2026-03-10 08:00  111.00  of  111.00  drywall, Flat Walls: rework (drywall damaged during paint)
 
     """
-  with_rates(four_trades, combined(unexplained, damaged_wiring()), four_rates, () => {
-    expect run_command("site --charges") == success(output)
-  })
+  expect run_on(combined(unexplained, damaged_wiring()), "site --charges") == success(output)
 }
 
 test "--charges --csv has a row for each share, by visit and then by name" with scenarios {
-  sheets = sheets_of(
+  folder = Folder {
+    plan: ["plumbing,2,,", "drywall,1,,plumbing"],
+    rates: ["Cole,100,0", "Dunn,60,100.02", "Flat Walls,0.01,0"],
     check_ins: [
       "7,plumbing,Cole,2026-03-02 08:00,2026-03-02 12:00,1,yes",
       "7,plumbing,Boyd,2026-03-02 09:00,2026-03-02 11:00,1,yes",
@@ -782,8 +777,9 @@ test "--charges --csv has a row for each share, by visit and then by name" with 
       "7,drywall,Flat Walls,2026-03-09 08:00,2026-03-09 09:00,1,yes",
     ],
     completions: ["7,plumbing,2026-03-03 10:00", "7,drywall,2026-03-04 16:00"],
-    inspections: ["7,plumbing,2026-03-05 10:00,fail,"],
-  )
+    inspections: ["7,plumbing,2026-03-05 10:00,fail,,"],
+  }
+
   output = """
     lot,arrived,work,crew,crew_hours,kind,cost,borne_by,share,problem_number,problem
     7,2026-03-03 08:00,plumbing,Dunn,0.50,wasted trip,100.02,,100.02,,
@@ -796,44 +792,38 @@ test "--charges --csv has a row for each share, by visit and then by name" with 
     7,2026-03-09 08:00,drywall,Flat Walls,1.00,rework,0.01,Cole,0.01,1,plumbing failed inspection
 
     """
-  rate_rows = "Cole,100,0\nDunn,60,100.02\nFlat Walls,0.01,0"
-  with_rates("plumbing,2,,\ndrywall,1,,plumbing", sheets, rate_rows, () => {
-    expect run_command("site --charges --csv") == success(output)
-  })
+  expect run_on(folder, "site --charges --csv") == success(output)
 }
 
 const no_charges = "Wasted trips and rework cost 0.00, of which the builder bears 0.00\n"
 
 test "with no shares, --charges prints only its first line" with scenarios {
-  overrun = sheets_of(
+  overrun = Folder {
+    plan: ["paint,2,,"],
+    rates: [],
     check_ins: [
       "7,paint,True Coat,2026-03-02 08:00,2026-03-02 16:00,2,yes",
       "7,paint,True Coat,2026-03-03 08:00,2026-03-03 16:00,2,yes",
       "7,paint,True Coat,2026-03-04 08:00,2026-03-04 16:00,2,yes",
     ],
     completions: ["7,paint,2026-03-04 16:00"],
-  )
-  with_rates("paint,2,,", overrun, "", () => {
-    expect run_command("site --charges") == success(no_charges)
-  })
+  }
+
+  expect run_on(overrun, "site --charges") == success(no_charges)
 }
 
 test "visits that cost nothing have no shares" with scenarios {
-  with_rates(
-    four_trades,
-    failed_pipes(),
-    "Reyes Plumbing,0,0\nFlat Walls,0,0\nTrue Coat,0,0",
-    () => {
-      expect run_command("site --charges") == success(no_charges)
-      expect run_command("site --charges --csv").stdout.lines().size == 1
-    },
-  )
+  free: List<Text> = ["Reyes Plumbing,0,0", "Flat Walls,0,0", "True Coat,0,0"]
+  with_folder(Folder { ..failed_pipes(), rates: free }, () => {
+    expect run_command("site --charges") == success(no_charges)
+    expect run_command("site --charges --csv").stdout.lines().size == 1
+  })
 }
 
 test "a missing rate, a bad amount or one that's too large exits with 1" with scenarios {
   too_large = "the amounts are too large to work out exactly"
   (good, bad, message) = each(
-    ("True Coat,48.00,75\n", "", "rates.csv: there's no rate for \"True Coat\""),
+    ("True Coat,48.00,75", "", "rates.csv: there's no rate for \"True Coat\""),
     (
       "90,",
       "90.005,",
@@ -842,9 +832,8 @@ test "a missing rate, a bad amount or one that's too large exits with 1" with sc
     ("85,", "90000000000000000,", too_large),
     (",75", ",90000000000000000", too_large),
   )
-  with_rates(four_trades, failed_pipes(), four_rates.replace(good, bad), () => {
-    expect run_command("site --charges") == refusal(1, message)
-  })
+  folder = Folder { ..failed_pipes(), rates: house_rates.map(row => row.replace(good, bad)) }
+  expect run_on(folder, "site --charges") == failure(1, message)
 }
 
 test "only --charges reads rates.csv" with scenarios {
@@ -857,18 +846,16 @@ test "only --charges reads rates.csv" with scenarios {
     9,2026-03-11 08:00,drywall,Flat Walls,4.00,rework,covers wiring,1,wiring damaged during drywall
 
     """
-  with_files("work,visits,after,covers\n" + four_trades, damaged_wiring(), () => {
-    expect run_command("site --charges") == refusal(2, "\"site/rates.csv\": no such file or folder")
+  with_folder(Folder { ..damaged_wiring(), rates: none }, () => {
+    expect run_command("site --charges") == failure(2, "\"site/rates.csv\": no such file or folder")
     write_file("site/rates.csv", "not,the\nright,headings,at all\n")
     expect run_command("site --csv") == success(output)
   })
 }
 
 test "--charges doesn't go with --timeline" with scenarios {
-  with_rates(four_trades, failed_pipes(), four_rates, () => {
-    expect run_command("site --charges --timeline")
-      == refusal(2, "choose --charges or --timeline, not both (see --help)")
-  })
+  expect run_on(failed_pipes(), "site --charges --timeline")
+    == failure(2, "choose --charges or --timeline, not both (see --help)")
 }
 
 test "a period prices just its own visits, with fault from all the records" with scenarios {
@@ -884,16 +871,16 @@ test "a period prices just its own visits, with fault from all the records" with
       lot 14  2026-03-12 08:00   75.00  of   75.00  paint, True Coat: wasted trip (plumbing failed inspection)
 
     """
-  sheets = combined(damaged_wiring(), failed_pipes())
-  with_rates(four_trades, sheets, "Reyes Plumbing,85,150\nTrue Coat,48,75", () => {
-    expect run_command("site --charges --lot 14 --from 2026-03-10 --to 2026-03-12")
-      == success(output)
-  })
+  var folder = combined(damaged_wiring(), failed_pipes())
+  folder.rates = ["Reyes Plumbing,85,150", "True Coat,48,75"]
+  expect run_on(folder, "site --charges --lot 14 --from 2026-03-10 --to 2026-03-12")
+    == success(output)
 }
 
 test "a visit is in the period of the date that it arrived" with scenarios {
-  with_site("2 23 trip pipes; 3 0 trip pipes; 3 23 trip pipes; 4 0 trip pipes", () => {
-    write_file("site/rates.csv", "crew,hourly,minimum\npipes crew,1,0")
+  var folder = diary.folder("2 23 trip pipes; 3 0 trip pipes; 3 23 trip pipes; 4 0 trip pipes")
+  folder.rates = ["pipes crew,1,0"]
+  with_folder(folder, () => {
     for (period, trips) in [
       ("--from 2026-03-03 --to 2026-03-03", 2),
       ("--to 2026-03-02", 1),
@@ -907,12 +894,12 @@ test "a visit is in the period of the date that it arrived" with scenarios {
 }
 
 test "a bad period, or one without --charges, exits with 2" with scenarios {
-  with_rates(four_trades, failed_pipes(), four_rates, () => {
+  with_folder(failed_pipes(), () => {
     expect run_command("site --charges --from 2026-03-03 --to 2026-03-02")
-      == refusal(2, "--from is after --to (see --help)")
+      == failure(2, "--from is after --to (see --help)")
     for option in ["--from", "--to"] {
       expect run_command("site {option} 2026-03-02")
-        == refusal(2, "--from and --to need --charges (see --help)")
+        == failure(2, "--from and --to need --charges (see --help)")
       for date in ["", "2026-02-30", "2026-3-2", "20260302", "2026-03-02T08:00"] {
         result = run_command("site --charges {option}={date}")
         expect result.exit_code == 2 and result.stdout == "" and result.stderr.contains(option)
@@ -925,8 +912,7 @@ test "splitting a period changes no share, and loses or repeats none" (seed: u64
   drawn = history.draw(seed, 40, lot_count: 2)
   day = Int(seed % 12)
   (last, next) = (time.date(history.start_of(day)), time.date(history.start_of(day + 1)))
-  with_files(text_of(:plan, drawn.folder().plan), drawn.folder().sheets(), () => {
-    write_file("site/rates.csv", text_of(:rates, history.rate_rows(drawn.draw_pay(seed))))
+  with_folder(Folder { ..drawn.folder(), rates: history.rate_rows(drawn.draw_pay(seed)) }, () => {
     parts = share_rows("--to {last}") + share_rows("--from {next}")
     expect parts.sorted_by(row => row.cut(',').0) == share_rows("")
   })
@@ -942,8 +928,7 @@ test "the totals, the table, the statements and --charges --csv agree" (seed: u6
     for edit stay in lot.check_ins { stay.crew = stay.crew.replace("Ames", "ames") }
   }
 
-  with_files(text_of(:plan, drawn.folder().plan), drawn.folder().sheets(), () => {
-    write_file("site/rates.csv", text_of(:rates, history.rate_rows(drawn.draw_pay(seed))))
+  with_folder(Folder { ..drawn.folder(), rates: history.rate_rows(drawn.draw_pay(seed)) }, () => {
     command = "site --charges --window {drawn.window_days}"
     rows = run_command("{command} --csv").stdout
     printed.expect_charges_agree(run_command(command).stdout, rows)
@@ -953,14 +938,13 @@ test "the totals, the table, the statements and --charges --csv agree" (seed: u6
 }
 
 test "--window decides which visits a problem's crews bear" with scenarios {
-  with_site(
-    diary.built + "9 8 fail pipes; 10 8 work pipes; 11 8 pass pipes; 20 8 work wall",
-    () => {
-      write_file("site/rates.csv", "crew,hourly,minimum\npipes crew,1,0\nwall crew,5,0")
-      expect run_command("site --charges --window 9").stdout.contains("builder bears 0.00")
-      expect run_command("site --charges --window 8").stdout.contains("builder bears 10.00")
-    },
-  )
+  entries = diary.built + "9 8 fail pipes; 10 8 work pipes; 11 8 pass pipes; 20 8 work wall"
+  var folder = diary.folder(entries)
+  folder.rates = ["pipes crew,1,0", "wall crew,5,0"]
+  with_folder(folder, () => {
+    expect run_command("site --charges --window 9").stdout.contains("builder bears 0.00")
+    expect run_command("site --charges --window 8").stdout.contains("builder bears 10.00")
+  })
 }
 
 test "a bearer's name can't pass for the builder, run as a formula or control a terminal"
@@ -970,10 +954,10 @@ test "a bearer's name can't pass for the builder, run as a formula or control a 
     ("=1+1", "=1+1", "'=1+1"),
     ("z\u{1b}[2J", "z\u{fffd}[2J", "z\u{fffd}[2J"),
   )
-  var sheets = diary.folder(diary.built + "6 8 trip wall; 9 8 fail pipes; 10 8 work wall").sheets()
-  sheets.check_ins = sheets.check_ins.replace("pipes crew", name)
-  with_files(text_of(:plan, diary.plan_rows), sheets, () => {
-    write_file("site/rates.csv", "crew,hourly,minimum\nwall crew,5,0")
+  var folder = diary.folder(diary.built + "6 8 trip wall; 9 8 fail pipes; 10 8 work wall")
+  folder.check_ins = folder.check_ins.map(row => row.replace("pipes crew", name))
+  folder.rates = ["wall crew,5,0"]
+  with_folder(folder, () => {
     expect run_command("site --charges").stdout
         .lines()
         .filter(line => line.starts_with("Borne"))
@@ -983,14 +967,21 @@ test "a bearer's name can't pass for the builder, run as a formula or control a 
   })
 }
 
-const three_trades = "plumbing,2,,\ndrywall,1,,plumbing\npaint,1,,drywall"
+const shared_work_plan: List<Text> = ["plumbing,2,,", "drywall,1,,plumbing", "paint,1,,drywall"]
 
-const five_rates =
-  "Reyes Plumbing,85,150\nAce Pipe,80,100\nFlat Walls,55.50,0\nBoard Bros,50,0\nTrue Coat,48,75"
+const shared_work_rates: List<Text> = [
+  "Reyes Plumbing,85,150",
+  "Ace Pipe,80,100",
+  "Flat Walls,55.50,0",
+  "Board Bros,50,0",
+  "True Coat,48,75",
+]
 
 // Two crews did the plumbing, which then had these inspections.
-fn two_plumbers(inspections: [Str]) -> Sheets {
-  var sheets = sheets_of(
+fn shared_plumbing(inspections: [Text]) -> Folder {
+  Folder {
+    plan: shared_work_plan,
+    rates: shared_work_rates,
     check_ins: [
       "7,plumbing,Reyes Plumbing,2026-03-02 08:00,2026-03-02 14:00,2,yes",
       "7,plumbing,Ace Pipe,2026-03-03 08:00,2026-03-03 12:00,1,yes",
@@ -999,14 +990,15 @@ fn two_plumbers(inspections: [Str]) -> Sheets {
       "7,plumbing,Reyes Plumbing,2026-03-10 08:00,2026-03-10 11:00,1,yes",
     ],
     completions: ["7,plumbing,2026-03-03 16:00", "7,drywall,2026-03-04 16:00"],
-  )
-  sheets.inspections = "lot,work,inspected,result,note,crew_at_fault\n" + inspections.join("\n")
-  sheets
+    inspections,
+  }
 }
 
 // Two crews hung the drywall, and a screw hit a pipe. Its report has a row for each of `names`.
-fn two_drywallers(names: [Str]) -> Sheets {
-  var sheets = sheets_of(
+fn shared_drywall(names: [Text]) -> Folder {
+  Folder {
+    plan: shared_work_plan,
+    rates: shared_work_rates,
     check_ins: [
       "7,plumbing,Reyes Plumbing,2026-03-02 08:00,2026-03-02 16:00,1,yes",
       "7,plumbing,Reyes Plumbing,2026-03-03 08:00,2026-03-03 16:00,1,yes",
@@ -1023,10 +1015,8 @@ fn two_drywallers(names: [Str]) -> Sheets {
       "7,plumbing,2026-03-10 16:00",
       "7,drywall,2026-03-11 16:00",
     ],
-  )
-  rows = names.map(name => "7,plumbing,2026-03-05 09:00,drywall,screw through a pipe,{name}")
-  sheets.damage = "lot,work,found,caused_by,note,crew_at_fault\n" + rows.join("\n")
-  sheets
+    damage: names.map(name => "7,plumbing,2026-03-05 09:00,drywall,screw through a pipe,{name}"),
+  }
 }
 
 test "rows that differ only in the crew at fault are one problem in the report" with scenarios {
@@ -1055,33 +1045,33 @@ test "rows that differ only in the crew at fault are one problem in the report" 
         2026-03-11 08:00  3.00 h  drywall, Board Bros: rework (covers plumbing)
 
     """
-  expect_output("site", three_trades, two_drywallers(["Flat Walls", ""]), output)
+  expect run_on(shared_drywall(["Flat Walls", ""]), "site") == success(output)
 }
 
 test "two names for one problem exit with 1, with or without --charges" with scenarios {
-  sheets = two_plumbers([
+  folder = shared_plumbing([
     "7,plumbing,2026-03-06 10:00,fail,lost pressure,Ace Pipe",
     "7,plumbing,2026-03-11 10:00,pass,,",
     "7,plumbing,2026-03-06 10:00,fail,lost pressure,Reyes Plumbing",
   ])
   message =
     `inspections.csv, line 4: crew_at_fault: an earlier row for this problem names "Ace Pipe"`
-  with_rates(three_trades, sheets, five_rates, () => {
-    expect run_command("site --charges") == refusal(1, message)
-    expect run_command("site") == refusal(1, message)
+  with_folder(folder, () => {
+    expect run_command("site --charges") == failure(1, message)
+    expect run_command("site") == failure(1, message)
   })
 }
 
 test "a mistyped crew at fault exits with 1, with or without --charges" with scenarios {
   message = `damage.csv, line 2: crew_at_fault: "Bord Bros" isn't in the check-ins`
-  with_rates(three_trades, two_drywallers(["Bord Bros"]), five_rates, () => {
-    expect run_command("site --charges") == refusal(1, message)
-    expect run_command("site") == refusal(1, message)
+  with_folder(shared_drywall(["Bord Bros"]), () => {
+    expect run_command("site --charges") == failure(1, message)
+    expect run_command("site") == failure(1, message)
   })
 }
 
 test "the crew that a failed inspection names bears its whole chain" with scenarios {
-  sheets = two_plumbers([
+  folder = shared_plumbing([
     "7,plumbing,2026-03-06 10:00,fail,lost pressure,ACE pipe",
     "7,plumbing,2026-03-11 10:00,pass,,n/a",
   ])
@@ -1098,24 +1088,22 @@ test "the crew that a failed inspection names bears its whole chain" with scenar
       lot 7  2026-03-10 08:00  255.00  of  255.00  plumbing, Reyes Plumbing: rework (plumbing failed inspection)
 
     """
-  with_rates(three_trades, sheets, five_rates, () => {
-    expect run_command("site --charges") == success(output)
-  })
+  expect run_on(folder, "site --charges") == success(output)
 }
 
 test "a name on one lot leaves the same problem on another split by hours" with scenarios {
-  named = two_plumbers([
+  named = shared_plumbing([
     "7,plumbing,2026-03-06 10:00,fail,lost pressure,Reyes Plumbing",
     "7,plumbing,2026-03-11 10:00,pass,,",
   ])
-  blank = two_plumbers([
+  blank = shared_plumbing([
     "8,plumbing,2026-03-06 10:00,fail,lost pressure,",
     "8,plumbing,2026-03-11 10:00,pass,,",
   ])
-  sheets = combined(named, Sheets {
+  folder = combined(named, Folder {
     ..blank,
-    check_ins: blank.check_ins.replace("\n7,", "\n8,"),
-    completions: blank.completions.replace("\n7,", "\n8,"),
+    check_ins: blank.check_ins.map(row => "8{row[1..]}"),
+    completions: blank.completions.map(row => "8{row[1..]}"),
   })
 
   output = """
@@ -1128,9 +1116,7 @@ test "a name on one lot leaves the same problem on another split by hours" with 
     8,2026-03-10 08:00,plumbing,Reyes Plumbing,3.00,rework,255.00,Reyes Plumbing,191.25,1,plumbing failed inspection
 
     """
-  with_rates(three_trades, sheets, five_rates, () => {
-    expect run_command("site --charges --csv") == success(output)
-  })
+  expect run_on(folder, "site --charges --csv") == success(output)
 }
 
 test "the crew that a damage report names bears its chain's visits in the period" with scenarios {
@@ -1148,18 +1134,17 @@ test "the crew that a damage report names bears its chain's visits in the period
       lot 7  2026-03-11 08:00  150.00  of  150.00  drywall, Board Bros: rework (plumbing damaged during drywall)
 
     """
-  with_rates(three_trades, two_drywallers(["Board Bros"]), five_rates, () => {
-    expect run_command("site --charges --from 2026-03-09") == success(output)
-  })
+  expect run_on(shared_drywall(["Board Bros"]), "site --charges --from 2026-03-09")
+    == success(output)
 }
 
 test "a name on a later problem in the chain makes no difference" with scenarios {
-  var sheets = two_plumbers([
+  var folder = shared_plumbing([
     "7,plumbing,2026-03-06 10:00,fail,lost pressure,",
     "7,plumbing,2026-03-11 10:00,fail,lost pressure,Reyes Plumbing",
     "7,plumbing,2026-03-13 10:00,pass,,",
   ])
-  sheets.check_ins += "\n7,plumbing,Reyes Plumbing,2026-03-12 08:00,2026-03-12 10:00,1,yes"
+  folder.check_ins.push("7,plumbing,Reyes Plumbing,2026-03-12 08:00,2026-03-12 10:00,1,yes")
   output = """
     lot,arrived,work,crew,crew_hours,kind,cost,borne_by,share,problem_number,problem
     7,2026-03-09 08:00,drywall,Flat Walls,2.00,rework,111.00,Ace Pipe,27.75,1,plumbing failed inspection
@@ -1170,9 +1155,7 @@ test "a name on a later problem in the chain makes no difference" with scenarios
     7,2026-03-12 08:00,plumbing,Reyes Plumbing,2.00,rework,170.00,Reyes Plumbing,127.50,1,plumbing failed inspection
 
     """
-  with_rates(three_trades, sheets, five_rates, () => {
-    expect run_command("site --charges --csv") == success(output)
-  })
+  expect run_on(folder, "site --charges --csv") == success(output)
 }
 
 test "a name beats a blank, and may be repeated in any case" with scenarios {
@@ -1184,18 +1167,17 @@ test "a name beats a blank, and may be repeated in any case" with scenarios {
     7,2026-03-11 08:00,drywall,Board Bros,3.00,rework,150.00,Flat Walls,150.00,1,plumbing damaged during drywall
 
     """
-  with_rates(three_trades, two_drywallers(["", "flat walls", "Flat Walls"]), five_rates, () => {
-    expect run_command("site --charges --csv") == success(output)
-  })
+  expect run_on(shared_drywall(["", "flat walls", "Flat Walls"]), "site --charges --csv")
+    == success(output)
 }
 
 test "a name that's set aside changes no output, and is reported once if its chain has shares"
     with scenarios {
-  var (named, blank) = (two_drywallers(["true coat"]), two_drywallers([""]))
+  var (named, blank) = (shared_drywall(["true coat"]), shared_drywall([""]))
   (caused_by, why) =
     each(("drywall", "it hadn't done the work at fault on that lot"), ("", "caused_by is blank"))
-  named.damage = named.damage.replace("drywall", caused_by)
-  blank.damage = blank.damage.replace("drywall", caused_by)
+  named.damage = named.damage.map(row => row.replace("drywall", caused_by))
+  blank.damage = blank.damage.map(row => row.replace("drywall", caused_by))
   title = if caused_by == "" { "plumbing damaged" } else { "plumbing damaged during drywall" }
   warning = "comeback: lot 7, 2026-03-05 09:00, {title}: \"True Coat\" is named but not charged, since {why}\n"
   (options, is_reported) = each(
@@ -1204,26 +1186,23 @@ test "a name that's set aside changes no output, and is reported once if its cha
     ("--charges --from 2026-03-12", false),
     ("", false),
   )
-  with_rates(three_trades, blank, five_rates, () => {
+  with_folder(blank, () => {
     stdout = run_command("site {options}").stdout
-    write_file("site/damage.csv", named.damage)
+    write_file("site/damage.csv", named.sheets().damage)
     stderr = if is_reported { warning } else { "" }
     expect run_command("site {options}") == CommandResult { exit_code: 0, stdout, stderr }
   })
 }
 
-const pipes_to_trim = "pipes,1,,\nwall,1,,pipes\npaint,1,,wall\ntrim,1,paint,"
+const pipes_to_trim: List<Text> = ["pipes,1,,", "wall,1,,pipes", "paint,1,,wall", "trim,1,paint,"]
 
 // Every crew costs 100.00 an hour.
-fn expect_charges(sheets: Sheets, stdout: Str) {
-  rate_rows = ["Ann", "Bob", "Pat", "Tim", "Wal"].map(crew => "{crew},100,0").join("\n")
-  with_rates(pipes_to_trim, sheets, rate_rows, () => {
-    expect run_command("site --charges") == success(stdout)
-  })
-}
+const equal_rates: List<Text> = ["Ann,100,0", "Bob,100,0", "Pat,100,0", "Tim,100,0", "Wal,100,0"]
 
 test "the plumber bears the wall, though a notice came before the repair" with scenarios {
-  sheets = sheets_of(
+  folder = Folder {
+    plan: pipes_to_trim,
+    rates: equal_rates,
     check_ins: [
       "1,pipes,Ann,2026-03-02 08:00,2026-03-02 10:00,1,yes",
       "1,wall,Wal,2026-03-03 08:00,2026-03-03 10:00,1,yes",
@@ -1237,8 +1216,9 @@ test "the plumber bears the wall, though a notice came before the repair" with s
       "1,pipes,2026-03-09 10:00",
       "1,wall,2026-03-11 10:00",
     ],
-    inspections: ["1,pipes,2026-03-05 12:00,fail,", "1,pipes,2026-03-10 12:00,pass,"],
-  )
+    inspections: ["1,pipes,2026-03-05 12:00,fail,,", "1,pipes,2026-03-10 12:00,pass,,"],
+  }
+
   output = """
     Wasted trips and rework cost 600.00, of which the builder bears 0.00
 
@@ -1252,11 +1232,12 @@ test "the plumber bears the wall, though a notice came before the repair" with s
       lot 1  2026-03-11 08:00  200.00  of  200.00  wall, Wal: rework (pipes failed inspection)
 
     """
-  expect_charges(sheets, output)
+  expect run_on(folder, "site --charges") == success(output)
 }
 
 test "an early notice finishes work and mends damage, but mends no failure" with scenarios {
-  sheets = sheets_of(
+  folder = Folder {
+    plan: pipes_to_trim,
     check_ins: [
       "1,pipes,Ann,2026-03-02 08:00,2026-03-02 10:00,1,yes",
       "1,pipes,Ann,2026-03-04 08:00,2026-03-04 10:00,1,yes",
@@ -1283,13 +1264,14 @@ test "an early notice finishes work and mends damage, but mends no failure" with
       "4,pipes,2026-03-05 17:00",
     ],
     inspections: [
-      "1,pipes,2026-03-03 12:00,fail,",
-      "2,pipes,2026-03-05 12:00,fail,",
-      "2,pipes,2026-03-05 17:00,pass,",
-      "4,pipes,2026-03-05 12:00,fail,",
+      "1,pipes,2026-03-03 12:00,fail,,",
+      "2,pipes,2026-03-05 12:00,fail,,",
+      "2,pipes,2026-03-05 17:00,pass,,",
+      "4,pipes,2026-03-05 12:00,fail,,",
     ],
-    damage: ["3,pipes,2026-03-05 12:00,wall,"],
-  )
+    damage: ["3,pipes,2026-03-05 12:00,wall,,"],
+  }
+
   output = """
     lot,arrived,work,crew,crew_hours,kind,reason,problem_number,problem
     1,2026-03-02 08:00,pipes,Ann,2.00,first work,planned,,
@@ -1309,24 +1291,23 @@ test "an early notice finishes work and mends damage, but mends no failure" with
     4,2026-03-09 08:00,wall,Wal,2.00,rework,covers pipes,1,pipes failed inspection
 
     """
-  expect_output("site --csv", pipes_to_trim, sheets, output)
+  expect run_on(folder, "site --csv") == success(output)
 }
 
 test "reporting damage again with no cause leaves its cost with the crew that did it"
     with scenarios {
-  var sheets = sheets_of(
+  folder = Folder {
+    plan: pipes_to_trim,
+    rates: equal_rates,
     check_ins: [
       "1,pipes,Ann,2026-03-02 08:00,2026-03-02 10:00,1,yes",
       "1,wall,Wal,2026-03-03 08:00,2026-03-03 10:00,1,yes",
       "1,pipes,Ann,2026-03-05 08:00,2026-03-05 10:00,1,yes",
     ],
     completions: ["1,wall,2026-03-03 10:00", "1,pipes,2026-03-05 10:00"],
-  )
-  sheets.damage = """
-    lot,work,found,caused_by,note,crew_at_fault
-    1,pipes,2026-03-04 12:00,wall,screw,Wal
-    1,pipes,2026-03-04 15:00,,still leaking,
-    """
+    damage: ["1,pipes,2026-03-04 12:00,wall,screw,Wal", "1,pipes,2026-03-04 15:00,,still leaking,"],
+  }
+
   output = """
     Wasted trips and rework cost 200.00, of which the builder bears 0.00
 
@@ -1338,12 +1319,13 @@ test "reporting damage again with no cause leaves its cost with the crew that di
       lot 1  2026-03-05 08:00  200.00  of  200.00  pipes, Ann: rework (pipes damaged during wall)
 
     """
-  expect_charges(sheets, output)
+  expect run_on(folder, "site --charges") == success(output)
 }
 
 test "damage with no cause joins the latest unmended problem, and none that was mended"
     with scenarios {
-  sheets = sheets_of(
+  folder = Folder {
+    plan: pipes_to_trim,
     check_ins: [
       "1,pipes,Ann,2026-03-02 08:00,2026-03-02 10:00,1,yes",
       "1,pipes,Ann,2026-03-04 08:00,2026-03-04 10:00,1,yes",
@@ -1364,16 +1346,17 @@ test "damage with no cause joins the latest unmended problem, and none that was 
       "3,paint,2026-03-04 10:00",
       "3,pipes,2026-03-09 10:00",
     ],
-    inspections: ["1,pipes,2026-03-03 12:00,fail,", "1,pipes,2026-03-04 12:00,pass,"],
+    inspections: ["1,pipes,2026-03-03 12:00,fail,,", "1,pipes,2026-03-04 12:00,pass,,"],
     damage: [
-      "1,pipes,2026-03-03 15:00,,wet floor",
-      "2,pipes,2026-03-04 12:00,wall,screw",
-      "2,pipes,2026-03-05 10:00,,drip",
-      "3,pipes,2026-03-06 11:00,wall,screw",
-      "3,pipes,2026-03-06 12:00,trim,nail",
-      "3,pipes,2026-03-06 13:00,,still leaking",
+      "1,pipes,2026-03-03 15:00,,wet floor,",
+      "2,pipes,2026-03-04 12:00,wall,screw,",
+      "2,pipes,2026-03-05 10:00,,drip,",
+      "3,pipes,2026-03-06 11:00,wall,screw,",
+      "3,pipes,2026-03-06 12:00,trim,nail,",
+      "3,pipes,2026-03-06 13:00,,still leaking,",
     ],
-  )
+  }
+
   output = """
     11 visits to 3 lots
 
@@ -1424,11 +1407,13 @@ test "damage with no cause joins the latest unmended problem, and none that was 
         2026-03-09 08:00  2.00 h  pipes, Ann: rework (repair)
 
     """
-  expect_output("site", pipes_to_trim, sheets, output)
+  expect run_on(folder, "site") == success(output)
 }
 
 test "a pipe repair that opened no wall doesn't pay to repaint another crew's hole" with scenarios {
-  sheets = sheets_of(
+  folder = Folder {
+    plan: pipes_to_trim,
+    rates: equal_rates,
     check_ins: [
       "1,pipes,Ann,2026-03-02 08:00,2026-03-02 10:00,1,yes",
       "1,wall,Wal,2026-03-03 08:00,2026-03-03 10:00,1,yes",
@@ -1443,9 +1428,10 @@ test "a pipe repair that opened no wall doesn't pay to repaint another crew's ho
       "1,wall,2026-03-09 10:00",
       "1,pipes,2026-03-10 10:00",
     ],
-    inspections: ["1,pipes,2026-03-09 12:00,fail,", "1,pipes,2026-03-10 12:00,pass,"],
-    damage: ["1,wall,2026-03-06 12:00,trim,"],
-  )
+    inspections: ["1,pipes,2026-03-09 12:00,fail,,", "1,pipes,2026-03-10 12:00,pass,,"],
+    damage: ["1,wall,2026-03-06 12:00,trim,,"],
+  }
+
   output = """
     Wasted trips and rework cost 600.00, of which the builder bears 0.00
 
@@ -1463,11 +1449,13 @@ test "a pipe repair that opened no wall doesn't pay to repaint another crew's ho
       lot 1  2026-03-11 08:00  200.00  of  200.00  paint, Pat: rework (wall damaged during trim)
 
     """
-  expect_charges(sheets, output)
+  expect run_on(folder, "site --charges") == success(output)
 }
 
 test "a pipe repair that opened the wall again pays for the repainting" with scenarios {
-  sheets = sheets_of(
+  folder = Folder {
+    plan: pipes_to_trim,
+    rates: equal_rates,
     check_ins: [
       "1,pipes,Ann,2026-03-02 08:00,2026-03-02 10:00,1,yes",
       "1,wall,Wal,2026-03-03 08:00,2026-03-03 10:00,1,yes",
@@ -1480,9 +1468,10 @@ test "a pipe repair that opened the wall again pays for the repainting" with sce
       "1,paint,Pat,2026-03-13 08:00,2026-03-13 10:00,1,yes",
     ],
     completions: ["1,paint,2026-03-04 10:00", "1,wall,2026-03-09 10:00", "1,wall,2026-03-12 10:00"],
-    inspections: ["1,pipes,2026-03-09 12:00,fail,", "1,pipes,2026-03-11 12:00,pass,"],
-    damage: ["1,wall,2026-03-06 12:00,trim,"],
-  )
+    inspections: ["1,pipes,2026-03-09 12:00,fail,,", "1,pipes,2026-03-11 12:00,pass,,"],
+    damage: ["1,wall,2026-03-06 12:00,trim,,"],
+  }
+
   output = """
     Wasted trips and rework cost 1000.00, of which the builder bears 0.00
 
@@ -1502,29 +1491,29 @@ test "a pipe repair that opened the wall again pays for the repainting" with sce
       lot 1  2026-03-09 08:00  200.00  of  200.00  wall, Wal: rework (wall damaged during trim)
 
     """
-  expect_charges(sheets, output)
+  expect run_on(folder, "site --charges") == success(output)
 }
 
 test "a capital letter in a note doesn't change who pays" with scenarios {
-  var sheets = sheets_of(check_ins: [
-    "1,pipes,Ann,2026-03-02 08:00,2026-03-02 10:00,1,yes",
-    "1,wall,Wal,2026-03-03 08:00,2026-03-03 10:00,1,yes",
-    "1,wall,Bob,2026-03-03 08:00,2026-03-03 10:00,1,yes",
-    "1,pipes,Ann,2026-03-05 08:00,2026-03-05 10:00,1,yes",
-    "2,pipes,Ann,2026-03-02 08:00,2026-03-02 10:00,1,yes",
-    "2,pipes,Bob,2026-03-02 08:00,2026-03-02 10:00,1,yes",
-    "2,pipes,Ann,2026-03-06 08:00,2026-03-06 10:00,1,yes",
-  ])
-  sheets.inspections = """
-    lot,work,inspected,result,note,crew_at_fault
-    2,pipes,2026-03-05 12:00,fail,Leak,
-    2,pipes,2026-03-05 12:00,fail,leak,Bob
-    """
-  sheets.damage = """
-    lot,work,found,caused_by,note,crew_at_fault
-    1,pipes,2026-03-04 12:00,wall,nail in bath,Bob
-    1,pipes,2026-03-04 12:00,wall,Screw in kitchen,Wal
-    """
+  folder = Folder {
+    plan: pipes_to_trim,
+    rates: equal_rates,
+    check_ins: [
+      "1,pipes,Ann,2026-03-02 08:00,2026-03-02 10:00,1,yes",
+      "1,wall,Wal,2026-03-03 08:00,2026-03-03 10:00,1,yes",
+      "1,wall,Bob,2026-03-03 08:00,2026-03-03 10:00,1,yes",
+      "1,pipes,Ann,2026-03-05 08:00,2026-03-05 10:00,1,yes",
+      "2,pipes,Ann,2026-03-02 08:00,2026-03-02 10:00,1,yes",
+      "2,pipes,Bob,2026-03-02 08:00,2026-03-02 10:00,1,yes",
+      "2,pipes,Ann,2026-03-06 08:00,2026-03-06 10:00,1,yes",
+    ],
+    inspections: ["2,pipes,2026-03-05 12:00,fail,Leak,", "2,pipes,2026-03-05 12:00,fail,leak,Bob"],
+    damage: [
+      "1,pipes,2026-03-04 12:00,wall,nail in bath,Bob",
+      "1,pipes,2026-03-04 12:00,wall,Screw in kitchen,Wal",
+    ],
+  }
+
   output = """
     Wasted trips and rework cost 400.00, of which the builder bears 0.00
 
@@ -1540,23 +1529,25 @@ test "a capital letter in a note doesn't change who pays" with scenarios {
       lot 1  2026-03-05 08:00  200.00  of  200.00  pipes, Ann: rework (pipes damaged during wall)
 
     """
-  expect_charges(sheets, output)
+  expect run_on(folder, "site --charges") == success(output)
 }
 
 test "an hour may have one digit in every file, and is printed with two" with scenarios {
-  sheets = sheets_of(
+  folder = Folder {
+    plan: pipes_to_trim,
     check_ins: [
       "1,pipes,Ann,2026-03-02 8:00,2026-03-02 9:00,1,yes",
       "1,pipes,Ann,2026-03-04 7:00,2026-03-04 9:00,1,yes",
     ],
     completions: ["1,pipes,2026-03-02 9:00"],
     inspections: [
-      "1,pipes,2026-03-03 9:30,fail,Leak at tub",
-      "1,pipes,2026-03-03 09:30,fail,leak at tub",
-      "1,pipes,2026-03-04 9:15,pass,",
+      "1,pipes,2026-03-03 9:30,fail,Leak at tub,",
+      "1,pipes,2026-03-03 09:30,fail,leak at tub,",
+      "1,pipes,2026-03-04 9:15,pass,,",
     ],
-    damage: ["1,pipes,2026-03-05 0:30,,frozen"],
-  )
+    damage: ["1,pipes,2026-03-05 0:30,,frozen,"],
+  }
+
   output = """
     2 visits to 1 lot
 
@@ -1592,14 +1583,14 @@ test "an hour may have one digit in every file, and is printed with two" with sc
         2026-03-05 00:30          pipes damaged: frozen
 
     """
-  expect_output("site --timeline", pipes_to_trim, sheets, output)
+  expect run_on(folder, "site --timeline") == success(output)
 }
 
 const example = embed "../example/"
 const readme: [u8] = embed "../README.md"
 
 test "the example's report ends as the README shows" with scenarios {
-  with_site("", () => {
+  with_folder(diary.folder(""), () => {
     for (name, contents) in example { write_file("site/{name}", contents) }
     ending = run_command("site").stdout.lines().last_items(8).map(line => "  {line}\n").join("")
     expect ending.contains("5 visits, 24.00 crew hours, 6 idle days") and readme.contains(ending)
@@ -1608,7 +1599,7 @@ test "the example's report ends as the README shows" with scenarios {
 
 test "the example has the rates that it needs, and its charges are as the README shows"
     with scenarios {
-  with_site("", () => {
+  with_folder(diary.folder(""), () => {
     for (name, contents) in example { write_file("site/{name}", contents) }
     expect run_command("site --charges").stdout.contains(" cost 2119.50,")
     shown = run_command("site --charges --from 2026-03-26").stdout
