@@ -236,3 +236,57 @@ test "damage with no cause joins the latest unmended problem, and none that was 
     """
   expect run_on(folder, "site") == success(output)
 }
+
+test "chains that overlap share no idle day, and a night shift works on both of its days"
+    with scenarios {
+  folder = Folder {
+    plan: ["pipes,1,,", "wires,1,,", "wall,1,,pipes;wires", "paint,1,,wall", "trim,1,paint,"],
+    check_ins: [
+      "10,pipes,Ann,2026-03-02 08:00,2026-03-02 10:00,1,yes",
+      "10,wires,Eli,2026-03-02 08:00,2026-03-02 10:00,1,yes",
+      "10,wall,Wal,2026-03-03 08:00,2026-03-03 10:00,1,yes",
+      "10,pipes,Ann,2026-03-10 22:00,2026-03-11 02:00,1,yes",
+      "10,wires,Eli,2026-03-16 22:00,2026-03-17 00:00,1,yes",
+      "9,pipes,Ann,2026-03-02 08:00,2026-03-02 10:00,1,yes",
+    ],
+    completions: ["10,wall,2026-03-03 10:00"],
+    inspections: [
+      "10,pipes,2026-03-05 12:00,fail,,",
+      "10,wires,2026-03-09 12:00,fail,,",
+      "10,pipes,2026-03-13 12:00,pass,,",
+      "10,wires,2026-03-19 12:00,pass,,",
+    ],
+  }
+
+  output = """
+    6 visits to 2 lots
+
+      Kind          Visits  Crew hours
+      first work         4        8.00
+      continuation       0        0.00
+      wasted trip        0        0.00
+      rework             2        6.00
+
+    What started the wasted trips and rework
+
+      Cause                    Visits  Crew hours  Idle days  Times
+      pipes failed inspection       1        4.00          3      1
+      wires failed inspection       1        2.00          3      1
+
+    Lot 9: first work 1, continuation 0, wasted trip 0, rework 0
+
+    Lot 10: first work 3, continuation 0, wasted trip 0, rework 2
+
+      Problem 1: pipes failed inspection -> pipes
+      1 visit, 4.00 crew hours, 3 idle days
+        2026-03-05 12:00          pipes failed inspection
+        2026-03-10 22:00  4.00 h  pipes, Ann: rework (repair)
+
+      Problem 2: wires failed inspection -> wires
+      1 visit, 2.00 crew hours, 3 idle days
+        2026-03-09 12:00          wires failed inspection
+        2026-03-16 22:00  2.00 h  wires, Eli: rework (repair)
+
+    """
+  expect run_on(folder, "site") == success(output)
+}

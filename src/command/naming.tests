@@ -2,7 +2,7 @@
 import server/scenarios { CommandResult, run_command, write_file }
 import ../folders { Folder }
 import ../main { failure, run_on, success, with_folder }
-import ./samples { combined }
+import ./samples { combined, pipes_to_trim }
 
 const shared_work_plan: List<Text> = ["plumbing,2,,", "drywall,1,,plumbing", "paint,1,,drywall"]
 
@@ -229,4 +229,37 @@ test "a name that's set aside changes no output, and is reported once if its cha
     stderr = if is_reported { warning } else { "" }
     expect run_command("site {options}") == CommandResult { exit_code: 0, stdout, stderr }
   })
+}
+
+test "naming the drywaller on a failed pipe test leaves the cost with the plumber" with scenarios {
+  folder = Folder {
+    plan: pipes_to_trim,
+    rates: ["Ann,100,0", "Wal,100,0"],
+    check_ins: [
+      "1,pipes,Ann,2026-03-02 08:00,2026-03-02 10:00,1,yes",
+      "1,wall,Wal,2026-03-03 08:00,2026-03-03 10:00,1,yes",
+      "1,wall,Wal,2026-03-06 08:00,2026-03-06 10:00,1,yes",
+      "1,pipes,Ann,2026-03-09 08:00,2026-03-09 10:00,1,yes",
+      "1,wall,Wal,2026-03-11 08:00,2026-03-11 10:00,1,yes",
+    ],
+    completions: ["1,wall,2026-03-03 10:00", "1,pipes,2026-03-09 10:00", "1,wall,2026-03-11 10:00"],
+    inspections: ["1,pipes,2026-03-05 12:00,fail,,Wal", "1,pipes,2026-03-10 12:00,pass,,"],
+  }
+
+  output = """
+    Wasted trips and rework cost 600.00, of which the builder bears 0.00
+
+      Crew    Owed  Charged      Net  Absorbed
+      Ann     0.00   400.00  -400.00    200.00
+      Wal   400.00     0.00   400.00      0.00
+
+    Borne by Ann: 600.00
+      lot 1  2026-03-06 08:00  200.00  of  200.00  wall, Wal: rework (pipes failed inspection)
+      lot 1  2026-03-09 08:00  200.00  of  200.00  pipes, Ann: rework (pipes failed inspection)
+      lot 1  2026-03-11 08:00  200.00  of  200.00  wall, Wal: rework (pipes failed inspection)
+
+    """
+  stderr = "comeback: lot 1, 2026-03-05 12:00, pipes failed inspection: \"Wal\" is named but not "
+    + "charged, since it hadn't done the work at fault on that lot\n"
+  expect run_on(folder, "site --charges") == CommandResult { exit_code: 0, stdout: output, stderr }
 }

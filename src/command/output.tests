@@ -3,8 +3,9 @@ import server/scenarios { run_command }
 import ../diary
 import ../folders { Folder }
 import ../history
-import ../main { run_on, with_folder }
+import ../main { run_on, success, with_folder }
 import ../printed
+import ./samples { pipes_to_trim }
 
 test "--timeline adds every record, in order" with scenarios {
   entries = "4 8 pass pipes; 3 8 work pipes; 2 8 work pipes; 2 12 fail pipes; 2 12 done pipes"
@@ -89,4 +90,29 @@ test "a bearer's name can't pass for the builder, run as a formula or control a 
       == "Borne by {heading}: 10.00\nBorne by the builder: 5.00"
     expect run_command("site --charges --csv").stdout.lines()[2].contains(cell)
   })
+}
+
+test "--charges --csv quotes a name with a comma, and disarms one like a formula" with scenarios {
+  folder = Folder {
+    plan: pipes_to_trim,
+    rates: ["=Ann,100,0", `"Walls, Inc",100,0`],
+    check_ins: [
+      "1,pipes,=Ann,2026-03-02 08:00,2026-03-02 10:00,1,yes",
+      `1,wall,"Walls, Inc",2026-03-03 08:00,2026-03-03 10:00,1,yes`,
+      `1,wall,"Walls, Inc",2026-03-06 08:00,2026-03-06 10:00,1,yes`,
+      "1,pipes,=Ann,2026-03-09 08:00,2026-03-09 10:00,1,yes",
+      `1,wall,"Walls, Inc",2026-03-11 08:00,2026-03-11 10:00,1,yes`,
+    ],
+    completions: ["1,wall,2026-03-03 10:00", "1,pipes,2026-03-09 10:00", "1,wall,2026-03-11 10:00"],
+    inspections: ["1,pipes,2026-03-05 12:00,fail,,", "1,pipes,2026-03-10 12:00,pass,,"],
+  }
+
+  output = """
+    lot,arrived,work,crew,crew_hours,kind,cost,borne_by,share,problem_number,problem
+    "1","2026-03-06 08:00","wall","Walls, Inc","2.00","rework","200.00","'=Ann","200.00","1","pipes failed inspection"
+    "1","2026-03-09 08:00","pipes","'=Ann","2.00","rework","200.00","'=Ann","200.00","1","pipes failed inspection"
+    "1","2026-03-11 08:00","wall","Walls, Inc","2.00","rework","200.00","'=Ann","200.00","1","pipes failed inspection"
+
+    """
+  expect run_on(folder, "site --charges --csv") == success(output)
 }

@@ -1,7 +1,7 @@
 // Which records the command accepts, and which it takes to be the same.
-import server/scenarios
+import server/scenarios { run_command, write_file }
 import ../folders { Folder }
-import ../main { failure, run_on, success }
+import ../main { failure, run_on, success, with_folder }
 import ./samples { equal_rates, pipes_to_trim }
 
 test "a check-in beside its correction is refused" with scenarios {
@@ -139,4 +139,55 @@ test "a capital letter in a note doesn't change who pays" with scenarios {
 
     """
   expect run_on(folder, "site --charges") == success(output)
+}
+
+test "a mistyped lot, a misspelled heading and a late report each go unnoticed" with scenarios {
+  // Lot 1's failure is typed as lot 01, lot 2's names Bob under "crew at fault", and lot 3's damage
+  // is reported a quarter of an hour after its repair began.
+  folder = Folder {
+    plan: pipes_to_trim,
+    rates: ["Ann,100,0", "Wal,100,0", "Bob,100,0"],
+    check_ins: [
+      "1,pipes,Ann,2026-03-02 08:00,2026-03-02 10:00,1,yes",
+      "1,wall,Wal,2026-03-03 08:00,2026-03-03 10:00,1,yes",
+      "1,pipes,Ann,2026-03-06 08:00,2026-03-06 10:00,1,yes",
+      "2,pipes,Ann,2026-03-02 08:00,2026-03-02 10:00,1,yes",
+      "2,pipes,Bob,2026-03-02 08:00,2026-03-02 10:00,1,yes",
+      "2,pipes,Ann,2026-03-06 08:00,2026-03-06 10:00,1,yes",
+      "3,pipes,Ann,2026-03-02 08:00,2026-03-02 10:00,1,yes",
+      "3,wall,Wal,2026-03-03 08:00,2026-03-03 10:00,1,yes",
+      "3,pipes,Ann,2026-03-05 08:00,2026-03-05 16:00,1,yes",
+    ],
+    completions: [
+      "1,wall,2026-03-03 10:00",
+      "1,pipes,2026-03-02 10:00",
+      "3,wall,2026-03-03 10:00",
+      "3,pipes,2026-03-02 10:00",
+    ],
+    inspections: ["01,pipes,2026-03-05 12:00,fail,,", "2,pipes,2026-03-05 12:00,fail,leak,Bob"],
+    damage: ["3,pipes,2026-03-05 08:15,wall,,"],
+  }
+
+  output = """
+    lot,arrived,work,crew,crew_hours,kind,cost,borne_by,share,problem_number,problem
+    1,2026-03-06 08:00,pipes,Ann,2.00,rework,200.00,,200.00,,
+    2,2026-03-06 08:00,pipes,Ann,2.00,rework,200.00,Ann,100.00,1,pipes failed inspection
+    2,2026-03-06 08:00,pipes,Ann,2.00,rework,200.00,Bob,100.00,1,pipes failed inspection
+    3,2026-03-05 08:00,pipes,Ann,8.00,rework,800.00,,800.00,,
+
+    """
+  with_folder(folder, () => {
+    write_file("site/inspections.csv", folder.sheets().inspections.replace("_", " "))
+    expect run_command("site --charges --csv") == success(output)
+  })
+}
+
+test "a plan that goes in a circle through both after and covers is refused" with scenarios {
+  folder = Folder {
+    plan: ["pipes,1,paint,", "wall,1,,pipes", "paint,1,,wall"],
+    check_ins: ["1,pipes,Ann,2026-03-02 08:00,2026-03-02 10:00,1,yes"],
+  }
+
+  message = "plan.csv, line 2: the order goes in a circle: pipes needs paint needs wall needs pipes"
+  expect run_on(folder, "site") == failure(1, message)
 }

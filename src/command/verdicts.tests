@@ -261,3 +261,46 @@ test "every day of a long redo is rework" with scenarios {
     """
   expect run_on(folder, "site") == success(output)
 }
+
+test "planned days that the work didn't need hide its repairs" with scenarios {
+  folder = Folder {
+    plan: ["pipes,2,,", "wall,3,,pipes"],
+    check_ins: [
+      "1,pipes,Ann,2026-03-02 08:00,2026-03-02 10:00,1,yes",
+      "1,wall,Wal,2026-03-03 08:00,2026-03-03 10:00,1,yes",
+      "1,wall,Wal,2026-03-06 08:00,2026-03-06 10:00,1,yes",
+      "1,pipes,Ann,2026-03-09 08:00,2026-03-09 10:00,1,yes",
+      "1,wall,Wal,2026-03-11 08:00,2026-03-11 10:00,1,yes",
+    ],
+    completions: [
+      "1,wall,2026-03-03 10:00",
+      "1,pipes,2026-03-02 10:00",
+      "1,pipes,2026-03-09 10:00",
+      "1,wall,2026-03-11 10:00",
+    ],
+    inspections: ["1,pipes,2026-03-05 12:00,fail,,", "1,pipes,2026-03-10 12:00,pass,,"],
+  }
+
+  output = """
+    5 visits to 1 lot
+
+      Kind          Visits  Crew hours
+      first work         2        4.00
+      continuation       3        6.00
+      wasted trip        0        0.00
+      rework             0        0.00
+
+    What started the wasted trips and rework
+
+      Cause                    Visits  Crew hours  Idle days  Times
+      pipes failed inspection       0        0.00          0      1
+
+    Lot 1: first work 2, continuation 3, wasted trip 0, rework 0
+
+      Problem 1: pipes failed inspection
+      0 visits, 0.00 crew hours, 0 idle days
+        2026-03-05 12:00    pipes failed inspection
+
+    """
+  expect run_on(folder, "site") == success(output)
+}
