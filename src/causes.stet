@@ -273,11 +273,11 @@ pub fn Evidence.cause_of_wait(
     }
   }
 
-  unfinished.filter_map(work => @cause_of_setback(earlier, work, now)).min()
+  unfinished.filter_map(work => @cause_of_holdup(earlier, work, now)).min()
 }
 
 // The latest problem with `work` itself, or else the latest that has had it redone.
-fn Evidence.cause_of_setback(self, earlier: [Finding], work: Work, now: Moment) -> ProblemId? {
+fn Evidence.cause_of_holdup(self, earlier: [Finding], work: Work, now: Moment) -> ProblemId? {
   claim if result is some(id) {
     holds_up(@plan, @lot, @window, earlier, id, work, now)
   } else {

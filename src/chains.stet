@@ -49,9 +49,9 @@ spec fn repeats(lot: Lot, earlier: Problem, failure: Problem) -> Bool {
     and not any pass in lot.sign_offs { settles(pass, earlier) and pass.at <= failure.at }
 }
 
-// Whether `problem` is more news of one that was reported before it, and wasn't yet mended. A
-// failure can be news of damage, and damage with no cause can be news of any problem.
-spec fn is_news_of(lot: Lot, earlier: Problem, problem: Problem) -> Bool {
+// Whether `problem` is another report on work that `earlier` had left unmended. A failure can
+// follow damage in this way, and damage with no cause can follow any problem.
+spec fn follows_unmended(lot: Lot, earlier: Problem, problem: Problem) -> Bool {
   earlier.work == problem.work
     and earlier.at < problem.at
     and not (any sign_off in lot.sign_offs {
@@ -64,21 +64,23 @@ spec fn is_news_of(lot: Lot, earlier: Problem, problem: Problem) -> Bool {
 }
 
 // Whether the records give a reason to blame `problem` on the one at `parent`. It may repeat a
-// failed inspection, or be news of an unmended problem. Or the parent brought a crew back
+// failed inspection, or follow an unmended problem. Or the parent brought a crew back
 // beforehand, for the work that then failed or did the damage.
 spec fn could_lead_to(lot: Lot, judged: [Finding], parent: Int, problem: Problem) -> Bool {
   opaque
   earlier = lot.problems.get(parent) else return false
-  repeats(lot, earlier, problem) or is_news_of(lot, earlier, problem) or any finding in judged {
-    finding.visit.worked
-      and finding.visit.arrived < problem.at
-      and finding.verdict.cause() is some(cause)
-      and cause == parent
-      and match problem.kind {
-        :failed_inspection => finding.visit.work == problem.work
-        :damage(culprit) => culprit == finding.visit.work
-      }
-  }
+  repeats(lot, earlier, problem)
+    or follows_unmended(lot, earlier, problem)
+    or any finding in judged {
+      finding.visit.worked
+        and finding.visit.arrived < problem.at
+        and finding.verdict.cause() is some(cause)
+        and cause == parent
+        and match problem.kind {
+          :failed_inspection => finding.visit.work == problem.work
+          :damage(culprit) => culprit == finding.visit.work
+        }
+    }
 }
 
 // No problem joins a chain unless another of its problems could have led to it.
@@ -90,16 +92,16 @@ pub spec fn is_well_linked(lot: Lot, judged: [Finding], chain: Chain) -> Bool {
   }
 }
 
-// Whether the problem at `id` repeats a failure, or is news of an unmended problem.
-spec fn was_foreseeable(lot: Lot, id: Size) -> Bool {
+// Whether the problem at `id` repeats a failure, or follows an unmended problem.
+spec fn is_known_fault(lot: Lot, id: Size) -> Bool {
   problem = lot.problems.get(id) else return false
   (any before in 0..id { repeats(lot, lot.problems[before], problem) })
-    or any earlier in lot.problems { is_news_of(lot, earlier, problem) }
+    or any earlier in lot.problems { follows_unmended(lot, earlier, problem) }
 }
 
-// Whether the problem at `parent` is a failure that the one at `id` repeats, or if there's none,
-// the latest problem that it's news of.
-spec fn foretold(lot: Lot, parent: Int, id: Size) -> Bool {
+// Whether the problem at `id` has to join the chain of the one at `parent`. That's a failure that
+// it repeats, or if there's none, the latest unmended problem that it follows.
+spec fn must_join(lot: Lot, parent: Int, id: Size) -> Bool {
   opaque
   earlier = lot.problems.get(parent) else return false
   problem = lot.problems.get(id) else return false
@@ -107,17 +109,17 @@ spec fn foretold(lot: Lot, parent: Int, id: Size) -> Bool {
     return repeats(lot, earlier, problem)
   }
 
-  is_news_of(lot, earlier, problem) and every later in parent + 1..lot.problems.size {
-    not is_news_of(lot, lot.problems[later], problem)
+  follows_unmended(lot, earlier, problem) and every later in parent + 1..lot.problems.size {
+    not follows_unmended(lot, lot.problems[later], problem)
   }
 }
 
 // Work that was already known to be faulty starts no new chain by failing an inspection, or by a
-// report with no cause. That's in the chain of the problem that foretold it.
+// report with no cause. That's in the chain of the problem that made the fault known.
 pub spec fn keeps_known_faults(lot: Lot, chain: Chain) -> Bool {
-  not was_foreseeable(lot, chain.origin) and every id in chain.follow_ons {
-    if was_foreseeable(lot, id) {
-      any parent in 0..id { is_in(chain, parent) and foretold(lot, parent, id) }
+  not is_known_fault(lot, chain.origin) and every id in chain.follow_ons {
+    if is_known_fault(lot, id) {
+      any parent in 0..id { is_in(chain, parent) and must_join(lot, parent, id) }
     }
   }
 }
@@ -232,8 +234,8 @@ fn parent_of(evidence: Evidence, judged: [Finding], id: ProblemId) -> ProblemId?
     parent < id and could_lead_to(evidence.lot, judged, parent, evidence.lot.problems[id])
   }
 
-  claim if was_foreseeable(evidence.lot, id) {
-    result is some(parent) and foretold(evidence.lot, parent, id)
+  claim if is_known_fault(evidence.lot, id) {
+    result is some(parent) and must_join(evidence.lot, parent, id)
   }
 
   problem = evidence.lot.problems[id]

@@ -15,7 +15,7 @@ pub type Waste = premature(waiting_for: List<Work>) | already_finished | other
 pub type Verdict =
   | first_work
   | planned_return
-  | overrun  // The work took more visits than were planned before its first sign-off.
+  | overrun  // On a day beyond the plan that no problem explains, before any sign-off of its work.
   | wasted_trip(waste: Waste, cause: ProblemId?)
   | rework(cause: ProblemId?)
 

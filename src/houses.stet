@@ -78,7 +78,7 @@ pub fn rebuild(plan: Plan, lot: Lot, window: Duration) -> House {
   claim rules.sorts_extra_visits(plan, lot, window, result.visits)
   claim rules.hides_no_redo(lot, result.visits)
   claim rules.spares_bystanders(plan, lot, window, result.visits)
-  claim rules.awaits_planned_visits(plan, lot, result.visits)
+  claim rules.awaits_planned_days(plan, lot, result.visits)
   claim every at, finding in result.visits {
     rules.is_fair_on_timing(plan, lot, result.visits[..at], finding.visit, finding.verdict)
   }

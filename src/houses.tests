@@ -123,16 +123,16 @@ test "any history keeps the spec's three rules" (records: List<Record>) {
   }
 }
 
-type FewVisits = Int where 1 <= it <= 4
+type FewDays = Int where 1 <= it <= 4
 
-// The diary's plan, with the same number of visits for all its work.
-fn plan_of(visits: FewVisits) -> List<Text> {
-  diary.plan_rows.map(row => row.replace("2", "1").replace("1", "{visits}"))
+// The diary's plan, with the same number of days for all its work.
+fn plan_of(days: FewDays) -> List<Text> {
+  diary.plan_rows.map(row => row.replace("2", "1").replace("1", "{days}"))
 }
 
 test "planned visits are the first, then the unexplained, and then the explained" (
   records: List<Record>,
-  visits: FewVisits,
+  days: FewDays,
 ) {
   // One trade comes every third day as well, so that there's always a choice to make.
   trade = each(Trade.all)
@@ -144,7 +144,7 @@ test "planned visits are the first, then the unexplained, and then the explained
     culprit: none,
   })
 
-  judged = house_under(plan_of(visits), history).visits
+  judged = house_under(plan_of(days), history).visits
 
   // With only first work planned, each return that a problem explains has a cause.
   unplanned = house_under(plan_of(1), history).visits
@@ -156,8 +156,8 @@ test "planned visits are the first, then the unexplained, and then the explained
     unexplained = working[1..].filter(at => not unplanned[at].is_traced())
     explained = working[1..].filter(at => unplanned[at].is_traced())
     for place, at in [working[0]] + unexplained + explained {
-      expect (judged[at].verdict is :first_work | :planned_return) == (place < visits)
-      expect judged[at].is_traced() == (place >= visits and explained.has(at))
+      expect (judged[at].verdict is :first_work | :planned_return) == (place < days)
+      expect judged[at].is_traced() == (place >= days and explained.has(at))
     }
   }
 }

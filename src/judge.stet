@@ -18,7 +18,7 @@ pub fn judge_visits(evidence: Evidence) -> List<Finding> {
   claim rules.sorts_extra_visits(plan, lot, window, result)
   claim rules.hides_no_redo(lot, result)
   claim rules.spares_bystanders(plan, lot, window, result)
-  claim rules.awaits_planned_visits(plan, lot, result)
+  claim rules.awaits_planned_days(plan, lot, result)
   claim every at, finding in result {
     rules.is_fair_on_timing(plan, lot, result[..at], finding.visit, finding.verdict)
   }
@@ -40,7 +40,7 @@ pub fn judge_visits(evidence: Evidence) -> List<Finding> {
     }
 
     invariant every work: Int {
-      rules.planned_days(plan, lot, judged, work)
+      rules.days_called_planned(plan, lot, judged, work)
         == marked(evidence.lot.visits, is_planned, work, at)
     }
 
@@ -79,16 +79,16 @@ fn judge_visit(evidence: Evidence, earlier: [Finding], visit: Visit, is_planned:
 
 fn judge_wasted_trip(evidence: Evidence, earlier: [Finding], visit: Visit) -> Verdict {
   (work, now) = (visit.work, visit.arrived)
-  planned_visits = evidence.plan.stages[work].planned_visits
-  (made, planned) = days_begun(evidence, earlier, work)
-  callback = if made < planned_visits { none } else { evidence.cause_of_return(earlier, work, now) }
+  planned_days = evidence.plan.stages[work].planned_days
+  (made, planned_made) = days_begun(evidence, earlier, work)
+  callback = if made < planned_days { none } else { evidence.cause_of_return(earlier, work, now) }
   waiting_for = progress.waiting_for(evidence.plan, evidence.lot, earlier, work, now)
   if not waiting_for.is_empty() {
     cause = evidence.cause_of_wait(earlier, waiting_for, now) else callback
     return :wasted_trip(:premature(waiting_for), cause)
   }
 
-  was_needed = planned < planned_visits
+  was_needed = planned_made < planned_days
     or callback is not none
     or not progress.is_finished(evidence.lot, earlier, work, now)
   :wasted_trip(if was_needed { :other } else { :already_finished }, callback)
@@ -96,7 +96,7 @@ fn judge_wasted_trip(evidence: Evidence, earlier: [Finding], visit: Visit) -> Ve
 
 // How many days of `work` the earlier visits began, and how many of those are planned.
 fn days_begun(evidence: Evidence, earlier: [Finding], work: Work) -> (Int, Int) {
-  claim result.1 == rules.planned_days(evidence.plan, evidence.lot, earlier, work)
+  claim result.1 == rules.days_called_planned(evidence.plan, evidence.lot, earlier, work)
 
   var made = 0, planned = 0
   for at, finding in earlier {

@@ -7,13 +7,13 @@ import ./sheet { Name, Row }
 // A piece of work, by its position in the plan.
 pub type Work = Size
 
-pub type VisitCount = Int where it >= 1, "must be at least 1"
+pub type DayCount = Int where it >= 1, "must be at least 1"
 
 pub data Stage {
   name: Text,
-  planned_visits: VisitCount,
-  buried: List<Work>,    // All that this covers up, through any number of layers.
-  required: List<Work>,  // What has to be finished first, which includes all that's buried.
+  planned_days: DayCount,  // The days of work that plan.csv gives as `visits`.
+  buried: List<Work>,      // All that this covers up, through any number of layers.
+  required: List<Work>,    // What has to be finished first, which includes all that's buried.
 }
 
 pub type Plan { pub readonly stages: List<Stage>, by_name: Map<Text, Work> }
@@ -30,7 +30,7 @@ pub fn Plan.find<T>(self, name: Str, row: Row<T>) -> Work {
   @by_name.get(unicode.name_key(name)) else fail row.mistake("\"{name}\" isn't in the plan")
 }
 
-data StageCells { work: Name, visits: VisitCount, after: Text, covers: Text }
+data StageCells { work: Name, visits: DayCount, after: Text, covers: Text }
 
 StageCells is csv.Csv
 
@@ -58,7 +58,7 @@ pub fn Plan.read(text: Str) -> Plan {
     required.dedup()
     plan.stages.push(Stage {
       name: row.cells.work,
-      planned_visits: row.cells.visits,
+      planned_days: row.cells.visits,
       buried,
       required,
     })

@@ -5,8 +5,8 @@ fn plan_of(rows: [Text]) -> Plan { Plan.read(text_of(:plan, rows)) }
 test "work buries every layer below it, and requires them" {
   plan = plan_of(["paint,2,,Wall", "wall,1,frame; pipes,pipes", "pipes,1,frame,", "frame,1,,"])
   expect plan.stages[0]
-    == Stage { name: "paint", planned_visits: 2, buried: [1, 2], required: [1, 2] }
-  expect plan.stages[1] == Stage { name: "wall", planned_visits: 1, buried: [2], required: [2, 3] }
+    == Stage { name: "paint", planned_days: 2, buried: [1, 2], required: [1, 2] }
+  expect plan.stages[1] == Stage { name: "wall", planned_days: 1, buried: [2], required: [2, 3] }
   expect plan.is_disturbed_by(0, 2) and plan.is_disturbed_by(2, 2)
   expect not plan.is_disturbed_by(2, 0) and not plan.is_disturbed_by(1, 3)
 }

@@ -63,7 +63,7 @@ pub fn choose_planned(evidence: Evidence) -> List<Bool> {
 
   claim every work, stage in evidence.plan.stages {
     marked(all, result, work, all.size)
-      == min(stage.planned_visits, days_worked(evidence.plan, evidence.lot, work))
+      == min(stage.planned_days, days_worked(evidence.plan, evidence.lot, work))
   }
 
   (visits, stages) = (evidence.lot.visits[..], evidence.plan.stages[..])
@@ -75,7 +75,7 @@ pub fn choose_planned(evidence: Evidence) -> List<Bool> {
     for at, visit in visits {
       invariant has_reached(evidence, is_planned, taken, done, at)
 
-      has_room = taken[visit.work] < stages[visit.work].planned_visits
+      has_room = taken[visit.work] < stages[visit.work].planned_days
       if not evidence.begins_day(at) or is_planned[at] or not has_room { continue }
       is_due = match round {
         :first => taken[visit.work] == 0
@@ -92,7 +92,7 @@ pub fn choose_planned(evidence: Evidence) -> List<Bool> {
   }
 
   prove every work, stage in stages {
-    taken[work] == min(stage.planned_visits, days_worked(evidence.plan, evidence.lot, work))
+    taken[work] == min(stage.planned_days, days_worked(evidence.plan, evidence.lot, work))
   } by {
     marks_in_range(evidence, is_planned, work, visits.size)
   }
@@ -111,7 +111,7 @@ spec fn has_reached(
   (visits, stages) = (evidence.lot.visits, evidence.plan.stages)
   is_planned.size == visits.size
     and taken.size == stages.size
-    and (every work, count in taken { 0 <= count <= stages[work].planned_visits })
+    and (every work, count in taken { 0 <= count <= stages[work].planned_days })
     and (every at, visit in visits {
       if round > 0 or at < next {
         visit.work < stages.size and (not visit.worked or taken[visit.work] > 0)
@@ -120,7 +120,7 @@ spec fn has_reached(
     and every at, visit in visits {
       if is_day(evidence, at) and comes_before(evidence, at, round, next) {
         is_planned[at]
-          or (is_return(visits, at) and taken[visit.work] == stages[visit.work].planned_visits)
+          or (is_return(visits, at) and taken[visit.work] == stages[visit.work].planned_days)
       } else {
         not is_planned[at]
       }

@@ -54,7 +54,8 @@ type Site {
   problems: Map<(Text, Problem), Problem> = Map(),
 }
 
-// The order of the rows makes no difference, except to how a lot's or a crew's name is spelled.
+// The order of the rows makes no difference, except that a lot's name, a crew's name and a
+// problem's note are each spelled as in the first row that has them.
 pub fn read_lots(plan: Plan, sheets: Sheets) -> List<Lot> {
   var site = Site {}
   site.read_check_ins(plan, sheets.check_ins)

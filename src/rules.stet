@@ -19,7 +19,7 @@ pub spec fn is_called_planned(finding: Finding) -> Bool {
 }
 
 // How many days of `work` are called planned, among the lot's visits that are judged so far.
-pub spec fn planned_days(plan: Plan, lot: Lot, judged: [Finding], work: Int) -> Int {
+pub spec fn days_called_planned(plan: Plan, lot: Lot, judged: [Finding], work: Int) -> Int {
   range_list(0, judged.size).count(at => {
     begins_a_day(plan, lot, at) and judged[at].visit.work == work and is_called_planned(judged[at])
   })
@@ -99,7 +99,8 @@ pub spec fn counts_each_visit(lot: Lot, judged: [Finding]) -> Bool {
 // Work has as many planned days as its plan gives, or all its days of work if it had fewer.
 pub spec fn fills_the_plan(plan: Plan, lot: Lot, judged: [Finding]) -> Bool {
   every work, stage in plan.stages {
-    planned_days(plan, lot, judged, work) == min(stage.planned_visits, days_worked(plan, lot, work))
+    days_called_planned(plan, lot, judged, work)
+      == min(stage.planned_days, days_worked(plan, lot, work))
   }
 }
 
@@ -162,12 +163,12 @@ pub spec fn hides_no_redo(lot: Lot, judged: [Finding]) -> Bool {
 }
 
 // A trip is only for finished work if it was, and all of its planned days had begun.
-pub spec fn awaits_planned_visits(plan: Plan, lot: Lot, judged: [Finding]) -> Bool {
+pub spec fn awaits_planned_days(plan: Plan, lot: Lot, judged: [Finding]) -> Bool {
   every at, finding in judged {
     work = finding.visit.work
     if finding.verdict is :wasted_trip(:already_finished, _) {
       plan.stages.get(work) is some(stage)
-        and planned_days(plan, lot, judged[..at], work) >= stage.planned_visits
+        and days_called_planned(plan, lot, judged[..at], work) >= stage.planned_days
         and was_finished(lot, judged[..at], work, finding.visit.arrived)
     }
   }

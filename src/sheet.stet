@@ -29,13 +29,13 @@ const optional_columns = ["note", "crew_at_fault"]
 
 // Columns are found by their headings, in any order and any case. Others are ignored.
 pub fn read_rows<T: csv.Csv + Owned>(sheet: Sheet, text: Str) -> List<Row<T>> {
-  (tidy_text, lines) = tidy(sheet, text, csv.column_names<T>()) catch csv.ParseError(bad) {
+  (selected, lines) = select_columns(sheet, text, csv.column_names<T>()) catch csv.ParseError(bad) {
     fail Mistake { sheet, line: bad.line, message: "{bad.kind.message()}" }
   }
 
   var rows = List<Row<T>>()
   {
-    var reader = csv.named_reader(tidy_text, ',')
+    var reader = csv.named_reader(selected, ',')
     while reader.next() {
       line = lines[rows.size]
       cells = reader.decode<T>(csv.RecordOptions { trim_cells: true }) catch bad {
@@ -45,7 +45,7 @@ pub fn read_rows<T: csv.Csv + Owned>(sheet: Sheet, text: Str) -> List<Row<T>> {
       rows.push(Row { sheet, line, cells })
     }
   } catch csv.ParseError(_) {
-    panic("tidy writes valid CSV")
+    panic("select_columns writes valid CSV")
   }
 
   rows
@@ -53,7 +53,7 @@ pub fn read_rows<T: csv.Csv + Owned>(sheet: Sheet, text: Str) -> List<Row<T>> {
 
 // Rewrites a file with just these columns and no empty rows, and gives each row's original line.
 // csv.named_reader would refuse any repeated heading, and an empty row of the wrong length.
-fn tidy(sheet: Sheet, text: Str, names: [Text]) -> (Text, List<Int>) {
+fn select_columns(sheet: Sheet, text: Str, names: [Text]) -> (Text, List<Int>) {
   var reader = csv.reader(text, ','), out = csv.Writer.for_programs(','), lines = List<Int>()
   headings = next_row(sheet, edit reader)
     else fail Mistake { sheet, line: 1, message: "the headings are missing" }
