@@ -1,6 +1,7 @@
 // Which problem brought a crew back.
 import ./findings { Finding }
 import ./lots { Lot, Problem, ProblemId, SignOff, Visit }
+import ./mending { Outcome, is_outcome_of, mended_at, outcome_of, settles, was_worked_on }
 import ./plan { Plan, Work }
 import ./workdays { are_day_starts, begins_a_day, find_day_starts }
 
@@ -8,36 +9,17 @@ import ./workdays { are_day_starts, begins_a_day, find_day_starts }
 pub type Evidence {
   pub readonly plan: read Plan,
   pub readonly lot: read Lot,
-  pub readonly window: Duration,        // How long after it's mended a problem can explain a visit.
-  pub readonly mended: List<Moment?>,   // For each problem, when it was mended.
+  pub readonly window: Duration,  // How long after it's mended a problem can explain a visit.
+  pub readonly outcomes: List<Outcome>,  // For each problem, when it was mended and settled.
   pub readonly day_starts: List<Size>,  // For each visit, the one that began its day of work.
 }
-  claim @mended.size == @lot.problems.size
-  claim every id, problem in @lot.problems { @mended[id] == mended_at(@lot, problem) }
+  claim @outcomes.size == @lot.problems.size
+  claim every id, problem in @lot.problems { is_outcome_of(@lot, problem, @outcomes[id]) }
   claim @day_starts.size == @lot.visits.size and are_day_starts(@plan, @lot, @day_starts)
 
 pub fn Evidence.new(plan: Plan, lot: Lot, window: Duration) -> Evidence {
-  mended = lot.problems.map(problem => when_mended(lot, problem))
-  Evidence { plan, lot, window, mended, day_starts: find_day_starts(plan, lot) }
-}
-
-fn when_mended(lot: Lot, problem: Problem) -> Moment? {
-  claim result == mended_at(lot, problem)
-
-  first_arrival = lot.visits.first_where(visit => is_repair_of(visit, problem))?.arrived
-  first_departure = lot.visits
-    .filter_map(visit => if is_repair_of(visit, problem) { some(visit.left) } else { none })
-    .min()
-  lot.sign_offs.first_where(sign_off => {
-    if sign_off.work != problem.work or sign_off.at <= problem.at { return false }
-    if problem.kind is :damage(_) or sign_off.kind is :passed_inspection { return true }
-    (first_arrival is some(arrived) and arrived < sign_off.at)
-      or (first_departure is some(left) and left <= sign_off.at)
-  })?.at
-}
-
-fn is_repair_of(visit: Visit, problem: Problem) -> Bool {
-  visit.worked and visit.work == problem.work and visit.left > problem.at
+  outcomes = lot.problems.map(problem => outcome_of(lot, problem))
+  Evidence { plan, lot, window, outcomes, day_starts: find_day_starts(plan, lot) }
 }
 
 pub fn Evidence.begins_day(self, at: Size) -> Bool {
@@ -48,43 +30,6 @@ pub fn Evidence.begins_day(self, at: Size) -> Bool {
 
 pub spec fn was_reported(lot: Lot, id: ProblemId, now: Moment) -> Bool {
   id < lot.problems.size and lot.problems[id].at <= now
-}
-
-// Whether a crew had worked on a problem's repair by the time of a sign-off.
-spec fn was_worked_on(lot: Lot, problem: Problem, signed_off: Moment) -> Bool {
-  any repair in lot.visits {
-    repair.worked
-      and repair.work == problem.work
-      and (repair.arrived < signed_off or repair.left <= signed_off)
-      and problem.at < repair.left
-  }
-}
-
-// A later sign-off of its work mends a problem, but a notice only mends a failed inspection once a
-// crew has worked on the repair.
-pub spec fn mends(lot: Lot, sign_off: SignOff, problem: Problem) -> Bool {
-  sign_off.work == problem.work
-    and sign_off.at > problem.at
-    and if problem.kind is :failed_inspection and sign_off.kind is :notice {
-      was_worked_on(lot, problem, sign_off.at)
-    }
-}
-
-spec fn mended_at(lot: Lot, problem: Problem) -> Moment? {
-  lot.sign_offs
-    .filter(sign_off => mends(lot, sign_off, problem))
-    .min_by(sign_off => sign_off.at)?.at
-}
-
-// Any later sign-off of its work settles damage, but only a pass settles a failed inspection.
-pub spec fn settles(sign_off: SignOff, problem: Problem) -> Bool {
-  sign_off.work == problem.work
-    and sign_off.at > problem.at
-    and (problem.kind is :damage(_) or sign_off.kind is :passed_inspection)
-}
-
-pub spec fn first_settled(lot: Lot, problem: Problem) -> Moment? {
-  lot.sign_offs.filter(sign_off => settles(sign_off, problem)).min_by(sign_off => sign_off.at)?.at
 }
 
 // When a problem explains a return to `work`. From its report until it's mended, it explains the
@@ -309,41 +254,24 @@ fn Evidence.calls_back(self, id: ProblemId, work: Work, now: Moment) -> Bool {
 
   problem = @lot.problems[id]
   if problem.at > now or not @plan.is_disturbed_by(work, problem.work) { return false }
-  mended = @mended[id] else return true
+  outcome = @outcomes[id]
+  mended = outcome.mended else return true
   if now < mended { return true }
   if now - mended > @window { return false }
   if work == problem.work {
-    not @is_settled(id, now)
+    not outcome.is_settled_by(now)
   } else {
-    @awaits_patch(problem, mended, work, now)
+    outcome.was_repaired and @awaits_patch(work, mended, now)
   }
 }
 
-// Damage is settled once it's mended, but a failed inspection has to pass.
-pub fn Evidence.settled_at(self, id: ProblemId) -> Moment? {
-  claim id < @lot.problems.size and result == first_settled(@lot, @lot.problems[id])
-
-  problem = @lot.problems[id]
-  match problem.kind {
-    :damage(_) => @mended[id]
-    :failed_inspection =>
-      @lot.sign_offs.first_where(pass => pass.is_pass_of(problem.work) and pass.at > problem.at)?.at
-  }
-}
-
-pub fn Evidence.is_settled(self, id: ProblemId, now: Moment) -> Bool {
-  @settled_at(id) is some(settled) and settled <= now
-}
-
-// Whether `cover` was in the way of a repair, and hasn't been signed off since.
-fn Evidence.awaits_patch(self, problem: Problem, mended: Moment, cover: Work, now: Moment) -> Bool {
-  was_repaired =
-    @lot.visits.any(visit => is_repair_of(visit, problem) and not visit.comes_after(mended))
+// Whether `cover` was in the way when a problem was mended, and hasn't been signed off since.
+fn Evidence.awaits_patch(self, cover: Work, mended: Moment, now: Moment) -> Bool {
   was_in_the_way =
     @lot.visits.any(visit => visit.worked and visit.work == cover and visit.arrived < mended)
   is_restored =
     @lot.sign_offs.any(sign_off => sign_off.work == cover and mended <= sign_off.at <= now)
-  was_repaired and was_in_the_way and not is_restored
+  was_in_the_way and not is_restored
 }
 
 // For each problem, whether it has already caused rework on `cover`, or on a layer between the two.

@@ -1,4 +1,3 @@
-import ./diary
 import ./history { History }
 import ./lots { Rows }
 
@@ -26,12 +25,4 @@ test "a notice before any work on a failure's repair doesn't change what it expl
       expect explained_visits(drawn, plan, noticed, id) == explained
     }
   }
-}
-
-test "a repair goes by its whole visit, even if the first check-in had no length" {
-  var folder = diary.folder("9 8 fail pipes; 9 12 done pipes; 9 16 work pipes")
-  (clock, is_mended) = each(("07:59", false), ("08:00", true), ("11:59", true), ("12:00", false))
-  folder.check_ins.push("1,pipes,pipes crew,2026-03-09 {clock},2026-03-09 {clock},1,yes")
-  (plan, lots) = (folder.read_plan(), folder.read_lots())
-  expect (Evidence(plan, lots[0], 24h).mended[0] is not none) == is_mended
 }

@@ -1,7 +1,8 @@
 // Follows problems back to the one that started them, and charges each visit to that.
-import ./causes { Evidence, mends, settles, was_reported }
+import ./causes { Evidence, was_reported }
 import ./findings { Finding }
 import ./lots { Lot, Problem, ProblemId }
+import ./mending { mends, settles }
 import ./plan { Work }
 
 // An original problem, with the problems and the visits that it led to.
@@ -255,12 +256,16 @@ fn parent_of_failure(evidence: Evidence, judged: [Finding], id: ProblemId) -> Pr
   previous = evidence.lot.problems[..id].find_last_where(
     other => other.work == problem.work and other.kind is :failed_inspection
   )
-  if previous is some(failure) and not evidence.is_settled(failure, problem.at) { return failure }
+  if previous is some(failure) and not evidence.outcomes[failure].is_settled_by(problem.at) {
+    return failure
+  }
 
   damage = evidence.lot.problems[..id].find_last_where(
     other => other.work == problem.work and other.kind is :damage(_) and other.at < problem.at
   )
-  if damage is some(report) and not evidence.is_settled(report, problem.at) { return report }
+  if damage is some(report) and not evidence.outcomes[report].is_settled_by(problem.at) {
+    return report
+  }
 
   pass = try evidence.lot.sign_offs.last_where(
     sign_off => sign_off.is_pass_of(problem.work) and sign_off.at <= problem.at
@@ -274,7 +279,7 @@ fn latest_unmended(evidence: Evidence, id: ProblemId) -> ProblemId? {
   problem = evidence.lot.problems[id]
   for before in reverse 0..id {
     other = evidence.lot.problems[before]
-    is_mended = evidence.mended[before] is some(mended) and mended <= problem.at
+    is_mended = evidence.outcomes[before].is_mended_by(problem.at)
     if other.work == problem.work and other.at < problem.at and not is_mended { return before }
   }
 

@@ -1,10 +1,11 @@
 // Rebuilds one house's construction from its records.
-import ./causes { Evidence, first_settled, settles, was_reported }
+import ./causes { Evidence, was_reported }
 import ./chains { Chain, has_cause_in, is_in }
 import ./findings { Finding }
 import ./idle { Span, day_of, days_owed, last_day_of, was_on_site }
 import ./judge
 import ./lots { Lot, Problem }
+import ./mending { settled_at, settles }
 import ./plan { Plan }
 import ./rules
 
@@ -46,7 +47,7 @@ pub fn House.origin_of(self, finding: Finding) -> Origin? {
 
 // The last that was heard of a problem: the sign-off that settled it, or else its report.
 spec fn last_heard(lot: Lot, problem: Problem) -> Moment {
-  first_settled(lot, problem) else problem.at
+  settled_at(lot, problem) else problem.at
 }
 
 // Whether `span` runs from the day of a chain's original problem to that of its last record.
@@ -154,7 +155,7 @@ pub fn rebuild(plan: Plan, lot: Lot, window: Duration) -> House {
     chain: traced[at],
     span: spans[at],
     idle_days: idle_days[at],
-    is_open: traced[at].problems().any(id => evidence.settled_at(id) is none),
+    is_open: traced[at].problems().any(id => evidence.outcomes[id].settled is none),
   })
 
   prove setbacks.map(each => each.chain) == traced
@@ -181,7 +182,7 @@ fn span_of(evidence: Evidence, chain: Chain) -> Span {
       any seen in problems[..done] { day_of(last_heard(lot, lot.problems[seen])) == last }
     }
 
-    last = max(last, day_of(evidence.settled_at(id) else lot.problems[id].at))
+    last = max(last, day_of(evidence.outcomes[id].settled else lot.problems[id].at))
   }
 
   spec last_problem = last
