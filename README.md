@@ -134,7 +134,7 @@ Proved of a lot's records:
 Proved of its visits:
 - Every visit gets one verdict, and it's a wasted trip exactly when no work was done.
 - Work has exactly as many planned days as its plan gives, or all its days of work if it had fewer, and they're chosen in the order above. No visit in one is rework, or is charged to a problem, however many crews came.
-- A working visit beyond the plan is charged exactly when a problem explains it, and then to one that does. If none does, it's rework exactly when its work had a sign-off at or before its arrival. `needs_return` in src/causes.stet says what "explains" means, from the records and the plan.
+- A working visit beyond the plan is charged exactly when a problem explains it, and then to one that does. If none does, it's rework exactly when its work had a sign-off at or before its arrival. `needs_return` in src/returns.stet says what "explains" means, from the records and the plan.
 - A problem that has opened nothing isn't charged for rework on a covering if another problem, whose work covers its own, explains that visit.
 - A notice that comes before any work on a failure's repair makes no difference to which visits that failure explains.
 - Once work has been signed off, every later working visit to it is planned or rework.

@@ -1,9 +1,10 @@
 // Follows problems back to the one that started them, and charges each visit to that.
-import ./causes { Evidence, was_reported }
+import ./evidence { Evidence }
 import ./findings { Finding }
 import ./lots { Lot, Problem, ProblemId }
 import ./mending { mends, settles }
 import ./plan { Work }
+import ./returns { was_reported }
 
 // An original problem, with the problems and the visits that it led to.
 pub data Chain { origin: ProblemId, follow_ons: List<ProblemId> = [], visits: List<Finding> = [] }

@@ -1,12 +1,13 @@
 // Rebuilds one house's construction from its records.
-import ./causes { Evidence, was_reported }
 import ./chains { Chain, has_cause_in, is_in }
+import ./evidence { Evidence }
 import ./findings { Finding }
 import ./idle { Span, day_of, days_owed, last_day_of, was_on_site }
 import ./judge
 import ./lots { Lot, Problem }
 import ./mending { settled_at, settles }
 import ./plan { Plan }
+import ./returns { was_reported }
 import ./rules
 
 // A chain and what it cost. It's open while any of its problems has yet to be settled.

@@ -1,5 +1,6 @@
 // Sorts a lot's visits into first work, continuation, wasted trips and rework.
-import ./causes { Evidence }
+import ./causes { cause_of_return, cause_of_wait }
+import ./evidence { Evidence }
 import ./findings { Finding, Verdict }
 import ./lots { Visit }
 import ./plan { Work }
@@ -72,7 +73,7 @@ fn judge_visit(evidence: Evidence, earlier: [Finding], visit: Visit, is_planned:
   }
 
   if is_planned { return :planned_return }
-  if evidence.cause_of_return(earlier, work, now) is some(cause) { return :rework(cause) }
+  if cause_of_return(evidence, earlier, work, now) is some(cause) { return :rework(cause) }
   is_redo = evidence.lot.sign_offs.any(sign_off => sign_off.work == work and sign_off.at <= now)
   if is_redo { :rework(none) } else { :overrun }
 }
@@ -81,10 +82,10 @@ fn judge_wasted_trip(evidence: Evidence, earlier: [Finding], visit: Visit) -> Ve
   (work, now) = (visit.work, visit.arrived)
   planned_days = evidence.plan.stages[work].planned_days
   (made, planned_made) = days_begun(evidence, earlier, work)
-  callback = if made < planned_days { none } else { evidence.cause_of_return(earlier, work, now) }
+  callback = if made < planned_days { none } else { cause_of_return(evidence, earlier, work, now) }
   waiting_for = progress.waiting_for(evidence.plan, evidence.lot, earlier, work, now)
   if not waiting_for.is_empty() {
-    cause = evidence.cause_of_wait(earlier, waiting_for, now) else callback
+    cause = cause_of_wait(evidence, earlier, waiting_for, now) else callback
     return :wasted_trip(:premature(waiting_for), cause)
   }
 

@@ -1,6 +1,7 @@
 // Which of a lot's days of work are the planned ones. Each goes by its earliest visit.
-import ./causes { Evidence, is_explained }
+import ./evidence { Evidence }
 import ./lots { Visit }
+import ./returns { any_explains, is_explained }
 import ./workdays { begins_a_day, days_worked }
 
 // The order in which days are taken as planned. Each round takes the earliest first.
@@ -79,7 +80,7 @@ pub fn choose_planned(evidence: Evidence) -> List<Bool> {
       if not evidence.begins_day(at) or is_planned[at] or not has_room { continue }
       is_due = match round {
         :first => taken[visit.work] == 0
-        :unexplained => not evidence.explains(visit)
+        :unexplained => not any_explains(evidence, visit)
         :explained => true  // With room still left, every other day has been taken.
       }
 

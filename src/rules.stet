@@ -1,9 +1,10 @@
 // The rules that a lot's verdicts have to keep. Only claims use these.
-import ./causes { holds_up, is_bystander, is_explained, needs_return, was_reported }
+import ./causes { holds_up, is_bystander }
 import ./findings { Finding, Verdict }
 import ./lots { Lot, Visit }
 import ./plan { Plan }
 import ./progress { was_finished }
+import ./returns { is_explained, needs_return, was_reported }
 import ./workdays { begins_a_day, days_worked, share_a_day }
 
 // Only the first working visit is first work, and only a visit with no work is a wasted trip.

@@ -4,7 +4,7 @@ import ./lots { Rows }
 fn explained_visits(drawn: History, plan: Plan, rows: Rows, id: ProblemId) -> List<Visit> {
   lot = Lot(plan, rows)
   evidence = Evidence(plan, lot, drawn.window())
-  lot.visits.filter(visit => visit.worked and evidence.calls_back(id, visit.work, visit.arrived))
+  lot.visits.filter(visit => visit.worked and calls_back(evidence, id, visit.work, visit.arrived))
 }
 
 test "a notice before any work on a failure's repair doesn't change what it explains" (seed: u64) {
