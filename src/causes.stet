@@ -61,7 +61,7 @@ pub fn cause_of_return(
   suspects = suspects_for(evidence, work, now)
   if suspects.size <= 1 { return suspects.first() }
   if suspects.last_where(id => evidence.lot.problems[id].work == work) is some(own) { return own }
-  has_opened = problems_that_opened(evidence, earlier, work)
+  has_opened = problems_that_opened(evidence, earlier, [work] + evidence.plan.stages[work].buried)
   suspects.last_where(id => has_opened[id]) else latest_uncovered(evidence, suspects)
 }
 
@@ -144,33 +144,27 @@ fn cause_of_holdup(evidence: Evidence, earlier: [Finding], work: Work, now: Mome
     every id in 0..lot.problems.size { not holds_up(plan, lot, window, earlier, id, work, now) }
   }
 
-  var has_redone = List.filled(evidence.lot.problems.size, false)
-  for done, finding in earlier {
-    invariant every id, is_marked in has_redone {
-      is_marked == was_redone_for(earlier[..done], id, work)
-    }
-
-    if finding.visit.work == work and finding.verdict is :rework(some(id)) { has_redone[id] = true }
-  }
-
   suspects = suspects_for(evidence, work, now)
-  suspects.last_where(id => evidence.lot.problems[id].work == work)
-    else suspects.last_where(id => has_redone[id])
+  if suspects.last_where(id => evidence.lot.problems[id].work == work) is some(own) { return own }
+  has_opened = problems_that_opened(evidence, earlier, [work])
+  suspects.last_where(id => has_opened[id])
 }
 
-// For each problem, whether it has already caused rework on `cover`, or on a layer between the two.
-fn problems_that_opened(evidence: Evidence, earlier: [Finding], cover: Work) -> List<Bool> {
+// For each problem, whether it has already caused rework on one of these layers, other than its
+// own.
+fn problems_that_opened(evidence: Evidence, earlier: [Finding], layers: [Work]) -> List<Bool> {
+  claim result.size == evidence.lot.problems.size
   claim every id, is_marked in result {
-    is_marked == was_opened_for(evidence.plan, evidence.lot, earlier, id, cover)
+    is_marked == any layer in layers {
+      layer != evidence.lot.problems[id].work and was_redone_for(earlier, id, layer)
+    }
   }
 
   var has_opened = List.filled(evidence.lot.problems.size, false)
   for finding in earlier {
     :rework(some(id)) = finding.verdict else continue
     layer = finding.visit.work
-    if layer != evidence.lot.problems[id].work and evidence.plan.is_disturbed_by(cover, layer) {
-      has_opened[id] = true
-    }
+    if layer != evidence.lot.problems[id].work and layers.has(layer) { has_opened[id] = true }
   }
 
   has_opened
