@@ -51,18 +51,22 @@ spec fn repeats(lot: Lot, earlier: Problem, failure: Problem) -> Bool {
     and not any pass in lot.sign_offs { settles(pass, earlier) and pass.at <= failure.at }
 }
 
-// Whether `problem` is another report on work that `earlier` had left unmended. A failure can
-// follow damage in this way, and damage with no cause can follow any problem.
-spec fn follows_unmended(lot: Lot, earlier: Problem, problem: Problem) -> Bool {
+// Whether `earlier` was reported on the same work before `problem`, and wasn't yet mended.
+spec fn was_unmended(lot: Lot, earlier: Problem, problem: Problem) -> Bool {
   earlier.work == problem.work
     and earlier.at < problem.at
     and not (any sign_off in lot.sign_offs {
       mends(lot, sign_off, earlier) and sign_off.at <= problem.at
     })
-    and match problem.kind {
-      :failed_inspection => earlier.kind is :damage(_)
-      :damage(culprit) => culprit is none
-    }
+}
+
+// Whether `problem` is another report of a fault that wasn't yet mended. A failure can follow
+// damage in this way, and damage with no cause can follow any problem.
+spec fn follows_unmended(lot: Lot, earlier: Problem, problem: Problem) -> Bool {
+  was_unmended(lot, earlier, problem) and match problem.kind {
+    :failed_inspection => earlier.kind is :damage(_)
+    :damage(culprit) => culprit is none
+  }
 }
 
 // Whether the records give a reason to blame `problem` on the one at `parent`. It may repeat a
@@ -261,12 +265,13 @@ fn parent_of_failure(evidence: Evidence, judged: [Finding], id: ProblemId) -> Pr
     return failure
   }
 
-  damage = evidence.lot.problems[..id].find_last_where(
-    other => other.work == problem.work and other.kind is :damage(_) and other.at < problem.at
-  )
-  if damage is some(report) and not evidence.outcomes[report].is_settled_by(problem.at) {
-    return report
+  // The pass that settled the last failure also mended every earlier one, so this can only be
+  // damage.
+  prove every before in 0..id {
+    not repeats(evidence.lot, evidence.lot.problems[before], problem)
   }
+
+  if latest_unmended(evidence, id) is some(damage) { return damage }
 
   pass = try evidence.lot.sign_offs.last_where(
     sign_off => sign_off.is_pass_of(problem.work) and sign_off.at <= problem.at
@@ -277,6 +282,15 @@ fn parent_of_failure(evidence: Evidence, judged: [Finding], id: ProblemId) -> Pr
 
 // The latest problem with the same work that was reported before this one, and wasn't yet mended.
 fn latest_unmended(evidence: Evidence, id: ProblemId) -> ProblemId? {
+  spec lot = evidence.lot
+  claim if result is some(latest) {
+    latest < id and was_unmended(lot, lot.problems[latest], lot.problems[id])
+  }
+
+  claim every later, other in lot.problems {
+    if was_unmended(lot, other, lot.problems[id]) { result is some(latest) and later <= latest }
+  }
+
   problem = evidence.lot.problems[id]
   for before in reverse 0..id {
     other = evidence.lot.problems[before]
