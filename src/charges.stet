@@ -1,6 +1,6 @@
 // Prices a house's wasted trips and rework, and says who bears each.
 import time
-import ./fault { Share, Stake, crews_labor_at_fault, did_work_at_fault, labor_at_fault }
+import ./fault { Assignment, Share, Stake, crews_labor_at_fault, did_work_at_fault, labor_at_fault }
 import ./findings { Finding }
 import ./houses { House, Origin }
 import ./lots { Lot }
@@ -19,9 +19,9 @@ pub data Charge {
   lot: Text,
   finding: Finding,
   origin: Origin?,
-  named: Text?,  // The crew that the original problem names, whether or not it bears the cost.
   cost: Money,
   shares: List<Share>,
+  set_aside: Text?,  // The crew that the original problem names, if it can't be charged.
 }
 
 spec fn is_to_be_priced(finding: Finding, period: Period) -> Bool {
@@ -113,18 +113,13 @@ fn charge_for(
   claim result.finding == finding and result.cost == cost and is_fair(house, result)
 
   origin = house.origin_of(finding)
-  named = if origin is some(Origin { problem, .. }) {
-    house.lot.crew_named_for(problem)
-  } else {
-    none
+  Assignment { shares, set_aside } = match origin {
+    some(Origin { chain, problem }) =>
+      fault.assign(cost, stakes_by_chain[chain], house.lot.crew_named_for(problem))
+    none => Assignment { shares: fault.share_out(cost, []) }
   }
 
-  shares = match origin {
-    some(Origin { chain, .. }) => fault.assign(cost, stakes_by_chain[chain], named)
-    none => fault.share_out(cost, [])
-  }
-
-  Charge { lot: house.lot.name, finding, origin, named, cost, shares }
+  Charge { lot: house.lot.name, finding, origin, cost, shares, set_aside }
 }
 
 proof fn narrowing_keeps_visits(visits: [Finding], whole: Period, part: Period) {

@@ -89,15 +89,20 @@ pub fn stakes_in(visits: [Visit], problem: Problem) -> List<Stake> {
   stakes.sorted_by(stake => unicode.name_key(stake.crew))
 }
 
+// Who bears a cost, and the crew that was named for it, if that name had to be set aside.
+pub data Assignment { shares: List<Share>, set_aside: Text? = none }
+
 // A named crew bears the whole cost, even if its stake has no hours. But no name can put a cost on
 // a crew that has no stake, since it hadn't done the work at fault.
-pub fn assign(cost: Money, stakes: [Stake], named: Text?) -> List<Share> {
+pub fn assign(cost: Money, stakes: [Stake], named: Text?) -> Assignment {
   require cost >= 0
 
   if named is some(crew) and stakes.any(stake => stake.crew == crew) {
-    if cost == 0 { [] } else { [Share { bearer: :crew(crew), amount: cost }] }
+    Assignment {
+      shares: if cost == 0 { [] } else { [Share { bearer: :crew(crew), amount: cost }] },
+    }
   } else {
-    share_out(cost, stakes)
+    Assignment { shares: share_out(cost, stakes), set_aside: named }
   }
 }
 

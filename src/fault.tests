@@ -58,6 +58,13 @@ test "the largest cost is shared exactly among the most hours" {
 
 test "a named crew bears it all though its visits had no length, but has no share of nothing" {
   stakes = [Stake { crew: "a", labor: each(0, 3600) }, Stake { crew: "b", labor: 0 }]
-  expect described(assign(90, stakes, "b")) == "b 90.00"
-  expect assign(0, stakes, "b").is_empty()
+  expect described(assign(90, stakes, "b").shares) == "b 90.00"
+  expect assign(0, stakes, "b").shares.is_empty()
+}
+
+test "a name is set aside just when its crew has no stake" {
+  (cost, stakes) = (each(Money(0), 90), [Stake { crew: "a", labor: 0 }])
+  expect assign(cost, stakes, "b").set_aside == "b"
+  expect assign(cost, stakes, "a").set_aside is none
+    and assign(cost, stakes, none).set_aside is none
 }

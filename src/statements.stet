@@ -76,12 +76,12 @@ fn share_row(plan: Plan, charge: Charge, amount: Money) -> List<Text> {
   ]
 }
 
-// A line for each problem whose costs aren't borne by the crew that it names.
+// A line for each problem whose name was set aside, unless its chain has no shares.
 pub fn names_set_aside(plan: Plan, priced: [Charge]) -> List<Text> {
   var lines = Set<Text>()
   for charge in priced {
-    (some(origin), some(crew)) = (charge.origin, charge.named) else continue
-    if charge.shares.all(share => share.bearer == :crew(crew)) { continue }
+    (some(origin), some(crew)) = (charge.origin, charge.set_aside) else continue
+    if charge.shares.is_empty() { continue }
 
     (when, what) =
       (SiteTime { moment: origin.problem.at }, wording.problem_title(plan, origin.problem))

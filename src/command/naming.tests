@@ -1,5 +1,6 @@
 // What a name in crew_at_fault does.
 import server/scenarios { CommandResult, run_command, write_file }
+import ../diary
 import ../folders { Folder }
 import ../main { failure, run_on, success, with_folder }
 import ./samples { combined, pipes_to_trim }
@@ -229,6 +230,14 @@ test "a name that's set aside changes no output, and is reported once if its cha
     stderr = if is_reported { warning } else { "" }
     expect run_command("site {options}") == CommandResult { exit_code: 0, stdout, stderr }
   })
+}
+
+test "a name that's set aside isn't reported if its chain cost nothing" with scenarios {
+  var folder = diary.folder(diary.built + "9 8 fail pipes by wall; 10 8 work wall")
+  (hourly, is_reported) = each(("0", false), ("0.01", true))
+  folder.rates = ["wall crew,{hourly},0"]
+  result = run_on(folder, "site --charges")
+  expect result.exit_code == 0 and result.stderr.contains("named but not charged") == is_reported
 }
 
 test "naming the drywaller on a failed pipe test leaves the cost with the plumber" with scenarios {
