@@ -73,25 +73,7 @@ pub fn rebuild(plan: Plan, lot: Lot, window: Duration) -> House {
   claim Lot.crew_named_for never called
 
   claim result.lot == lot
-  claim rules.counts_each_visit(lot, result.visits)
-  claim rules.fills_the_plan(plan, lot, result.visits)
-  claim rules.keeps_days_whole(plan, lot, result.visits)
-  claim rules.plans_in_order(plan, lot, window, result.visits)
-  claim rules.sorts_extra_visits(plan, lot, window, result.visits)
-  claim rules.hides_no_redo(lot, result.visits)
-  claim rules.spares_bystanders(plan, lot, window, result.visits)
-  claim rules.awaits_planned_days(plan, lot, result.visits)
-  claim every at, finding in result.visits {
-    rules.is_fair_on_timing(plan, lot, result.visits[..at], finding.visit, finding.verdict)
-  }
-
-  claim every at, finding in result.visits {
-    rules.charges_the_wait(plan, lot, window, result.visits[..at], finding.visit, finding.verdict)
-  }
-
-  claim every finding in result.visits {
-    rules.is_fair_on_blame(plan, lot, window, finding.visit, finding.verdict)
-  }
+  claim rules.all_hold(plan, lot, window, result.visits)
 
   // Each problem is in one chain, along with just the visits that it caused.
   claim chains.share_out_problems(result.setbacks.map(setback => setback.chain), lot.problems.size)

@@ -4,7 +4,7 @@ import ./evidence { Evidence }
 import ./findings { Finding, Verdict }
 import ./lots { Visit }
 import ./plan { Work }
-import ./planned { choose_planned, marked }
+import ./planned { choose_planned, is_return, marked }
 import ./progress
 import ./rules
 
@@ -12,25 +12,7 @@ pub fn judge_visits(evidence: Evidence) -> List<Finding> {
   spec plan = evidence.plan
   spec lot = evidence.lot
   spec window = evidence.window
-  claim rules.counts_each_visit(lot, result)
-  claim rules.fills_the_plan(plan, lot, result)
-  claim rules.keeps_days_whole(plan, lot, result)
-  claim rules.plans_in_order(plan, lot, window, result)
-  claim rules.sorts_extra_visits(plan, lot, window, result)
-  claim rules.hides_no_redo(lot, result)
-  claim rules.spares_bystanders(plan, lot, window, result)
-  claim rules.awaits_planned_days(plan, lot, result)
-  claim every at, finding in result {
-    rules.is_fair_on_timing(plan, lot, result[..at], finding.visit, finding.verdict)
-  }
-
-  claim every at, finding in result {
-    rules.charges_the_wait(plan, lot, window, result[..at], finding.visit, finding.verdict)
-  }
-
-  claim every finding in result {
-    rules.is_fair_on_blame(plan, lot, window, finding.visit, finding.verdict)
-  }
+  claim rules.all_hold(plan, lot, window, result)
 
   is_planned = choose_planned(evidence)
   var judged = List<Finding>()
@@ -44,6 +26,18 @@ pub fn judge_visits(evidence: Evidence) -> List<Finding> {
       rules.days_called_planned(plan, lot, judged, work)
         == marked(evidence.lot.visits, is_planned, work, at)
     }
+
+    invariant every before, finding in judged {
+      rules.fits_the_check_ins(judged[..before], finding.visit, finding.verdict)
+    }
+
+    invariant every before, finding in judged {
+      if finding.verdict is :planned_return | :overrun | :rework(_) {
+        is_return(lot.visits, before)
+      }
+    }
+
+    invariant rules.hold_so_far(plan, lot, window, judged)
 
     verdict = judge_visit(evidence, judged, visit, is_planned[evidence.day_starts[at]])
     judged.push(Finding { visit, verdict })

@@ -7,6 +7,32 @@ import ./progress { was_finished }
 import ./returns { is_explained, needs_return, was_reported }
 import ./workdays { begins_a_day, days_worked, share_a_day }
 
+// Every rule on a lot's verdicts. `judge_visits` claims this, and `rebuild` passes it on.
+pub spec fn all_hold(plan: Plan, lot: Lot, window: Duration, judged: [Finding]) -> Bool {
+  counts_each_visit(lot, judged)
+    and fills_the_plan(plan, lot, judged)
+    and keeps_days_whole(plan, lot, judged)
+    and plans_in_order(plan, lot, window, judged)
+    and hold_so_far(plan, lot, window, judged)
+}
+
+// The rules that also hold partway, when just the lot's first few visits have been judged.
+pub spec fn hold_so_far(plan: Plan, lot: Lot, window: Duration, judged: [Finding]) -> Bool {
+  sorts_extra_visits(plan, lot, window, judged)
+    and hides_no_redo(lot, judged)
+    and spares_bystanders(plan, lot, window, judged)
+    and awaits_planned_days(plan, lot, judged)
+    and (every at, finding in judged {
+      is_fair_on_timing(plan, lot, judged[..at], finding.visit, finding.verdict)
+    })
+    and (every at, finding in judged {
+      charges_the_wait(plan, lot, window, judged[..at], finding.visit, finding.verdict)
+    })
+    and every finding in judged {
+      is_fair_on_blame(plan, lot, window, finding.visit, finding.verdict)
+    }
+}
+
 // Only the first working visit is first work, and only a visit with no work is a wasted trip.
 pub spec fn fits_the_check_ins(earlier: [Finding], visit: Visit, verdict: Verdict) -> Bool {
   made = earlier.count(finding => finding.visit.worked and finding.visit.work == visit.work)
@@ -15,7 +41,7 @@ pub spec fn fits_the_check_ins(earlier: [Finding], visit: Visit, verdict: Verdic
 }
 
 // These verdicts aren't rework, and have no cause.
-pub spec fn is_called_planned(finding: Finding) -> Bool {
+spec fn is_called_planned(finding: Finding) -> Bool {
   finding.verdict is :first_work | :planned_return
 }
 
@@ -81,7 +107,7 @@ pub spec fn is_fair_on_blame(
 }
 
 // A problem that opened no covering isn't charged for redoing one that a problem above it explains.
-pub spec fn spares_bystanders(plan: Plan, lot: Lot, window: Duration, judged: [Finding]) -> Bool {
+spec fn spares_bystanders(plan: Plan, lot: Lot, window: Duration, judged: [Finding]) -> Bool {
   every at, finding in judged {
     visit = finding.visit
     if finding.verdict is :rework(some(id)) {
@@ -91,14 +117,14 @@ pub spec fn spares_bystanders(plan: Plan, lot: Lot, window: Duration, judged: [F
 }
 
 // Every visit gets one verdict, which fits its check-in.
-pub spec fn counts_each_visit(lot: Lot, judged: [Finding]) -> Bool {
+spec fn counts_each_visit(lot: Lot, judged: [Finding]) -> Bool {
   judged.map(finding => finding.visit) == lot.visits and every at, finding in judged {
     fits_the_check_ins(judged[..at], finding.visit, finding.verdict)
   }
 }
 
 // Work has as many planned days as its plan gives, or all its days of work if it had fewer.
-pub spec fn fills_the_plan(plan: Plan, lot: Lot, judged: [Finding]) -> Bool {
+spec fn fills_the_plan(plan: Plan, lot: Lot, judged: [Finding]) -> Bool {
   every work, stage in plan.stages {
     days_called_planned(plan, lot, judged, work)
       == min(stage.planned_days, days_worked(plan, lot, work))
@@ -106,7 +132,7 @@ pub spec fn fills_the_plan(plan: Plan, lot: Lot, judged: [Finding]) -> Bool {
 }
 
 // If one visit in a day of work is planned, they all are, however many crews came.
-pub spec fn keeps_days_whole(plan: Plan, lot: Lot, judged: [Finding]) -> Bool {
+spec fn keeps_days_whole(plan: Plan, lot: Lot, judged: [Finding]) -> Bool {
   every one in judged {
     every other in judged {
       if is_called_planned(one) and share_a_day(plan, lot, one.visit, other.visit) {
@@ -118,7 +144,7 @@ pub spec fn keeps_days_whole(plan: Plan, lot: Lot, judged: [Finding]) -> Bool {
 
 // No day is left beyond the plan while one with less right to it is called planned. Each goes by
 // its earliest visit.
-pub spec fn plans_in_order(plan: Plan, lot: Lot, window: Duration, judged: [Finding]) -> Bool {
+spec fn plans_in_order(plan: Plan, lot: Lot, window: Duration, judged: [Finding]) -> Bool {
   judged.size == lot.visits.size and every at, planned in judged {
     every other, extra in judged {
       if planned.verdict is :planned_return
@@ -134,7 +160,7 @@ pub spec fn plans_in_order(plan: Plan, lot: Lot, window: Duration, judged: [Find
 
 // A visit beyond the plan is charged to a problem exactly when one explains it. If none does, it's
 // rework exactly when its work had ever been signed off.
-pub spec fn sorts_extra_visits(plan: Plan, lot: Lot, window: Duration, judged: [Finding]) -> Bool {
+spec fn sorts_extra_visits(plan: Plan, lot: Lot, window: Duration, judged: [Finding]) -> Bool {
   every finding in judged {
     visit = finding.visit
     has_cause = is_explained(plan, lot, window, visit)
@@ -152,7 +178,7 @@ pub spec fn sorts_extra_visits(plan: Plan, lot: Lot, window: Duration, judged: [
 }
 
 // Once work has been signed off, every later working visit to it is planned or rework.
-pub spec fn hides_no_redo(lot: Lot, judged: [Finding]) -> Bool {
+spec fn hides_no_redo(lot: Lot, judged: [Finding]) -> Bool {
   every sign_off in lot.sign_offs {
     every finding in judged {
       visit = finding.visit
@@ -164,7 +190,7 @@ pub spec fn hides_no_redo(lot: Lot, judged: [Finding]) -> Bool {
 }
 
 // A trip is only for finished work if it was, and all of its planned days had begun.
-pub spec fn awaits_planned_days(plan: Plan, lot: Lot, judged: [Finding]) -> Bool {
+spec fn awaits_planned_days(plan: Plan, lot: Lot, judged: [Finding]) -> Bool {
   every at, finding in judged {
     work = finding.visit.work
     if finding.verdict is :wasted_trip(:already_finished, _) {
