@@ -2,32 +2,17 @@
 import csv
 import printf
 import ./charges { Charge }
+import ./findings { Finding }
 import ./houses { House, Origin }
 import ./plan { Plan }
-import ./sheet { SiteTime }
 import ./wording
 
 pub fn visits_csv(plan: Plan, built: [House]) -> Text {
-  var out = csv.Writer.for_people(',', [:words], line_ending: :lf)
-  out.write_row([
-    "lot", "arrived", "work", "crew", "crew_hours", "kind", "reason", "problem_number", "problem",
-  ])
+  var out = start_csv(["reason"])
   for house in built {
     for finding in house.visits {
-      visit = finding.visit
-      (number, title) = problem_cells(plan, house.origin_of(finding))
-      cells: List<Text> = [
-        house.lot.name,
-        "{SiteTime { moment: visit.arrived }}",
-        plan.name(visit.work),
-        visit.crew,
-        wording.hours(visit.labor),
-        finding.verdict.kind().title,
-        wording.reason(plan, house.lot, finding),
-        number,
-        title,
-      ]
-      out.write_row(cells.map(cell => printf.replace_control_chars(cell)))
+      reason = wording.reason(plan, house.lot, finding)
+      add_row(edit out, plan, house.lot.name, finding, [reason], house.origin_of(finding))
     }
   }
 
@@ -35,37 +20,50 @@ pub fn visits_csv(plan: Plan, built: [House]) -> Text {
 }
 
 pub fn shares_csv(plan: Plan, priced: [Charge]) -> Text {
-  var out = csv.Writer.for_people(',', [:words], line_ending: :lf)
-  out.write_row([
-    "lot", "arrived", "work", "crew", "crew_hours", "kind", "cost", "borne_by", "share",
-    "problem_number", "problem",
-  ])
+  var out = start_csv(["cost", "borne_by", "share"])
   for charge in priced {
-    visit = charge.finding.visit
-    (number, title) = problem_cells(plan, charge.origin)
     for share in charge.shares {
-      cells: List<Text> = [
-        charge.lot,
-        "{SiteTime { moment: visit.arrived }}",
-        plan.name(visit.work),
-        visit.crew,
-        wording.hours(visit.labor),
-        charge.finding.verdict.kind().title,
-        "{charge.cost}",
-        if share.bearer is :crew(name) { name } else { "" },
-        "{share.amount}",
-        number,
-        title,
-      ]
-      out.write_row(cells.map(cell => printf.replace_control_chars(cell)))
+      bearer = if share.bearer is :crew(name) { name } else { "" }
+      own: List<Text> = ["{charge.cost}", bearer, "{share.amount}"]
+      add_row(edit out, plan, charge.lot, charge.finding, own, charge.origin)
     }
   }
 
   out.take_text()
 }
 
+// Both files begin with the visit and end with its original problem. Their own columns go between.
+fn start_csv(own_headings: [Text]) -> csv.Writer {
+  var out = csv.Writer.for_people(',', [:words], line_ending: :lf)
+  visit_headings: List<Text> = ["lot", "arrived", "work", "crew", "crew_hours", "kind"]
+  out.write_row(visit_headings + own_headings + ["problem_number", "problem"])
+  out
+}
+
+fn add_row(
+  edit out: csv.Writer,
+  plan: Plan,
+  lot: Str,
+  finding: Finding,
+  take own_cells: List<Text>,
+  origin: Origin?,
+) {
+  visit = finding.visit
+  var cells: List<Text> = [
+    lot,
+    wording.date_and_time(visit.arrived),
+    plan.name(visit.work),
+    visit.crew,
+    wording.hours(visit.labor),
+    finding.verdict.kind().title,
+  ]
+  cells.append(own_cells)
+  cells.append(problem_cells(plan, origin))
+  out.write_row(cells.map(cell => printf.replace_control_chars(cell)))
+}
+
 // The original problem's number in the report and its title, or two blanks.
-fn problem_cells(plan: Plan, traced_to: Origin?) -> (Text, Text) {
-  origin = traced_to else return ("", "")
-  ("{origin.chain + 1}", wording.problem_title(plan, origin.problem))
+fn problem_cells(plan: Plan, traced_to: Origin?) -> List<Text> {
+  origin = traced_to else return ["", ""]
+  ["{origin.chain + 1}", wording.problem_title(plan, origin.problem)]
 }

@@ -5,7 +5,6 @@ import ./fault { Bearer }
 import ./ledger { Ledger }
 import ./plan { Plan }
 import ./rates { Money }
-import ./sheet { SiteTime }
 import ./wording
 
 type Statement { total: Money = 0, rows: List<List<Text>> = [] }
@@ -68,7 +67,7 @@ fn share_row(plan: Plan, charge: Charge, amount: Money) -> List<Text> {
     else "no recorded problem"
   [
     "lot {charge.lot}",
-    "{SiteTime { moment: visit.arrived }}",
+    wording.date_and_time(visit.arrived),
     "{amount}",
     "of",
     "{charge.cost}",
@@ -84,7 +83,7 @@ pub fn names_set_aside(plan: Plan, priced: [Charge]) -> List<Text> {
     if charge.shares.is_empty() { continue }
 
     (when, what) =
-      (SiteTime { moment: origin.problem.at }, wording.problem_title(plan, origin.problem))
+      (wording.date_and_time(origin.problem.at), wording.problem_title(plan, origin.problem))
     why = if origin.problem.kind is :damage(none) {
       "caused_by is blank"
     } else {

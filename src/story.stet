@@ -3,7 +3,6 @@ import ./findings { Finding, Kind, labor_of }
 import ./houses { House, Setback }
 import ./lots { Problem, SignOff }
 import ./plan { Plan }
-import ./sheet { SiteTime }
 import ./wording { hours, line }
 
 // A line of a story. Only a visit has hours.
@@ -82,7 +81,7 @@ fn visit_entry(plan: Plan, house: House, finding: Finding) -> Entry {
 fn in_time_order(entries: [Entry]) -> Text {
   var rows = List<List<Text>>()
   for entry in entries.sorted_by(entry => entry.at) {
-    rows.push(["{SiteTime { moment: entry.at }}", entry.hours, entry.what])
+    rows.push([wording.date_and_time(entry.at), entry.hours, entry.what])
   }
 
   wording.indented_table(4, rows, [:left, :right])

@@ -1,9 +1,10 @@
-// How problems, visits and amounts are put into words.
+// How problems, visits, times and amounts are put into words.
 import printf
 import unicode
 import ./findings { Finding }
 import ./lots { Lot, Problem }
 import ./plan { Plan }
+import ./sheet { SiteTime }
 
 // Crew hours, to the nearest hundredth, which is 36 seconds.
 pub fn hours(labor: Int) -> Text {
@@ -13,6 +14,9 @@ pub fn hours(labor: Int) -> Text {
 
 expect [0, 17, 18, 1200, 3599, 45_000].map(hours)
   == ["0.00", "0.00", "0.01", "0.33", "1.00", "12.50"]
+
+// A time on the site's clock, to the minute, as in 2026-03-02 07:30.
+pub fn date_and_time(moment: Moment) -> Text { "{SiteTime { moment }}" }
 
 pub fn problem_title(plan: Plan, problem: Problem) -> Text {
   work = plan.name(problem.work)
