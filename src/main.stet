@@ -1,6 +1,12 @@
 // comeback FOLDER
 //
 // Reads a builder's records, and reports what started each return visit, or who pays for it.
+// `run` takes these steps:
+// 1. `Plan.read` and `records.read_lots` turn the files into a Plan, and a Lot for each house.
+// 2. `houses.rebuild` turns each Lot into a House, by judging its visits and tracing its chains.
+// 3. For --charges, `charges.price` turns each House into Charges, each with who bears it.
+// 4. `summary` and `story` print Houses, `statements` prints Charges, and `export` prints either as
+//    CSV.
 import cli
 import io
 import system
