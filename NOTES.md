@@ -21,7 +21,7 @@ None.
 These are the rules that neither SPEC.md nor README.md gives.
 
 ### Reading the records
-- One plan serves every lot. `covers` reaches through any number of layers, but `after` is only the work that it lists.
+- `covers` reaches through any number of layers, but `after` is only the work that it lists.
 - The records are taken as complete. Work with no sign-off is unfinished, a problem with none can explain visits for good, even a planned one weeks later, and the first working check-in on record is first work.
 - Names of lots, crews and work match whatever their case. Lots are listed with shorter names first, so that 9 is before 10.
 - Times have no zone, and clock changes are ignored. A date with no time is refused, since the order within a day matters.

@@ -24,6 +24,13 @@ expect_text err 'no such file or folder'
 expect_exit 0 "$PROGRAM" --help
 expect_text out usage
 
+# A file can't be a link to one outside its folder.
+mkdir site
+echo 'work,visits,after,covers' > outside.csv
+ln -s ../outside.csv site/plan.csv
+expect_exit 2 "$PROGRAM" site
+expect_text err 'access is denied'
+
 # A report that can't be written, as on a full disk, mustn't pass for a whole one.
 if [ -w /dev/full ]; then
   echo 'work,visits,after,covers' > plan.csv
