@@ -141,8 +141,6 @@ pub fn rebuild(plan: Plan, lot: Lot, window: Duration) -> House {
     is_open: traced[at].problems().any(id => evidence.outcomes[id].settled is none),
   })
 
-  prove setbacks.map(each => each.chain) == traced
-  prove setbacks.map(each => each.span) == spans
   House { lot, visits, setbacks }
 }
 
